@@ -1,0 +1,80 @@
+// A glider's flight, tick by tick. The brief's rules about height and the gauge are claims on the
+// type Flight, so no code can make a flight that breaks them.
+import ./air { Air, Height }
+import ./point { Point, meter }
+
+pub const longest_lag = 8
+
+// How many ticks late the gauge is.
+pub type Lag = Int where 1 <= it <= longest_lag
+
+// The sink is the height that a glider loses in a tick of still air.
+pub table Glider | sink: Int | release_height: Height {
+  scout          | 150       | 110 * meter
+  mail           | 400       | 150 * meter
+}
+
+// What's logged at the end of each tick. The gauge gives the height gained in a tick.
+pub data Fix { place: Point, height: Height, gauge: Int }
+
+pub type Flight {
+  pub readonly air: Air,
+  pub readonly lag: Lag,
+  pub readonly glider: Glider,
+  pub readonly fixes: List<Fix>,
+}
+  claim @fixes.size > 0 and @fixes[0].height == @glider.release_height
+  // Height follows the air along the path, at once, until the glider meets the ground.
+  claim every tick in 1..@fixes.size {
+    before = @fixes[tick - 1].height
+    lift = @air.lift_at(@fixes[tick].place, before)
+    before > 0 and @fixes[tick].height == max(0, before + lift - @glider.sink)
+  }
+  // The gauge shows the climb of exactly `lag` ticks ago. Until there is one, it shows still air.
+  claim every tick in 0..@fixes.size {
+    @fixes[tick].gauge
+      == if tick > @lag {
+        @fixes[tick - @lag].height - @fixes[tick - @lag - 1].height
+      } else {
+        -@glider.sink
+      }
+  }
+
+pub fn Flight.new(air: Air, lag: Lag, glider: Glider, from: Point) -> Flight {
+  release = Fix { place: from, height: glider.release_height, gauge: -glider.sink }
+  Flight { air, lag, glider, fixes: [release] }
+}
+
+pub fn Flight.latest(self) -> Fix { @fixes[@fixes.size - 1] }
+
+pub fn Flight.has_landed(self) -> Bool { @latest().height == 0 }
+
+// Flies for one tick, which ends at the given place. A glider that has landed stays where it is.
+pub fn Flight.advance(edit self, place: Point) {
+  if @has_landed() { return }
+
+  before = @latest().height
+  height = max(0, before + @air.lift_at(place, before) - @glider.sink)
+  felt = @fixes.size - @lag
+  gauge = if felt > 0 { @fixes[felt].height - @fixes[felt - 1].height } else { -@glider.sink }
+  @fixes.push(Fix { place, height, gauge })
+}
+
+// Flies through each place in turn, or as many as it reaches before it lands.
+pub fn Flight.follow(edit self, path: [Point]) {
+  spec start = (old @fixes).size
+  claim identical(self, Flight { ..old self, fixes: @fixes })
+  claim start <= @fixes.size <= start + path.size
+  claim @fixes.size == start + path.size or @has_landed()
+  claim @fixes[..start] == old @fixes
+  claim every tick in start..@fixes.size { @fixes[tick].place == path[tick - start] }
+
+  // A leg that finds no lift costs the whole of the glider's sink, for every tick of it.
+  claim if (every place in path {
+    every height: Height { @air.lift_at(place, height) == 0 }
+  }) {
+    @latest().height == max(0, old @latest().height - path.size * @glider.sink)
+  }
+
+  for place in path { @advance(place) }
+}
