@@ -3,7 +3,7 @@
 
 pub const meter = 100
 pub const map_width = 2400 * meter
-pub const map_depth = 1500 * meter
+pub const map_depth = 1400 * meter
 
 // How far a glider moves in a tick.
 pub const stride = 20 * meter
@@ -29,7 +29,11 @@ pub fn Point.squared_distance(self, other: Point) -> Size {
   east * east + south * south
 }
 
-pub fn Point.distance(self, other: Point) -> Int { @squared_distance(other).isqrt() }
+// This rounds up, so that a step toward a place that's very near is no longer than a stride.
+pub fn Point.distance(self, other: Point) -> Int {
+  squared = @squared_distance(other)
+  if squared == 0 { 0 } else { (squared - 1).isqrt() + 1 }
+}
 
 // Where one tick's flight toward the target ends, which may be past it.
 pub fn Point.step_toward(self, target: Point) -> Point {
@@ -41,4 +45,5 @@ pub fn Point.step_toward(self, target: Point) -> Point {
 expect at_meters(100, 100).step_toward(at_meters(400, 500)) == at_meters(112, 116)
 expect at_meters(5, 100).step_toward(at_meters(0, 100)) == at_meters(0, 100)
 expect at_meters(5, 100).step_toward(at_meters(5, 100)) == at_meters(5, 100)
+expect on_map(0, 0).step_toward(on_map(1, 1)) == at_meters(10, 10)
 expect in_meters(149) == 1 and in_meters(150) == 2
