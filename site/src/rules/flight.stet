@@ -11,7 +11,7 @@ pub type Lag = Int where 1 <= it <= longest_lag
 // The sink is the height that a glider loses in a tick of still air.
 pub table Glider | sink: Int | release_height: Height {
   scout          | 150       | 110 * meter
-  mail           | 400       | 150 * meter
+  mail           | 480       | 150 * meter
 }
 
 // What's logged at the end of each tick. The gauge gives the height gained in a tick.

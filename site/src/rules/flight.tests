@@ -12,7 +12,7 @@ fn fly_east(glider: Glider, lag: Lag, from: Int, ticks: Size) -> Flight {
 
 test "a leg through still air costs height" {
   expect fly_east(:scout, 3, 100, 10).latest().height == 95 * meter
-  expect fly_east(:mail, 3, 100, 10).latest().height == 110 * meter
+  expect fly_east(:mail, 3, 100, 10).latest().height == 102 * meter
 }
 
 test "height answers to lift at once, and the gauge three ticks later" {
@@ -34,5 +34,5 @@ test "the gauge carries on from one leg into the next" {
 
 test "a glider that lands goes no further, even toward lift" {
   flight = fly_east(:mail, 2, 100, 60)
-  expect flight.has_landed() and flight.latest().place == at_meters(860, 700)
+  expect flight.has_landed() and flight.latest().place == at_meters(740, 700)
 }
