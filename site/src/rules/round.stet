@@ -1,0 +1,127 @@
+// One round of the puzzle: the scout's legs, and then up to three launches of the mail glider. The
+// landscape and the flights are private, so the page can't show the true air before it's over.
+import ./air { Air, Column }
+import ./flight { Fix, Flight, Lag }
+import ./landscape { Briefing, Landscape }
+import ./leg { path_along, shortest_leg }
+import ./point { Point }
+
+pub const most_launches = 3
+
+pub type Outcome = open | delivered | lost
+
+// What one glider logged between its release and now.
+pub data Trail { fixes: List<Fix> }
+
+pub data Secret { air: Air, lag: Lag }
+
+pub type Round {
+  landscape: Landscape,
+  // The scout has a new flight each time it's winched up from a field.
+  scouting: List<Flight>,
+  launches: List<Flight> = [],
+  pub readonly legs_left: Size,
+  pub readonly outcome: Outcome = :open,
+}
+  claim @scouting.size > 0 and @launches.size <= most_launches
+  claim if @outcome == :open { @launches.size < most_launches }
+  // Every flight of the round is through the true air, and has the same lag.
+  claim every flight in @scouting {
+    identical(flight.air, @landscape.air) and flight.lag == @landscape.lag
+  }
+  claim every launch in @launches {
+    identical(launch.air, @landscape.air) and launch.lag == @landscape.lag
+  }
+  // The round is won if, and only if, a mail glider has reached the goal in the air.
+  claim (@outcome == :delivered)
+    == any launch in @launches { @landscape.briefing.course.is_completed_by(launch) }
+
+pub fn Round.new(landscape: Landscape) -> Round {
+  scout = Flight(landscape.air, landscape.lag, :scout, landscape.briefing.course.start)
+  Round { landscape, scouting: [scout], legs_left: landscape.briefing.level.legs }
+}
+
+pub fn Round.briefing(self) -> Briefing { @landscape.briefing }
+
+pub fn Round.scout(self) -> Fix { @scouting[@scouting.size - 1].latest() }
+
+pub fn Round.scout_trails(self) -> List<Trail> {
+  @scouting.map(flight => Trail { fixes: flight.fixes })
+}
+
+pub fn Round.launch_count(self) -> Size { @launches.size }
+
+pub fn Round.mail_trail(self) -> Trail? { Trail { fixes: (try @launches.last()).fixes } }
+
+// The lag, on a level that gives it away.
+pub fn Round.told_lag(self) -> Lag? {
+  if @landscape.briefing.level.tells_lag { @landscape.lag } else { none }
+}
+
+pub fn Round.secret(self) -> Secret? {
+  claim (result is none) == (@outcome == :open)
+
+  if @outcome == :open { return none }
+  Secret { air: @landscape.air, lag: @landscape.lag }
+}
+
+// The air as it would be if these were its columns.
+pub fn Round.imagine(self, columns: [Column]) -> Air {
+  Air { columns: columns.list(), radius: @landscape.air.radius }
+}
+
+pub fn Round.can_scout(self) -> Bool { @outcome == :open and @legs_left > 0 }
+
+// Flies the scout along a drawn line, and returns whether it did. A scout that has landed is first
+// winched up where it lies, which uses an extra leg.
+pub fn Round.fly_leg(edit self, line: [Point]) -> Bool {
+  claim identical(self, Round { ..old self, scouting: @scouting, legs_left: @legs_left })
+  claim if result { @legs_left < old @legs_left } else { identical(self, old self) }
+
+  from = @scout().place
+  path = path_along(from, line)
+  if not @can_scout() or path.size < shortest_leg { return false }
+
+  if @scout().height == 0 {
+    @scouting.push(Flight(@landscape.air, @landscape.lag, :scout, from))
+    if @legs_left > 1 { @legs_left -= 1 }
+  }
+
+  @scouting[@scouting.size - 1].follow(path)
+  @legs_left -= 1
+  true
+}
+
+pub fn Round.can_launch(self, columns: [Column]) -> Bool {
+  @outcome == :open and columns.size == @landscape.briefing.level.columns
+}
+
+// Launches the mail glider on a sketch of every column, and returns whether it did.
+pub fn Round.launch(edit self, columns: [Column]) -> Bool {
+  claim identical(self, Round { ..old self, launches: @launches, outcome: @outcome })
+  claim result == old @can_launch(columns)
+  claim if not result { identical(self, old self) }
+
+  // A player who sketches the true columns always wins.
+  claim if result and columns == @landscape.air.columns { @outcome == :delivered }
+
+  if not @can_launch(columns) { return false }
+
+  course = @landscape.briefing.course
+  flight = course.fly(@imagine(columns), @landscape.air, @landscape.lag)
+  has_arrived = course.is_completed_by(flight)
+  @launches.push(flight)
+  if has_arrived {
+    @outcome = :delivered
+  } else if @launches.size == most_launches {
+    @outcome = :lost
+  }
+
+  true
+}
+
+pub fn Round.give_up(edit self) {
+  claim identical(self, Round { ..old self, outcome: @outcome })
+
+  if @outcome == :open { @outcome = :lost }
+}
