@@ -1,0 +1,96 @@
+// Where things go on the canvas. One camera gives both the flat map and the tilted view, so that
+// one can glide into the other.
+import math { pi }
+import ../rules/air { cloud_base }
+import ../rules/point { Point, map_depth, map_width, meter, on_map }
+
+// Heights are drawn taller than life, or every column would seem to be lying down.
+const height_stretch = 2.8
+
+// The gap in pixels between the land and the canvas's edge.
+const padding = 10.0
+
+pub const land_width = F64(map_width / meter)
+pub const land_depth = F64(map_depth / meter)
+pub const land_thickness = 16.0
+pub const sky_height = F64(cloud_base / meter)
+
+// A position on the canvas in pixels, or on the land in meters.
+pub data Spot { x: F64 = 0.0, y: F64 = 0.0 }
+pub Spot is vector
+
+// Both are in radians. With no tilt, the camera looks straight down.
+pub data Pose { turn: F64 = 0.0, tilt: F64 = 0.0 }
+
+pub type Camera {
+  center: Spot,
+  pub readonly scale: F64,
+  pub readonly tilt: F64,
+  // How far a meter to the east, to the south or upward moves a thing on the canvas.
+  pub readonly east: Spot,
+  pub readonly south: Spot,
+  up: Spot,
+}
+
+pub fn Spot.length(self) -> F64 { @x.hypot(@y) }
+pub fn Spot.angle(self) -> F64 { @y.atan2(@x) }
+pub fn toward(angle: F64) -> Spot { Spot { x: angle.cos(), y: angle.sin() } }
+
+pub fn meters(length: Int) -> F64 { F64(length) / F64(meter) }
+pub fn on_land(place: Point) -> Spot { Spot { x: meters(place.x), y: meters(place.y) } }
+
+pub fn land_corners() -> List<Spot> {
+  [(0.0, 0.0), (land_width, 0.0), (land_width, land_depth), (0.0, land_depth)].map(
+    ((x, y)) => Spot { x, y }
+  )
+}
+
+// Fits the land and its sky to the canvas. On a tall canvas, the map is turned so that east is up.
+pub fn Camera.new(size: Spot, pose: Pose) -> Camera {
+  turn = pose.turn - (if size.y > size.x { pi / 2.0 } else { 0.0 })
+  unfitted = scaled(Spot {}, 1.0, turn, pose.tilt)
+  var low = Spot {}, high = Spot {}
+  for corner in land_corners() {
+    for height in [-land_thickness, sky_height] {
+      spot = unfitted.project(corner, height)
+      low = Spot { x: min(low.x, spot.x), y: min(low.y, spot.y) }
+      high = Spot { x: max(high.x, spot.x), y: max(high.y, spot.y) }
+    }
+  }
+
+  room = size - Spot { x: padding, y: padding } * 2.0
+  scale = max(min(room.x / (high.x - low.x), room.y / (high.y - low.y)), 0.01)
+  scaled((size - (low + high) * scale) / 2.0, scale, turn, pose.tilt)
+}
+
+fn scaled(center: Spot, scale: F64, turn: F64, tilt: F64) -> Camera {
+  Camera {
+    center,
+    scale,
+    tilt,
+    east: Spot { x: turn.cos(), y: turn.sin() * tilt.cos() } * scale,
+    south: Spot { x: -turn.sin(), y: turn.cos() * tilt.cos() } * scale,
+    up: Spot { y: -height_stretch * tilt.sin() } * scale,
+  }
+}
+
+pub fn Camera.project(self, land: Spot, height: F64) -> Spot {
+  @center
+    + @east * (land.x - land_width / 2.0)
+    + @south * (land.y - land_depth / 2.0)
+    + @up * height
+}
+
+pub fn Camera.spot_of(self, place: Point, height: Int = 0) -> Spot {
+  @project(on_land(place), meters(height))
+}
+
+// The place on the ground that's under a pixel, or the nearest one on the map.
+pub fn Camera.place_at(self, pixel: Spot) -> Point {
+  offset = pixel - @project(Spot {}, 0.0)
+  area = (@east.x * @south.y - @east.y * @south.x) / F64(meter)
+  on_map(
+    ((offset.x * @south.y - offset.y * @south.x) / area).round().to_int_clamped(),
+    ((offset.y * @east.x - offset.x * @east.y) / area).round().to_int_clamped(),
+  )
+}

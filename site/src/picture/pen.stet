@@ -1,0 +1,77 @@
+// Small shapes that all the drawings share.
+import browser
+import math { tau }
+import ./camera { Spot }
+
+pub type Pen = CanvasRenderingContext2D
+
+pub const ink = "#16263a"
+pub const font = "600 12px system-ui, sans-serif"
+
+// Wipes the canvas, and returns a pen that draws in CSS pixels and is sharp on a dense screen.
+pub fn fresh_pen(canvas: HTMLCanvasElement, size: Spot) -> Pen? {
+  density = window.device_pixel_ratio
+  width = (size.x * density).round().to_int_clamped(1, 16_000)
+  height = (size.y * density).round().to_int_clamped(1, 16_000)
+  if canvas.width != width { canvas.width = width }
+  if canvas.height != height { canvas.height = height }
+
+  pen = try canvas.get_context("2d")
+  pen.set_transform(density, 0, 0, density, 0, 0)
+  pen.clear_rect(0, 0, size.x + 1.0, size.y + 1.0)
+  pen.line_cap = :round
+  pen.line_join = :round
+  pen
+}
+
+pub fn outline(pen: Pen, spots: [Spot]) {
+  pen.begin_path()
+  for spot in spots { pen.line_to(spot.x, spot.y) }
+}
+
+pub fn stroke(pen: Pen, color: Str, width: F64, dashes: [F64] = []) {
+  pen.stroke_style = color
+  pen.line_width = width
+  pen.set_line_dash(dashes)
+  pen.stroke()
+}
+
+pub fn fill(pen: Pen, color: Str) {
+  pen.fill_style = color
+  pen.fill()
+}
+
+pub fn line(pen: Pen, spots: [Spot], color: Str, width: F64, dashes: [F64] = []) {
+  outline(pen, spots)
+  stroke(pen, color, width, dashes: dashes)
+}
+
+pub fn polygon(pen: Pen, spots: [Spot], color: Str) {
+  outline(pen, spots)
+  pen.close_path()
+  fill(pen, color)
+}
+
+pub fn disc(pen: Pen, center: Spot, radius: F64, color: Str) {
+  pen.begin_path()
+  pen.arc(center.x, center.y, radius, 0, tau)
+  fill(pen, color)
+}
+
+// A few words on a rounded tag, centered on the spot.
+pub fn tag(pen: Pen, center: Spot, words: Str, color: Str = "#fff", backing: Str = ink) {
+  pen.font = font
+  width = pen.measure_text(words).width + 12.0
+  pen.begin_path()
+  pen.round_rect(center.x - width / 2.0, center.y - 9.0, width, 18, 9)
+  fill(pen, backing)
+  write(pen, center, words, color)
+}
+
+pub fn write(pen: Pen, at: Spot, words: Str, color: Str, align: CanvasTextAlign = :center) {
+  pen.font = font
+  pen.text_align = align
+  pen.text_baseline = :middle
+  pen.fill_style = color
+  pen.fill_text(words, at.x, at.y + 0.5)
+}
