@@ -60,3 +60,17 @@ main {
   background: linear-gradient(#1d4673, #4a86b8 55%, #a9cbe0);
   touch-action: none;
 }
+
+aside {
+  grid-area: panel;
+  display: flex;
+  flex-direction: column;
+  gap: 12px;
+  overflow-y: auto;
+}
+
+aside > section {
+  padding: 14px 16px;
+  border-radius: 14px;
+  background: var(--card);
+}

@@ -1,14 +1,17 @@
 // Map the Rising Air: a puzzle about finding thermals with a gauge that's always a little late.
 import icons { Icon }
+import ./state/hand
+import ./views/instruments { Instruments }
 import ./views/map { LandMap }
 
 view Page() {
-  <div class="page dark">
+  <div class="page dark" on.keydown.escape={hand.cancel()}>
     <header>
       <h1><Icon name={icons.wind}/>"Map the Rising Air"</h1>
     </header>
     <main>
       <div class="stage"><LandMap/></div>
+      <aside><Instruments/></aside>
     </main>
   </div>
 }

@@ -1,9 +1,68 @@
-import test_tabs { css, open_tab }
+import test_tabs { css, wait }
+import ./playing {
+  color_at, cross_the_column, draw, hold, instruments, is_lift_red, is_sink_blue, open_game, pixel,
+}
 
 with test_tabs
 
-test "the map shows the land" {
-  tab = open_tab("/")
-  tab.resize(1440, 900)
-  expect tab.color_at(css("#map"), 700.0, 400.0).a == 255
+const untouched: List<Text> = ["−1.5 m/s", "110 m", "10 of 10"]
+
+test "a click flies a straight leg, which costs height and leaves a blue trail" {
+  tab = open_game()
+  expect instruments(tab) == untouched and not is_sink_blue(color_at(tab, 504, 664))
+  draw(tab, [(504, 554)])
+  expect instruments(tab) == ["−1.5 m/s", "95 m", "9 of 10"]
+  expect is_sink_blue(color_at(tab, 504, 664))
+}
+
+test "a drag from the scout flies the line that was drawn" {
+  tab = open_game()
+  draw(tab, [(504, 764), (504, 554), (294, 564)])
+  expect instruments(tab) == ["−1.5 m/s", "80 m", "9 of 10"]
+  expect is_sink_blue(color_at(tab, 444, 564))
+}
+
+test "crossing the column gains height, and colors the trail four ticks late" {
+  tab = open_game()
+  cross_the_column(tab)
+
+  // The scout is out of the lift, but the gauge doesn't know that yet.
+  expect instruments(tab) == ["+1.7 m/s", "182 m", "7 of 10"]
+  expect is_sink_blue(color_at(tab, 924, 904)) and not is_sink_blue(color_at(tab, 944, 904))
+  expect is_lift_red(color_at(tab, 1244, 904)) and not is_lift_red(color_at(tab, 1064, 904))
+}
+
+test "the instruments follow the flight as it's played, and a new leg cuts it short" {
+  tab = open_game(has_motion: true)
+  draw(tab, [(504, 154)])
+  wait(1s)
+  expect instruments(tab)[1] is "86 m" | "88 m" | "89 m"
+  draw(tab, [(294, 164)])
+  wait(2s)
+  expect instruments(tab) == ["−1.5 m/s", "50 m", "8 of 10"]
+}
+
+test "Escape, or a click on the scout itself, flies nothing" {
+  tab = open_game()
+  hold(tab, [(504, 764), (504, 400)])
+  tab.press("escape")
+  tab.pointer_up()
+  draw(tab, [(510, 770)])
+  expect instruments(tab) == untouched
+}
+
+test "a touch that's canceled flies nothing, and a second finger can't steal the leg" {
+  tab = open_game()
+  (near, far) = (pixel(tab, 504, 554), pixel(tab, 100, 100))
+  tab.finger_down(css("#map"), near.x, near.y)
+  tab.cancel_touch()
+  expect instruments(tab) == untouched
+
+  tab.finger_down(css("#map"), near.x, near.y)
+  tab.finger_down(css("#map"), far.x, far.y, finger: 2)
+  tab.finger_move(css("#map"), far.x + 40.0, far.y, finger: 2)
+  tab.finger_up(finger: 2)
+  expect instruments(tab) == untouched
+  tab.finger_up()
+  expect instruments(tab) == ["−1.5 m/s", "95 m", "9 of 10"]
 }

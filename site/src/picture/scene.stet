@@ -1,15 +1,37 @@
 // Everything that the map shows at one moment, and the order in which it's drawn.
 import browser
+import ../rules/evidence { Shift }
 import ../rules/landscape { Briefing }
-import ./camera { Camera }
+import ../rules/point { Point }
+import ../rules/round { Trail }
+import ./aircraft { Aircraft, draw_aircraft }
+import ./camera { Camera, Spot }
 import ./ground { draw_ground }
 import ./landmarks { draw_course, draw_wind }
 import ./pen { Pen }
+import ./trails { draw_intended_leg, draw_peaks, draw_trail, draw_trail_shadow }
 
-pub data Scene { briefing: Briefing }
+pub data Scene {
+  briefing: Briefing,
+  trails: List<Trail>,
+  shift: Shift,
+  aircraft: Aircraft,
+  scout_place: Point,
+  intended_leg: List<Point>,
+}
 
 pub fn draw_scene(pen: Pen, camera: Camera, ground: HTMLCanvasElement, scene: Scene) {
   draw_ground(pen, camera, ground)
+  for trail in scene.trails { draw_trail_shadow(pen, camera, trail.fixes) }
   draw_course(pen, camera, scene.briefing.course)
+  for trail in scene.trails { draw_trail(pen, camera, trail.fixes, scene.shift) }
+
+  var labels = List<Spot>()
+  for trail in scene.trails {
+    draw_peaks(pen, camera, trail.fixes, scene.shift, edit labels)
+  }
+
+  draw_intended_leg(pen, camera, scene.scout_place, scene.intended_leg)
+  draw_aircraft(pen, camera, scene.aircraft)
   draw_wind(pen, camera, scene.briefing.wind)
 }

@@ -1,21 +1,47 @@
 // The canvas that shows the land.
 import browser
+import ../picture/aircraft { aircraft_on }
 import ../picture/camera { Camera, Pose, Spot }
 import ../picture/ground { paint_ground }
 import ../picture/pen { fresh_pen }
 import ../picture/scene { Scene, draw_scene }
+import ../rules/point { Point }
 import ../state/game
+import ../state/hand
+import ../state/playback
 
-live scene = Scene { briefing: game.briefing }
+live scene = Scene {
+  briefing: game.briefing,
+  trails: game.scout_trails,
+  shift: 0,
+  aircraft: aircraft_on(:scout, game.current_trail.fixes, playback.share_of_tick),
+  scout_place: game.round.scout().place,
+  intended_leg: hand.intended_leg,
+}
 
 pub view LandMap() {
   var size = Spot {}
   var ground: HTMLCanvasElement? = none
+
+  // Only the pointer that began a gesture may go on with it.
+  var holder: Int? = none
   live camera = Camera(@size, Pose {})
 
   fn measure(canvas: HTMLCanvasElement) {
     box = canvas.get_bounding_client_rect()
     @size = Spot { x: box.width, y: box.height }
+  }
+
+  fn place_under(event: PointerEvent) -> Point { @camera.place_at(Spot { x: event.x, y: event.y }) }
+
+  fn press(event: PointerEvent) {
+    if event.button != 0 or hand.is_holding { return }
+    @holder = event.id
+    hand.press(place_under(event))
+  }
+
+  fn move(event: PointerEvent) {
+    if not hand.is_holding or @holder == event.id { hand.move_to(place_under(event)) }
   }
 
   task prepare_ground {
@@ -37,5 +63,10 @@ pub view LandMap() {
     role="img"
     aria-label="Map"
     on.mount={ResizeObserver(_ => measure(element)).observe(element)}
+    on.pointerdown={press(event)}
+    on.pointermove={move(event)}
+    on.pointerup={if @holder == event.id { hand.release() }}
+    on.pointercancel={if @holder == event.id { hand.cancel() }}
+    on.pointerleave={hand.leave()}
   ></canvas>
 }

@@ -1,0 +1,59 @@
+// Helpers for page tests. Places are in meters from the map's northwest corner.
+//
+// Landscape 1 of the first level starts at (504, 764), and has its goal at (1896, 491). Its one
+// column runs from (896, 909) on the ground to (1235, 885) at the clouds, and its lag is 4.
+import test_tabs { BrowserTab, TestColor, css, open_blank_tab, wait }
+import ./picture/camera { Camera, Pose, Spot }
+import ./rules/point { at_meters }
+
+// Flights take no time unless a test asks for motion.
+pub fn open_game(address: Str = "/", has_motion: Bool = false) -> BrowserTab {
+  tab = open_blank_tab()
+  tab.resize(1440, 900)
+  tab.set_reduced_motion(not has_motion)
+  tab.set_frame_rate(10)
+  tab.visit(address)
+  wait(200ms)
+  tab
+}
+
+pub fn pixel(tab: BrowserTab, x: Int, y: Int) -> Spot {
+  box = tab.bounding_box(css("#map"))
+  Camera(Spot { x: box.width, y: box.height }, Pose {}).spot_of(at_meters(x, y))
+}
+
+pub fn point_at(tab: BrowserTab, x: Int, y: Int) {
+  spot = pixel(tab, x, y)
+  tab.point_at(css("#map"), spot.x, spot.y)
+}
+
+// Presses at the first place and moves through the rest, without letting go.
+pub fn hold(tab: BrowserTab, places: [(Int, Int)]) {
+  for i, (x, y) in places {
+    point_at(tab, x, y)
+    if i == 0 { tab.pointer_down() }
+  }
+}
+
+pub fn draw(tab: BrowserTab, places: [(Int, Int)]) {
+  hold(tab, places)
+  tab.pointer_up()
+}
+
+pub fn color_at(tab: BrowserTab, x: Int, y: Int) -> TestColor {
+  spot = pixel(tab, x, y)
+  tab.color_at(css("#map"), spot.x, spot.y)
+}
+
+pub fn is_sink_blue(color: TestColor) -> Bool { (color.r, color.g, color.b) == (66, 133, 224) }
+pub fn is_lift_red(color: TestColor) -> Bool { color.r > 200 and color.g < 70 and color.b < 80 }
+
+// The gauge, the height and the legs that are left.
+pub fn instruments(tab: BrowserTab) -> List<Text> { tab.texts(css("#gauge, #height, #legs")) }
+
+// Flies south to the column's line, and then east through its core and out the other side.
+pub fn cross_the_column(tab: BrowserTab) {
+  draw(tab, [(504, 914)])
+  draw(tab, [(814, 904)])
+  draw(tab, [(1394, 904)])
+}
