@@ -5,20 +5,20 @@ import ./playing {
 
 with test_tabs
 
-const untouched: List<Text> = ["−1.5 m/s", "110 m", "10 of 10"]
+const untouched: List<Text> = ["−2.4 m/s", "150 m", "10 of 10"]
 
 test "a click flies a straight leg, which costs height and leaves a blue trail" {
   tab = open_game()
   expect instruments(tab) == untouched and not is_sink_blue(color_at(tab, 504, 664))
   draw(tab, [(504, 554)])
-  expect instruments(tab) == ["−1.5 m/s", "95 m", "9 of 10"]
+  expect instruments(tab) == ["−2.4 m/s", "126 m", "9 of 10"]
   expect is_sink_blue(color_at(tab, 504, 664))
 }
 
 test "a drag from the scout flies the line that was drawn" {
   tab = open_game()
   draw(tab, [(504, 764), (504, 554), (294, 564)])
-  expect instruments(tab) == ["−1.5 m/s", "80 m", "9 of 10"]
+  expect instruments(tab) == ["−2.4 m/s", "102 m", "9 of 10"]
   expect is_sink_blue(color_at(tab, 444, 564))
 }
 
@@ -27,8 +27,8 @@ test "crossing the column gains height, and colors the trail four ticks late" {
   cross_the_column(tab)
 
   // The scout is out of the lift, but the gauge doesn't know that yet.
-  expect instruments(tab) == ["+1.7 m/s", "182 m", "7 of 10"]
-  expect is_sink_blue(color_at(tab, 924, 904)) and not is_sink_blue(color_at(tab, 944, 904))
+  expect instruments(tab) == ["+1.5 m/s", "168 m", "7 of 10"]
+  expect is_sink_blue(color_at(tab, 944, 904)) and not is_sink_blue(color_at(tab, 964, 904))
   expect is_lift_red(color_at(tab, 1244, 904)) and not is_lift_red(color_at(tab, 1064, 904))
 }
 
@@ -36,10 +36,10 @@ test "the instruments follow the flight as it's played, and a new leg cuts it sh
   tab = open_game(has_motion: true)
   draw(tab, [(504, 154)])
   wait(1s)
-  expect instruments(tab)[1] is "86 m" | "88 m" | "89 m"
+  expect instruments(tab)[1] is "112 m" | "114 m" | "116 m"
   draw(tab, [(294, 164)])
   wait(2s)
-  expect instruments(tab) == ["−1.5 m/s", "50 m", "8 of 10"]
+  expect instruments(tab) == ["−2.4 m/s", "54 m", "8 of 10"]
 }
 
 test "Escape, or a click on the scout itself, flies nothing" {
@@ -64,5 +64,5 @@ test "a touch that's canceled flies nothing, and a second finger can't steal the
   tab.finger_up(finger: 2)
   expect instruments(tab) == untouched
   tab.finger_up()
-  expect instruments(tab) == ["−1.5 m/s", "95 m", "9 of 10"]
+  expect instruments(tab) == ["−2.4 m/s", "126 m", "9 of 10"]
 }

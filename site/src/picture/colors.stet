@@ -7,11 +7,11 @@ data Stop { climb: Int, color: Color }
 // Sinking is blue, holding level is white, and climbing runs through yellow to crimson.
 const stops = [
   Stop { climb: -480, color: Color { red: 38, green: 74, blue: 170 } },
-  Stop { climb: -150, color: Color { red: 66, green: 133, blue: 224 } },
+  Stop { climb: -240, color: Color { red: 66, green: 133, blue: 224 } },
   Stop { climb: 0, color: Color { red: 240, green: 244, blue: 240 } },
-  Stop { climb: 200, color: Color { red: 255, green: 214, blue: 74 } },
-  Stop { climb: 450, color: Color { red: 255, green: 128, blue: 32 } },
-  Stop { climb: 650, color: Color { red: 222, green: 24, blue: 64 } },
+  Stop { climb: 160, color: Color { red: 255, green: 214, blue: 74 } },
+  Stop { climb: 380, color: Color { red: 255, green: 128, blue: 32 } },
+  Stop { climb: 560, color: Color { red: 222, green: 24, blue: 64 } },
 ]
 
 pub fn color_of(climb: Int) -> Color {
@@ -29,5 +29,5 @@ pub fn color_of(climb: Int) -> Color {
 
 pub fn Color.css(self) -> Text { "rgb({@red} {@green} {@blue})" }
 
-expect color_of(100).css() == "rgb(247 229 157)"
-expect color_of(-999) == color_of(-480) and color_of(999) == color_of(650)
+expect color_of(80).css() == "rgb(247 229 157)"
+expect color_of(-999) == color_of(-480) and color_of(999) == color_of(560)

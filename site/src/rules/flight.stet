@@ -3,15 +3,16 @@
 import ./air { Air, Height }
 import ./point { Point, meter }
 
+pub const release_height = 150 * meter
 pub const longest_lag = 8
 
 // How many ticks late the gauge is.
 pub type Lag = Int where 1 <= it <= longest_lag
 
 // The sink is the height that a glider loses in a tick of still air.
-pub table Glider | sink: Int | release_height: Height {
-  scout          | 150       | 110 * meter
-  mail           | 480       | 150 * meter
+pub table Glider | sink: Int {
+  scout          | 240
+  mail           | 480
 }
 
 // What's logged at the end of each tick. The gauge gives the height gained in a tick.
@@ -23,7 +24,7 @@ pub type Flight {
   pub readonly glider: Glider,
   pub readonly fixes: List<Fix>,
 }
-  claim @fixes.size > 0 and @fixes[0].height == @glider.release_height
+  claim @fixes.size > 0 and @fixes[0].height == release_height
   // Height follows the air along the path, at once, until the glider meets the ground.
   claim every tick in 1..@fixes.size {
     before = @fixes[tick - 1].height
@@ -41,7 +42,7 @@ pub type Flight {
   }
 
 pub fn Flight.new(air: Air, lag: Lag, glider: Glider, from: Point) -> Flight {
-  release = Fix { place: from, height: glider.release_height, gauge: -glider.sink }
+  release = Fix { place: from, height: release_height, gauge: -glider.sink }
   Flight { air, lag, glider, fixes: [release] }
 }
 

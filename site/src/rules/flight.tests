@@ -11,14 +11,14 @@ fn fly_east(glider: Glider, lag: Lag, from: Int, ticks: Size) -> Flight {
 }
 
 test "a leg through still air costs height" {
-  expect fly_east(:scout, 3, 100, 10).latest().height == 95 * meter
+  expect fly_east(:scout, 3, 100, 10).latest().height == 126 * meter
   expect fly_east(:mail, 3, 100, 10).latest().height == 102 * meter
 }
 
 test "height answers to lift at once, and the gauge three ticks later" {
   fixes = fly_east(:scout, 3, 880, 6).fixes
-  expect fixes.map(fix => fix.height) == [11000, 10850, 10988, 11350, 11872, 12490, 13140]
-  expect fixes.map(fix => fix.gauge) == [-150, -150, -150, -150, -150, 138, 362]
+  expect fixes.map(fix => fix.height) == [15000, 14760, 14808, 15080, 15512, 16040, 16600]
+  expect fixes.map(fix => fix.gauge) == [-240, -240, -240, -240, -240, 48, 272]
 }
 
 test "the gauge peaks past the center by the lag" (lag: Lag) {

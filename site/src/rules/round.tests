@@ -11,7 +11,7 @@ const loitering = [200, 0, 200, 0].map(south => start.moved(0, south * meter))
 test "a leg uses up a leg and some height" {
   var round = Round(dealt)
   expect round.fly_leg([start.moved(0, 200 * meter)])
-  expect round.legs_left == 9 and round.scout().height == 95 * meter
+  expect round.legs_left == 9 and round.scout().height == 126 * meter
 }
 
 test "a slip of the hand costs nothing" {
@@ -27,7 +27,7 @@ test "a scout that has landed is winched up where it lies, for an extra leg" {
   expect landed.height == 0 and round.legs_left == 7
 
   expect round.fly_leg([landed.place.moved(-100 * meter, 0)])
-  expect round.legs_left == 5 and round.scout().height == 10250
+  expect round.legs_left == 5 and round.scout().height == 138 * meter
   expect round.scout_trails()[1].fixes[0].place == landed.place
 }
 

@@ -6,7 +6,7 @@ import ../state/game
 import ./words { climb_text }
 
 // The dial runs from this sink to this climb, in centimeters a tick.
-const dial_range = 700
+const dial_range = 600
 const degrees_each_way = 120.0
 const band_step = 50
 
