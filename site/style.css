@@ -74,3 +74,13 @@ aside > section {
   border-radius: 14px;
   background: var(--card);
 }
+
+aside .stack { --gap: 8px }
+
+h2 { margin: 0; font-size: 1rem }
+
+.heading { display: flex; align-items: center; justify-content: space-between; gap: 8px }
+
+.heading output { font-size: 1.1rem; font-weight: 650; font-variant-numeric: tabular-nums }
+
+.hint { margin: 0; color: var(--muted-foreground); font-size: 0.87rem; line-height: 1.4 }

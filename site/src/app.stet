@@ -2,6 +2,7 @@
 import icons { Icon }
 import ./state/hand
 import ./views/instruments { Instruments }
+import ./views/log { FlightLog, LagSlider }
 import ./views/map { LandMap }
 
 view Page() {
@@ -11,7 +12,11 @@ view Page() {
     </header>
     <main>
       <div class="stage"><LandMap/></div>
-      <aside><Instruments/></aside>
+      <FlightLog/>
+      <aside>
+        <Instruments/>
+        <LagSlider/>
+      </aside>
     </main>
   </div>
 }

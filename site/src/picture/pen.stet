@@ -8,6 +8,11 @@ pub type Pen = CanvasRenderingContext2D
 pub const ink = "#16263a"
 pub const font = "600 12px system-ui, sans-serif"
 
+pub fn size_of(canvas: HTMLCanvasElement) -> Spot {
+  box = canvas.get_bounding_client_rect()
+  Spot { x: box.width, y: box.height }
+}
+
 // Wipes the canvas, and returns a pen that draws in CSS pixels and is sharp on a dense screen.
 pub fn fresh_pen(canvas: HTMLCanvasElement, size: Spot) -> Pen? {
   density = window.device_pixel_ratio

@@ -3,17 +3,18 @@ import browser
 import ../picture/aircraft { aircraft_on }
 import ../picture/camera { Camera, Pose, Spot }
 import ../picture/ground { paint_ground }
-import ../picture/pen { fresh_pen }
+import ../picture/pen { fresh_pen, size_of }
 import ../picture/scene { Scene, draw_scene }
 import ../rules/point { Point }
 import ../state/game
+import ../state/guesses
 import ../state/hand
 import ../state/playback
 
 live scene = Scene {
   briefing: game.briefing,
   trails: game.scout_trails,
-  shift: 0,
+  shift: guesses.shift,
   aircraft: aircraft_on(:scout, game.current_trail.fixes, playback.share_of_tick),
   scout_place: game.round.scout().place,
   intended_leg: hand.intended_leg,
@@ -26,11 +27,6 @@ pub view LandMap() {
   // Only the pointer that began a gesture may go on with it.
   var holder: Int? = none
   live camera = Camera(@size, Pose {})
-
-  fn measure(canvas: HTMLCanvasElement) {
-    box = canvas.get_bounding_client_rect()
-    @size = Spot { x: box.width, y: box.height }
-  }
 
   fn place_under(event: PointerEvent) -> Point { @camera.place_at(Spot { x: event.x, y: event.y }) }
 
@@ -62,7 +58,7 @@ pub view LandMap() {
     id="map"
     role="img"
     aria-label="Map"
-    on.mount={ResizeObserver(_ => measure(element)).observe(element)}
+    on.mount={ResizeObserver(_ => @size = size_of(element)).observe(element)}
     on.pointerdown={press(event)}
     on.pointermove={move(event)}
     on.pointerup={if @holder == event.id { hand.release() }}

@@ -1,0 +1,88 @@
+// The flight log as a chart: bars for the gauge, and a line for the height. The height is never
+// late, so the right shift is the one that puts the warm bars under its rises.
+import browser
+import ../rules/air { cloud_base }
+import ../rules/evidence { Shift, reading_for }
+import ../rules/flight { Fix }
+import ../rules/round { Trail }
+import ./camera { Spot }
+import ./colors { color_of }
+import ./pen { Pen, ink, line, write }
+
+const side_margin = 54.0
+const end_margin = 9.0
+
+// The bars' scale, in centimeters a tick.
+const climb_range = 600
+
+// A short log is spread over this many ticks, so that its bars aren't absurdly wide.
+const fewest_ticks = 120
+
+const faint = "rgb(163 182 204 / 0.18)"
+const muted = "#a3b6cc"
+
+pub data Chart { trails: List<Trail>, shift: Shift }
+
+// Where ticks, heights and climbs fall on the canvas.
+pub type Axes { size: Spot, ticks: Int }
+
+pub fn Axes.new(size: Spot, trails: [Trail]) -> Axes {
+  Axes { size, ticks: max(trails.sum(trail => trail.fixes.size), fewest_ticks) }
+}
+
+fn Axes.tick_width(self) -> F64 { (@size.x - 2.0 * side_margin) / F64(@ticks) }
+
+pub fn Axes.x_of(self, tick: Int) -> F64 { side_margin + F64(tick) * @tick_width() }
+
+pub fn Axes.y_of_height(self, height: Int) -> F64 {
+  @size.y - end_margin - (@size.y - 2.0 * end_margin) * F64(height) / F64(cloud_base)
+}
+
+pub fn Axes.y_of_climb(self, climb: Int) -> F64 {
+  @y_of_height(cloud_base / 2 + climb * cloud_base / (2 * climb_range))
+}
+
+pub fn draw_chart(pen: Pen, size: Spot, chart: Chart) {
+  axes = Axes(size, chart.trails)
+  draw_scales(pen, axes)
+  var start = 0
+  for trail in chart.trails {
+    draw_bars(pen, axes, start, trail.fixes, chart.shift)
+    draw_heights(pen, axes, start, trail.fixes)
+    start += trail.fixes.size
+  }
+}
+
+fn draw_scales(pen: Pen, axes: Axes) {
+  (left, right) = (axes.x_of(0), axes.x_of(axes.ticks))
+  for (step, height, climb) in [(0, "0 m", "−6 m/s"), (1, "100 m", "0"), (2, "200 m", "+6 m/s")] {
+    y = axes.y_of_height(step * cloud_base / 2)
+    line(pen, [Spot { x: left, y }, Spot { x: right, y }], faint, 1.0)
+    write(pen, Spot { x: left - 8.0, y }, height, "#fff", align: :right)
+    write(pen, Spot { x: right + 6.0, y }, climb, muted, align: :left)
+  }
+}
+
+// A tick's bar spans the stretch of the height line that the tick flew.
+fn draw_bars(pen: Pen, axes: Axes, start: Int, fixes: [Fix], shift: Shift) {
+  level = axes.y_of_climb(0)
+  width = axes.tick_width() - (if axes.tick_width() > 4.0 { 1.0 } else { 0.0 })
+  for tick in 1..fixes.size {
+    reading = reading_for(fixes, tick, shift) else break
+    pen.global_alpha = if reading < 0 { 0.5 } else { 1.0 }
+    pen.fill_style = color_of(reading).css()
+    pen.fill_rect(axes.x_of(start + tick - 1), level, width, axes.y_of_climb(reading) - level)
+  }
+
+  pen.global_alpha = 1
+}
+
+fn draw_heights(pen: Pen, axes: Axes, start: Int, fixes: [Fix]) {
+  spots = List.filled_by(fixes.size, tick => Spot {
+    x: axes.x_of(start + tick),
+    y: axes.y_of_height(fixes[tick].height),
+  })
+
+  line(pen, spots, ink, 5.0)
+  line(pen, spots, "#fff", 2.5)
+}

@@ -1,0 +1,23 @@
+import test_tabs { css }
+import ../playing { chart_color, color_at, cross_the_column, is_sink_blue, open_game }
+
+with test_tabs
+
+test "the slider moves the trail's colors back to where the lift was" {
+  tab = open_game()
+  cross_the_column(tab)
+  expect is_sink_blue(color_at(tab, 884, 904))
+  tab.type("Seconds of lag to undo", "4")
+  expect tab.texts(css("#shift")) == ["4 s"]
+  expect is_sink_blue(color_at(tab, 864, 904)) and not is_sink_blue(color_at(tab, 884, 904))
+}
+
+// The scout is lowest on tick 26, at 88 m, and climbs 3.4 m on tick 30.
+test "the slider moves the chart's bars, and leaves its height line alone" {
+  tab = open_game()
+  cross_the_column(tab)
+  expect chart_color(tab, 26.0, 0.44).g == 255 and chart_color(tab, 29.5, 0.72).a == 0
+  tab.type("Seconds of lag to undo", "4")
+  expect chart_color(tab, 26.0, 0.44).g == 255 and chart_color(tab, 29.5, 0.72).r == 255
+  expect chart_color(tab, 29.5, 0.83).a == 0
+}
