@@ -59,7 +59,10 @@ main {
   height: 100%;
   background: linear-gradient(#1d4673, #4a86b8 55%, #a9cbe0);
   touch-action: none;
+  cursor: crosshair;
 }
+
+#map.grabbable { cursor: grab }
 
 aside {
   grid-area: panel;

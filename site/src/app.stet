@@ -4,6 +4,8 @@ import ./state/hand
 import ./views/instruments { Instruments }
 import ./views/log { FlightLog, LagSlider }
 import ./views/map { LandMap }
+import ./views/sketch { SketchPanel }
+import ./views/toolbar { Toolbar }
 
 view Page() {
   <div class="page dark" on.keydown.escape={hand.cancel()}>
@@ -11,11 +13,12 @@ view Page() {
       <h1><Icon name={icons.wind}/>"Map the Rising Air"</h1>
     </header>
     <main>
-      <div class="stage"><LandMap/></div>
+      <div class="stage"><Toolbar/><LandMap/></div>
       <FlightLog/>
       <aside>
         <Instruments/>
         <LagSlider/>
+        <SketchPanel/>
       </aside>
     </main>
   </div>

@@ -34,6 +34,7 @@ pub type Camera {
 
 pub fn Spot.length(self) -> F64 { @x.hypot(@y) }
 pub fn Spot.angle(self) -> F64 { @y.atan2(@x) }
+pub fn between(from: Spot, to: Spot, share: F64) -> Spot { from + (to - from) * share }
 pub fn toward(angle: F64) -> Spot { Spot { x: angle.cos(), y: angle.sin() } }
 
 pub fn meters(length: Int) -> F64 { F64(length) / F64(meter) }
@@ -83,6 +84,11 @@ pub fn Camera.project(self, land: Spot, height: F64) -> Spot {
 
 pub fn Camera.spot_of(self, place: Point, height: Int = 0) -> Spot {
   @project(on_land(place), meters(height))
+}
+
+// The length on the land, in centimeters, that this many pixels cover.
+pub fn Camera.length_of(self, pixels: F64) -> Int {
+  (pixels / @scale * F64(meter)).to_int_clamped()
 }
 
 // The place on the ground that's under a pixel, or the nearest one on the map.

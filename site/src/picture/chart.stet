@@ -1,8 +1,8 @@
 // The flight log as a chart: bars for the gauge, and a line for the height. The height is never
 // late, so the right shift is the one that puts the warm bars under its rises.
 import browser
-import ../rules/air { cloud_base }
-import ../rules/evidence { Shift, reading_for }
+import ../rules/air { Air, cloud_base }
+import ../rules/evidence { Shift, predicted_climb, reading_for }
 import ../rules/flight { Fix }
 import ../rules/round { Trail }
 import ./camera { Spot }
@@ -21,7 +21,7 @@ const fewest_ticks = 120
 const faint = "rgb(163 182 204 / 0.18)"
 const muted = "#a3b6cc"
 
-pub data Chart { trails: List<Trail>, shift: Shift }
+pub data Chart { trails: List<Trail>, shift: Shift, sketch: Air }
 
 // Where ticks, heights and climbs fall on the canvas.
 pub type Axes { size: Spot, ticks: Int }
@@ -49,6 +49,10 @@ pub fn draw_chart(pen: Pen, size: Spot, chart: Chart) {
   for trail in chart.trails {
     draw_bars(pen, axes, start, trail.fixes, chart.shift)
     draw_heights(pen, axes, start, trail.fixes)
+    if not chart.sketch.columns.is_empty() {
+      draw_prediction(pen, axes, start, trail.fixes, chart.sketch)
+    }
+
     start += trail.fixes.size
   }
 }
@@ -85,4 +89,15 @@ fn draw_heights(pen: Pen, axes: Axes, start: Int, fixes: [Fix]) {
 
   line(pen, spots, ink, 5.0)
   line(pen, spots, "#fff", 2.5)
+}
+
+// Where the bars would end if the sketch were right.
+fn draw_prediction(pen: Pen, axes: Axes, start: Int, fixes: [Fix], sketch: Air) {
+  spots = List.filled_by(fixes.size - 1, before => Spot {
+    x: axes.x_of(start + before) + axes.tick_width() / 2.0,
+    y: axes.y_of_climb(predicted_climb(fixes, before + 1, sketch)),
+  })
+
+  line(pen, spots, ink, 4.0)
+  line(pen, spots, "#b79bff", 2.5)
 }

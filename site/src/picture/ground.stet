@@ -6,7 +6,8 @@ import random { Rng }
 import ../rules/field { Field, field_at, field_size, fields_across, fields_down }
 import ../rules/landscape { Briefing }
 import ./camera {
-  Camera, Spot, land_corners, land_depth, land_thickness, land_width, meters, on_land, toward,
+  Camera, Spot, between, land_corners, land_depth, land_thickness, land_width, meters, on_land,
+  toward,
 }
 import ./pen { Pen, disc, line, polygon }
 
@@ -142,5 +143,3 @@ fn paint_village(pen: Pen, edit rng: Rng, green: Spot) {
     }
   }
 }
-
-fn between(from: Spot, to: Spot, share: F64) -> Spot { from + (to - from) * share }

@@ -1,11 +1,13 @@
 // Everything that the map shows at one moment, and the order in which it's drawn.
 import browser
+import ../rules/air { Air }
 import ../rules/evidence { Shift }
 import ../rules/landscape { Briefing }
 import ../rules/point { Point }
 import ../rules/round { Trail }
 import ./aircraft { Aircraft, draw_aircraft }
 import ./camera { Camera, Spot }
+import ./columns { draw_sketch_axes, draw_sketch_bodies }
 import ./ground { draw_ground }
 import ./landmarks { draw_course, draw_wind }
 import ./pen { Pen }
@@ -15,6 +17,8 @@ pub data Scene {
   briefing: Briefing,
   trails: List<Trail>,
   shift: Shift,
+  sketch: Air,
+  has_handles: Bool,
   aircraft: Aircraft,
   scout_place: Point,
   intended_leg: List<Point>,
@@ -24,6 +28,7 @@ pub fn draw_scene(pen: Pen, camera: Camera, ground: HTMLCanvasElement, scene: Sc
   draw_ground(pen, camera, ground)
   for trail in scene.trails { draw_trail_shadow(pen, camera, trail.fixes) }
   draw_course(pen, camera, scene.briefing.course)
+  draw_sketch_bodies(pen, camera, scene.sketch, scene.aircraft.height)
   for trail in scene.trails { draw_trail(pen, camera, trail.fixes, scene.shift) }
 
   var labels = List<Spot>()
@@ -31,6 +36,7 @@ pub fn draw_scene(pen: Pen, camera: Camera, ground: HTMLCanvasElement, scene: Sc
     draw_peaks(pen, camera, trail.fixes, scene.shift, edit labels)
   }
 
+  draw_sketch_axes(pen, camera, scene.sketch, scene.has_handles)
   draw_intended_leg(pen, camera, scene.scout_place, scene.intended_leg)
   draw_aircraft(pen, camera, scene.aircraft)
   draw_wind(pen, camera, scene.briefing.wind)

@@ -1,46 +1,83 @@
-// What the player's hand is doing on the map. Nothing reaches the round until the hand lets go, so
-// a gesture that's interrupted leaves no mark.
+// What the player's hand is doing on the map. Nothing reaches the round or the sketch until the
+// hand lets go, so a gesture that's interrupted leaves no mark.
+import ../rules/grip { Grip, grip_at, new_grip }
 import ../rules/leg { path_along, shortest_leg }
 import ../rules/point { Point, meter }
 import ./game
+import ./guesses
 import ./playback
 
 // A line that starts this near the scout is taken to start at the scout.
 const scout_size = 45 * meter
 
-type Gesture = drawing_leg(line: List<Point>)
+pub type Tool = fly | sketch
 
+type Gesture = drawing_leg(line: List<Point>) | shaping(grip: Grip, to: Point)
+
+pub var tool = Tool.fly
 var gesture: Gesture? = none
-var pointer: Point? = none
+pub var pointer: Point? = none
 
 pub live is_holding = @gesture is not none
+pub live has_room_to_sketch = guesses.columns.size < game.briefing.level.columns
 
+// The sketch as it would be if the hand let go now.
+pub live sketch = game.round.imagine(match @gesture {
+  some(:shaping(grip, to)) => grip.dragged(guesses.columns, to)
+  else => guesses.columns
+})
+
+// The leg that would be flown if the hand let go now, or clicked where it's hovering.
 pub live intended_leg = {
-  line = match @gesture {
-    some(:drawing_leg(drawn)) => drawn
-    none => if @pointer is some(place) and not playback.is_playing { [place] } else { [] }
+  line = match (@gesture, @pointer) {
+    (some(:drawing_leg(drawn)), _) => drawn
+    (none, some(place)) if @tool == :fly and not playback.is_playing => [place]
+    else => []
   }
 
   path = path_along(game.round.scout().place, line)
   if game.round.can_scout() and path.size >= shortest_leg { path } else { [] }
 }
 
-pub fn press(place: Point) {
+pub fn choose(chosen: Tool) {
+  cancel()
+  @tool = chosen
+}
+
+// The reach is how far from a column a press can take hold of it.
+pub fn press(place: Point, reach: Int) {
   playback.skip_to_end()
-  @gesture = :drawing_leg([])
+  @gesture = match @tool {
+    :fly => :drawing_leg([])
+    :sketch => :shaping(grip_for(place, reach) else return, place)
+  }
+
   move_to(place)
+}
+
+fn grip_for(place: Point, reach: Int) -> Grip? {
+  if grip_at(guesses.columns, place, reach) is some(grip) { return grip }
+  if @has_room_to_sketch { new_grip(guesses.columns, place) } else { none }
 }
 
 pub fn move_to(place: Point) {
   @pointer = place
-  if edit @gesture is some(:drawing_leg(line)) {
-    is_on_scout = line.is_empty() and place.distance(game.round.scout().place) < scout_size
-    if not is_on_scout { line.push(place) }
+  match edit @gesture {
+    some(:drawing_leg(line)) => {
+      is_on_scout = line.is_empty() and place.distance(game.round.scout().place) < scout_size
+      if not is_on_scout { line.push(place) }
+    }
+    some(:shaping(_, to)) => to = place
+    none => {}
   }
 }
 
 pub fn release() {
-  if @gesture.take() is some(:drawing_leg(line)) { game.fly_leg(line) }
+  match @gesture.take() {
+    some(:drawing_leg(line)) => game.fly_leg(line)
+    some(:shaping(grip, to)) => guesses.set_columns(grip.dragged(guesses.columns, to))
+    none => {}
+  }
 }
 
 pub fn cancel() { @gesture = none }

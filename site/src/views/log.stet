@@ -6,8 +6,9 @@ import ../picture/pen { fresh_pen, size_of }
 import ../rules/flight { longest_lag }
 import ../state/game
 import ../state/guesses
+import ../state/hand
 
-live chart = Chart { trails: game.scout_trails, shift: guesses.shift }
+live chart = Chart { trails: game.scout_trails, shift: guesses.shift, sketch: hand.sketch }
 
 pub view FlightLog() {
   var size = Spot {}
@@ -25,6 +26,7 @@ pub view FlightLog() {
       <h2>"Flight log"</h2>
       <span class="key height">"Height, on time"</span>
       <span class="key gauge">"Gauge, late"</span>
+      <span class="key sketch">"What your sketch predicts"</span>
     </header>
     <canvas
       id="chart"

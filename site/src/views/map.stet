@@ -5,16 +5,22 @@ import ../picture/camera { Camera, Pose, Spot }
 import ../picture/ground { paint_ground }
 import ../picture/pen { fresh_pen, size_of }
 import ../picture/scene { Scene, draw_scene }
+import ../rules/grip { grip_at }
 import ../rules/point { Point }
 import ../state/game
 import ../state/guesses
 import ../state/hand
 import ../state/playback
 
+// How many pixels from a sketched column a press can take hold of it.
+const reach_in_pixels = 20.0
+
 live scene = Scene {
   briefing: game.briefing,
   trails: game.scout_trails,
   shift: guesses.shift,
+  sketch: hand.sketch,
+  has_handles: hand.tool == :sketch,
   aircraft: aircraft_on(:scout, game.current_trail.fixes, playback.share_of_tick),
   scout_place: game.round.scout().place,
   intended_leg: hand.intended_leg,
@@ -27,13 +33,17 @@ pub view LandMap() {
   // Only the pointer that began a gesture may go on with it.
   var holder: Int? = none
   live camera = Camera(@size, Pose {})
+  live reach = @camera.length_of(reach_in_pixels)
+  live is_over_column = hand.tool == :sketch
+    and hand.pointer is some(place)
+    and grip_at(hand.sketch.columns, place, @reach) is not none
 
   fn place_under(event: PointerEvent) -> Point { @camera.place_at(Spot { x: event.x, y: event.y }) }
 
   fn press(event: PointerEvent) {
     if event.button != 0 or hand.is_holding { return }
     @holder = event.id
-    hand.press(place_under(event))
+    hand.press(place_under(event), @reach)
   }
 
   fn move(event: PointerEvent) {
@@ -56,6 +66,7 @@ pub view LandMap() {
 
   <canvas
     id="map"
+    class.grabbable={@is_over_column}
     role="img"
     aria-label="Map"
     on.mount={ResizeObserver(_ => @size = size_of(element)).observe(element)}

@@ -1,0 +1,84 @@
+// Columns of air, as the player has sketched them.
+import browser
+import ../rules/air { Air, Column, cloud_base }
+import ../rules/point { in_meters, meter }
+import ./camera { Camera, Spot, between, meters, on_land, sky_height, toward }
+import ./landmarks { ring }
+import ./pen { Pen, disc, line, outline, stroke, tag, write }
+
+pub const sketch_color = "#6a35d6"
+const sketch_wash = "rgb(122 72 235 / 0.17)"
+const mark_spacing = 50 * meter
+
+// All the air that a column takes up. A stack of level circles has the same outline as a thick,
+// round-ended line, once the canvas is squashed as the circles are.
+fn fill_body(pen: Pen, camera: Camera, column: Column, radius: F64, color: Str) {
+  squash = camera.tilt.cos()
+  ends = axis(camera, column).map(end => Spot { x: end.x, y: end.y / squash })
+  pen.save()
+  pen.scale(1, squash)
+
+  // A line of no length isn't drawn at all, so an upright column's is given a little.
+  line(pen, [ends[0], ends[1] + Spot { x: 0.01 }], color, 2.0 * radius * camera.scale)
+  pen.restore()
+}
+
+fn axis(camera: Camera, column: Column) -> List<Spot> {
+  [camera.spot_of(column.foot), camera.spot_of(column.top, height: cloud_base)]
+}
+
+fn ring_at(pen: Pen, camera: Camera, column: Column, height: F64, radius: F64) {
+  ring(pen, camera, center_at(column, height), height, radius)
+}
+
+fn center_at(column: Column, height: F64) -> Spot {
+  between(on_land(column.foot), on_land(column.top), height / sky_height)
+}
+
+// The dashed ring is where the column would be met by a glider at this height.
+pub fn draw_sketch_bodies(pen: Pen, camera: Camera, sketch: Air, glider_height: F64) {
+  radius = meters(sketch.radius)
+  for column in sketch.columns {
+    fill_body(pen, camera, column, radius, sketch_wash)
+    for height in [0.0, sky_height] {
+      ring_at(pen, camera, column, height, radius)
+      stroke(pen, "rgb(106 53 214 / 0.4)", 1.2)
+    }
+
+    ring_at(pen, camera, column, glider_height, radius)
+    stroke(pen, sketch_color, 1.6, dashes: [5.0, 6.0])
+  }
+}
+
+pub fn draw_sketch_axes(pen: Pen, camera: Camera, sketch: Air, has_handles: Bool) {
+  for index, column in sketch.columns {
+    ends = axis(camera, column)
+    outline(pen, ends)
+    stroke(pen, "rgb(255 255 255 / 0.85)", 4.5)
+    stroke(pen, sketch_color, 2.5)
+    if has_handles { draw_height_marks(pen, camera, column) }
+    for end in ends {
+      disc(pen, end, if has_handles { 10.5 } else { 5.0 }, "#fff")
+      disc(pen, end, if has_handles { 8.5 } else { 3.5 }, sketch_color)
+    }
+
+    if has_handles { write(pen, ends[1], column_name(index), "#fff") }
+  }
+}
+
+pub fn column_name(index: Size) -> Text { "{Char(u8('A') + u8(index))}" }
+
+// A scale of heights beside the axis, to line up with the heights of the trail's peaks.
+fn draw_height_marks(pen: Pen, camera: Camera, column: Column) {
+  ends = axis(camera, column)
+  along = toward((ends[1] - ends[0]).angle())
+  side = Spot { x: -along.y, y: along.x } * (if along.x < 0.0 { -1.0 } else { 1.0 })
+  spacing = if (ends[1] - ends[0]).length() > 80.0 { cloud_base / 2 } else { cloud_base }
+  for height in 0..=cloud_base by mark_spacing {
+    spot = camera.spot_of(column.center_at(height), height: height)
+    line(pen, [spot - side * 6.0, spot + side * 6.0], sketch_color, 2.0)
+    if height % spacing != 0 { continue }
+    label = spot + Spot { x: side.x * 38.0, y: side.y * 23.0 }
+    tag(pen, label, "{in_meters(height)} m", backing: sketch_color)
+  }
+}

@@ -1,0 +1,51 @@
+// The sketched columns, and how well they explain the log.
+import icons { Icon }
+import ../picture/columns { column_name }
+import ../rules/evidence { agreement }
+import ../state/game
+import ../state/guesses
+import ../state/hand
+import ./words { lean_text }
+
+live fit = agreement(game.scout_trails, guesses.shift, hand.sketch)
+
+pub view SketchPanel() {
+  <section class="stack">
+    <div class="heading">
+      <h2>"Your sketch"</h2>
+      <button class="ghost small" disabled={not guesses.can_undo} on.click={guesses.undo_sketch()}>
+        <Icon name={icons.undo_2}/>"Undo"
+      </button>
+    </div>
+    <ul class="sketched" tabindex="-1">
+      for index in 0..game.briefing.level.columns { <SketchedColumn index={index}/> }
+    </ul>
+    <div class="heading">
+      <label for="fit-meter">"Fit to the log"</label>
+      <output id="fit">
+        if @fit is some(percent) { "{percent}%" } else { "No lift yet" }
+      </output>
+    </div>
+    <progress id="fit-meter" max="100" value={@fit else 0}></progress>
+  </section>
+}
+
+view SketchedColumn(index: Size) {
+  live column = hand.sketch.columns.get(index)
+
+  <li class.missing={@column is none}>
+    <b>{column_name(index)}</b>
+    if @column is some(column) {
+      <span>"Leans {lean_text(column)}"</span>
+      <button
+        class="ghost icon small"
+        aria-label="Erase column {column_name(index)}"
+        on.click={guesses.erase_column(index)}
+      >
+        <Icon name={icons.x}/>
+      </button>
+    } else {
+      <span>"Not sketched yet"</span>
+    }
+  </li>
+}

@@ -1,0 +1,72 @@
+import test_tabs { BrowserTab, TestColor, css }
+import ../playing { chart_color, color_at, cross_the_column, draw, hold, instruments, open_game }
+
+with test_tabs
+
+fn listed(tab: BrowserTab) -> List<Text> { tab.texts(css(".sketched span")) }
+
+fn is_violet(color: TestColor) -> Bool { (color.r, color.g, color.b) == (106, 53, 214) }
+
+fn sketching() -> BrowserTab {
+  tab = open_game()
+  tab.click("Sketch")
+  draw(tab, [(1000, 500), (1200, 500)])
+  tab
+}
+
+test "a drag sketches a column from foot to top, and flies nothing" {
+  tab = sketching()
+  expect listed(tab) == ["Leans 45° east"] and instruments(tab)[2] == "10 of 10"
+  expect is_violet(color_at(tab, 1075, 500))
+}
+
+test "a column's ends and line can be dragged, and each drag undone" {
+  tab = sketching()
+  draw(tab, [(1200, 500), (1000, 154)])
+  expect listed(tab) == ["Leans 60° north"]
+  draw(tab, [(1000, 370), (1300, 370)])
+  expect listed(tab) == ["Leans 60° north"] and is_violet(color_at(tab, 1300, 370))
+  tab.click("Undo")
+  tab.click("Undo")
+  expect listed(tab) == ["Leans 45° east"]
+}
+
+test "there's room for only as many columns as the landscape has" {
+  tab = sketching()
+  draw(tab, [(300, 300), (300, 600)])
+  expect listed(tab) == ["Leans 45° east"]
+  tab.click("Erase column A")
+  expect listed(tab) == ["Not sketched yet"]
+  draw(tab, [(300, 300), (300, 500)])
+  expect listed(tab) == ["Leans 45° south"]
+}
+
+test "Escape puts a held column back" {
+  tab = sketching()
+  hold(tab, [(1200, 500), (800, 500)])
+  expect listed(tab) == ["Leans 45° west"]
+  tab.press("escape")
+  tab.pointer_up()
+  expect listed(tab) == ["Leans 45° east"]
+}
+
+test "the fit is complete only once both the sketch and the lag are right" {
+  tab = open_game()
+  expect tab.texts(css("#fit")) == ["No lift yet"]
+  cross_the_column(tab)
+  expect tab.texts(css("#fit")) == ["0%"]
+  tab.click("Sketch")
+  draw(tab, [(896, 909), (1235, 885)])
+  expect tab.texts(css("#fit")) == ["64%"]
+  tab.type("Seconds of lag to undo", "4")
+  expect tab.texts(css("#fit"))[0] is "99%" | "100%"
+}
+
+test "the chart shows the climb that the sketch predicts" {
+  tab = open_game()
+  cross_the_column(tab)
+  tab.click("Sketch")
+  expect chart_color(tab, 36.5, 0.964).b < 200
+  draw(tab, [(896, 909), (1235, 885)])
+  expect chart_color(tab, 36.5, 0.964).b == 255
+}

@@ -1,0 +1,16 @@
+// The choice of tool, and a line that says what to do next.
+import icons { Icon }
+import ../state/hand { Tool }
+
+pub view Toolbar() {
+  <div class="toolbar">
+    <div class="segmented" role="group" aria-label="Tool">
+      <ToolButton tool={:fly}><Icon name={icons.plane}/>"Fly"</ToolButton>
+      <ToolButton tool={:sketch}><Icon name={icons.pencil}/>"Sketch"</ToolButton>
+    </div>
+  </div>
+}
+
+view ToolButton(tool: Tool, children: view()) {
+  <button aria-pressed={hand.tool == tool} on.click={hand.choose(tool)}>children()</button>
+}
