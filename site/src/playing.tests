@@ -61,6 +61,6 @@ pub fn cross_the_column(tab: BrowserTab) {
 // The chart's color in a log of under 120 ticks, at a tick and a fraction of the way up.
 pub fn chart_color(tab: BrowserTab, tick: F64, share_up: F64) -> TestColor {
   box = tab.bounding_box(css("#chart"))
-  x = 54.0 + (box.width - 108.0) * tick / 120.0
+  x = 62.0 + (box.width - 124.0) * tick / 120.0
   tab.color_at(css("#chart"), x, box.height - 9.0 - (box.height - 18.0) * share_up)
 }

@@ -21,6 +21,7 @@ pub Spot is vector
 
 // Both are in radians. With no tilt, the camera looks straight down.
 pub data Pose { turn: F64 = 0.0, tilt: F64 = 0.0 }
+pub Pose is vector
 
 pub type Camera {
   center: Spot,

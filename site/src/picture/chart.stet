@@ -9,7 +9,7 @@ import ./camera { Spot }
 import ./colors { color_of }
 import ./pen { Pen, ink, line, write }
 
-const side_margin = 54.0
+const side_margin = 62.0
 const end_margin = 9.0
 
 // The bars' scale, in centimeters a tick.

@@ -40,8 +40,9 @@ pub fn draw_sketch_bodies(pen: Pen, camera: Camera, sketch: Air, glider_height: 
   radius = meters(sketch.radius)
   for column in sketch.columns {
     fill_body(pen, camera, column, radius, sketch_wash)
-    for height in [0.0, sky_height] {
-      ring_at(pen, camera, column, height, radius)
+    rings = if camera.tilt > 0.0 { 4 } else { 1 }
+    for i in 0..=rings {
+      ring_at(pen, camera, column, sky_height * F64(i) / F64(rings), radius)
       stroke(pen, "rgb(106 53 214 / 0.4)", 1.2)
     }
 

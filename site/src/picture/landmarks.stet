@@ -4,7 +4,7 @@ import math { tau }
 import ../rules/pilot { Course, goal_radius }
 import ../rules/proposal { Offset }
 import ./camera { Camera, Spot, meters, on_land, toward }
-import ./pen { Pen, disc, fill, ink, line, polygon, stroke, tag }
+import ./pen { Pen, disc, fill, ink, line, polygon, stroke, tag, write }
 
 // Begins a path round a level circle, whose center and radius are in meters.
 pub fn ring(pen: Pen, camera: Camera, center: Spot, height: F64, radius: F64) {
@@ -18,7 +18,7 @@ pub fn draw_course(pen: Pen, camera: Camera, course: Course) {
   ring(pen, camera, on_land(course.start), 0.0, 24.0)
   fill(pen, "rgb(255 255 255 / 0.45)")
   stroke(pen, "#fff", 2.0)
-  tag(pen, camera.spot_of(course.start) + Spot { y: 28.0 }, "Start")
+  tag(pen, camera.spot_of(course.start) + Spot { y: 34.0 }, "Start")
 
   ring(pen, camera, on_land(course.goal), 0.0, meters(goal_radius))
   fill(pen, "rgb(255 255 255 / 0.55)")
@@ -30,14 +30,17 @@ pub fn draw_course(pen: Pen, camera: Camera, course: Course) {
   tag(pen, foot + Spot { y: 28.0 }, "Goal")
 }
 
-// An arrow in the corner, which turns with the camera.
+// An arrow and a mark for north in the corner, which turn with the camera.
 pub fn draw_wind(pen: Pen, camera: Camera, wind: Offset) {
-  center = Spot { x: 44.0, y: 44.0 }
+  center = Spot { x: 46.0, y: 46.0 }
   along = toward((camera.east * F64(wind.east) + camera.south * F64(wind.south)).angle())
   across = Spot { x: -along.y, y: along.x }
   disc(pen, center, 24.0, "rgb(22 38 58 / 0.85)")
   line(pen, [center - along * 14.0, center + along * 5.0], "#fff", 3.0)
   neck = center + along * 4.0
   polygon(pen, [center + along * 17.0, neck + across * 7.0, neck - across * 7.0], "#fff")
-  tag(pen, center + Spot { y: 33.0 }, "Wind")
+  north = center - toward(camera.south.angle()) * 27.0
+  disc(pen, north, 8.0, ink)
+  write(pen, north, "N", "#ffb347")
+  tag(pen, center + Spot { y: 46.0 }, "Wind")
 }

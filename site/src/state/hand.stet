@@ -6,19 +6,21 @@ import ../rules/point { Point, meter }
 import ./game
 import ./guesses
 import ./playback
+import ./viewpoint
 
 // A line that starts this near the scout is taken to start at the scout.
 const scout_size = 45 * meter
 
-pub type Tool = fly | sketch
+pub type Tool = fly | sketch | look
 
-type Gesture = drawing_leg(line: List<Point>) | shaping(grip: Grip, to: Point)
+type Gesture = drawing_leg(line: List<Point>) | shaping(grip: Grip, to: Point) | swinging
 
 pub var tool = Tool.fly
 var gesture: Gesture? = none
 pub var pointer: Point? = none
 
 pub live is_holding = @gesture is not none
+pub live is_swinging = @gesture is some(:swinging)
 pub live has_room_to_sketch = guesses.columns.size < game.briefing.level.columns
 
 // The sketch as it would be if the hand let go now.
@@ -41,15 +43,18 @@ pub live intended_leg = {
 
 pub fn choose(chosen: Tool) {
   cancel()
+  if chosen == @tool { return }
   @tool = chosen
+  if chosen == :look { viewpoint.look_across() } else { viewpoint.look_down() }
 }
 
 // The reach is how far from a column a press can take hold of it.
 pub fn press(place: Point, reach: Int) {
-  playback.skip_to_end()
+  if @tool != :look { playback.skip_to_end() }
   @gesture = match @tool {
     :fly => :drawing_leg([])
     :sketch => :shaping(grip_for(place, reach) else return, place)
+    :look => :swinging
   }
 
   move_to(place)
@@ -68,7 +73,7 @@ pub fn move_to(place: Point) {
       if not is_on_scout { line.push(place) }
     }
     some(:shaping(_, to)) => to = place
-    none => {}
+    some(:swinging) | none => {}
   }
 }
 
@@ -76,7 +81,7 @@ pub fn release() {
   match @gesture.take() {
     some(:drawing_leg(line)) => game.fly_leg(line)
     some(:shaping(grip, to)) => guesses.set_columns(grip.dragged(guesses.columns, to))
-    none => {}
+    some(:swinging) | none => {}
   }
 }
 

@@ -1,7 +1,7 @@
 // The canvas that shows the land.
 import browser
 import ../picture/aircraft { aircraft_on }
-import ../picture/camera { Camera, Pose, Spot }
+import ../picture/camera { Camera, Spot }
 import ../picture/ground { paint_ground }
 import ../picture/pen { fresh_pen, size_of }
 import ../picture/scene { Scene, draw_scene }
@@ -11,6 +11,7 @@ import ../state/game
 import ../state/guesses
 import ../state/hand
 import ../state/playback
+import ../state/viewpoint
 
 // How many pixels from a sketched column a press can take hold of it.
 const reach_in_pixels = 20.0
@@ -32,7 +33,7 @@ pub view LandMap() {
 
   // Only the pointer that began a gesture may go on with it.
   var holder: Int? = none
-  live camera = Camera(@size, Pose {})
+  live camera = Camera(@size, viewpoint.pose)
   live reach = @camera.length_of(reach_in_pixels)
   live is_over_column = hand.tool == :sketch
     and hand.pointer is some(place)
@@ -47,7 +48,9 @@ pub view LandMap() {
   }
 
   fn move(event: PointerEvent) {
-    if not hand.is_holding or @holder == event.id { hand.move_to(place_under(event)) }
+    if hand.is_holding and @holder != event.id { return }
+    if hand.is_swinging { viewpoint.swing(event.dx, event.dy) }
+    hand.move_to(place_under(event))
   }
 
   task prepare_ground {
@@ -66,7 +69,7 @@ pub view LandMap() {
 
   <canvas
     id="map"
-    class.grabbable={@is_over_column}
+    class.grabbable={@is_over_column or hand.tool == :look}
     role="img"
     aria-label="Map"
     on.mount={ResizeObserver(_ => @size = size_of(element)).observe(element)}

@@ -7,6 +7,7 @@ pub view Toolbar() {
     <div class="segmented" role="group" aria-label="Tool">
       <ToolButton tool={:fly}><Icon name={icons.plane}/>"Fly"</ToolButton>
       <ToolButton tool={:sketch}><Icon name={icons.pencil}/>"Sketch"</ToolButton>
+      <ToolButton tool={:look}><Icon name={icons.box}/>"3D"</ToolButton>
     </div>
   </div>
 }
