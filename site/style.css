@@ -5,6 +5,8 @@
 :root {
   --radius: 8px;
   --font-size: 15px;
+  --font-title: "Iowan Old Style", Palatino, Georgia, serif;
+  --muted: #0f1b2b;
   --background: #0f1b2b;
   --card: #16263a;
   --border: #2a3f59;
@@ -33,7 +35,7 @@ h1 {
   align-items: center;
   gap: 10px;
   margin: 0 auto 0 0;
-  font: italic 600 1.5rem/1.2 "Iowan Old Style", Palatino, Georgia, serif;
+  font: italic 600 1.5rem/1.2 var(--font-title);
 }
 
 h1 svg { color: var(--primary) }

@@ -1,9 +1,12 @@
 // Map the Rising Air: a puzzle about finding thermals with a gauge that's always a little late.
 import icons { Icon }
+import ./state/game
 import ./state/hand
 import ./views/instruments { Instruments }
+import ./views/launch { LaunchPanel }
 import ./views/log { FlightLog, LagSlider }
 import ./views/map { LandMap }
+import ./views/report { Debrief, InFlight, MailDown }
 import ./views/sketch { SketchPanel }
 import ./views/toolbar { Toolbar }
 
@@ -17,8 +20,16 @@ view Page() {
       <FlightLog/>
       <aside>
         <Instruments/>
-        <LagSlider/>
-        <SketchPanel/>
+        match game.phase {
+          :scouting => {
+            <LagSlider/>
+            <SketchPanel/>
+            <LaunchPanel/>
+          }
+          :mail_in_flight => <InFlight/>
+          :mail_down => <MailDown/>
+          :over => <Debrief/>
+        }
       </aside>
     </main>
   </div>

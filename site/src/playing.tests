@@ -64,3 +64,17 @@ pub fn chart_color(tab: BrowserTab, tick: F64, share_up: F64) -> TestColor {
   x = 62.0 + (box.width - 124.0) * tick / 120.0
   tab.color_at(css("#chart"), x, box.height - 9.0 - (box.height - 18.0) * share_up)
 }
+
+pub const true_column = [(896, 909), (1235, 885)]
+
+// This is due east of the start, and too far off for the mail glider to reach.
+pub const wrong_column = [(2300, 764)]
+
+// Replaces the sketch's first column.
+pub fn sketch(tab: BrowserTab, column: [(Int, Int)]) {
+  tab.click("Sketch")
+  if tab.is_visible("Erase column A") { tab.click("Erase column A") }
+  draw(tab, column)
+}
+
+pub fn launch(tab: BrowserTab) { tab.click("Launch the mail glider") }

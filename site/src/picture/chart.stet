@@ -3,7 +3,7 @@
 import browser
 import ../rules/air { Air, cloud_base }
 import ../rules/evidence { Shift, predicted_climb, reading_for }
-import ../rules/flight { Fix }
+import ../rules/flight { Fix, Glider }
 import ../rules/round { Trail }
 import ./camera { Spot }
 import ./colors { color_of }
@@ -21,7 +21,7 @@ const fewest_ticks = 120
 const faint = "rgb(163 182 204 / 0.18)"
 const muted = "#a3b6cc"
 
-pub data Chart { trails: List<Trail>, shift: Shift, sketch: Air }
+pub data Chart { trails: List<Trail>, shift: Shift, sketch: Air, glider: Glider }
 
 // Where ticks, heights and climbs fall on the canvas.
 pub type Axes { size: Spot, ticks: Int }
@@ -49,9 +49,7 @@ pub fn draw_chart(pen: Pen, size: Spot, chart: Chart) {
   for trail in chart.trails {
     draw_bars(pen, axes, start, trail.fixes, chart.shift)
     draw_heights(pen, axes, start, trail.fixes)
-    if not chart.sketch.columns.is_empty() {
-      draw_prediction(pen, axes, start, trail.fixes, chart.sketch)
-    }
+    if not chart.sketch.columns.is_empty() { draw_prediction(pen, axes, start, trail.fixes, chart) }
 
     start += trail.fixes.size
   }
@@ -92,10 +90,10 @@ fn draw_heights(pen: Pen, axes: Axes, start: Int, fixes: [Fix]) {
 }
 
 // Where the bars would end if the sketch were right.
-fn draw_prediction(pen: Pen, axes: Axes, start: Int, fixes: [Fix], sketch: Air) {
+fn draw_prediction(pen: Pen, axes: Axes, start: Int, fixes: [Fix], chart: Chart) {
   spots = List.filled_by(fixes.size - 1, before => Spot {
     x: axes.x_of(start + before) + axes.tick_width() / 2.0,
-    y: axes.y_of_climb(predicted_climb(fixes, before + 1, sketch)),
+    y: axes.y_of_climb(predicted_climb(fixes, before + 1, chart.sketch, chart.glider)),
   })
 
   line(pen, spots, ink, 4.0)

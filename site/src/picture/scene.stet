@@ -2,16 +2,17 @@
 import browser
 import ../rules/air { Air }
 import ../rules/evidence { Shift }
+import ../rules/flight { Fix }
 import ../rules/landscape { Briefing }
 import ../rules/point { Point }
 import ../rules/round { Trail }
 import ./aircraft { Aircraft, draw_aircraft }
-import ./camera { Camera, Spot }
+import ./camera { Camera }
 import ./columns { draw_sketch_axes, draw_sketch_bodies }
 import ./ground { draw_ground }
 import ./landmarks { draw_course, draw_wind }
 import ./pen { Pen }
-import ./trails { draw_intended_leg, draw_peaks, draw_trail, draw_trail_shadow }
+import ./trails { draw_intended_leg, draw_peaks, draw_route, draw_trail, draw_trail_shadow }
 
 pub data Scene {
   briefing: Briefing,
@@ -19,6 +20,7 @@ pub data Scene {
   shift: Shift,
   sketch: Air,
   has_handles: Bool,
+  route: List<Fix>,
   aircraft: Aircraft,
   scout_place: Point,
   intended_leg: List<Point>,
@@ -29,14 +31,10 @@ pub fn draw_scene(pen: Pen, camera: Camera, ground: HTMLCanvasElement, scene: Sc
   for trail in scene.trails { draw_trail_shadow(pen, camera, trail.fixes) }
   draw_course(pen, camera, scene.briefing.course)
   draw_sketch_bodies(pen, camera, scene.sketch, scene.aircraft.height)
+  draw_route(pen, camera, scene.route)
   for trail in scene.trails { draw_trail(pen, camera, trail.fixes, scene.shift) }
-
-  var labels = List<Spot>()
-  for trail in scene.trails {
-    draw_peaks(pen, camera, trail.fixes, scene.shift, edit labels)
-  }
-
   draw_sketch_axes(pen, camera, scene.sketch, scene.has_handles)
+  if scene.aircraft.glider == :scout { draw_peaks(pen, camera, scene.trails, scene.shift) }
   draw_intended_leg(pen, camera, scene.scout_place, scene.intended_leg)
   draw_aircraft(pen, camera, scene.aircraft)
   draw_wind(pen, camera, scene.briefing.wind)

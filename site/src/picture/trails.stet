@@ -3,8 +3,10 @@ import browser
 import ../rules/evidence { Shift, peaks, reading_for }
 import ../rules/flight { Fix }
 import ../rules/point { Point, in_meters }
+import ../rules/round { Trail }
 import ./camera { Camera, Spot }
 import ./colors { color_of }
+import ./columns { sketch_color }
 import ./pen { Pen, disc, ink, line, stroke, tag }
 
 // Two height labels nearer than this many pixels would overlap.
@@ -42,16 +44,27 @@ pub fn draw_trail(pen: Pen, camera: Camera, fixes: [Fix], shift: Shift) {
 }
 
 // Marks the best of each stretch of lift with the height at which it was met.
-pub fn draw_peaks(pen: Pen, camera: Camera, fixes: [Fix], shift: Shift, edit taken: List<Spot>) {
-  for tick in peaks(fixes, shift) {
-    spot = aloft(camera, fixes[tick])
+pub fn draw_peaks(pen: Pen, camera: Camera, trails: [Trail], shift: Shift) {
+  var labels = List<Spot>()
+  for fix in trails.flat_map(trail => peaks(trail.fixes, shift).map(tick => trail.fixes[tick])) {
+    spot = aloft(camera, fix)
     disc(pen, spot, 4.5, ink)
     disc(pen, spot, 2.5, "#fff")
     label = spot - Spot { y: 17.0 }
-    if taken.any(other => overlap(label, other)) { continue }
-    taken.push(label)
-    tag(pen, label, "{in_meters(fixes[tick].height)} m", color: ink, backing: "#fff3d6")
+    if labels.any(other => overlap(label, other)) { continue }
+    labels.push(label)
+    tag(pen, label, "{in_meters(fix.height)} m", color: ink, backing: "#fff3d6")
   }
+}
+
+// The flight that the mail glider's pilot expects. Its circles would only clutter the flat map, so
+// it fades in with the tilt.
+pub fn draw_route(pen: Pen, camera: Camera, fixes: [Fix]) {
+  pen.global_alpha = camera.tilt.sin()
+  spots = fixes.map(fix => aloft(camera, fix))
+  line(pen, spots, "rgb(255 255 255 / 0.55)", 3.5)
+  line(pen, spots, sketch_color, 1.6, dashes: [4.0, 4.0])
+  pen.global_alpha = 1
 }
 
 // The leg that would be flown if the player let go now, with a dot for each tick.

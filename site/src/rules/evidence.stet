@@ -12,21 +12,21 @@ pub fn reading_for(fixes: [Fix], tick: Size, shift: Shift) -> Int? {
   fixes[tick + shift].gauge
 }
 
-// The climb that the scout would have had on a tick, if the sketch were the true air.
-pub fn predicted_climb(fixes: [Fix], tick: Size, sketch: Air) -> Int {
+// The climb that a glider would have had on a tick, if the sketch were the true air.
+pub fn predicted_climb(fixes: [Fix], tick: Size, sketch: Air, glider: Glider) -> Int {
   require 1 <= tick < fixes.size
 
-  sketch.lift_at(fixes[tick].place, fixes[tick - 1].height) - Glider.scout.sink
+  sketch.lift_at(fixes[tick].place, fixes[tick - 1].height) - glider.sink
 }
 
 // With the right shift, each reading goes back to the tick that it measured, and a true sketch
 // predicts it exactly.
 pub proof fn true_guesses_match(flight: Flight, tick: Size) {
-  require flight.glider == :scout and 1 <= tick < flight.fixes.size - flight.lag
+  require 1 <= tick < flight.fixes.size - flight.lag
 
   spec reading = reading_for(flight.fixes, tick, flight.lag)
   claim reading == flight.fixes[tick].height - flight.fixes[tick - 1].height
-  claim reading == predicted_climb(flight.fixes, tick, flight.air)
+  claim reading == predicted_climb(flight.fixes, tick, flight.air, flight.glider)
 }
 
 // How much of the lift that was felt overlaps the lift that the sketch predicts, as a percentage of
@@ -37,7 +37,7 @@ pub fn agreement(trails: [Trail], shift: Shift, sketch: Air) -> Int? {
     for tick in 1..trail.fixes.size {
       reading = reading_for(trail.fixes, tick, shift) else break
       felt = reading + Glider.scout.sink
-      predicted = predicted_climb(trail.fixes, tick, sketch) + Glider.scout.sink
+      predicted = predicted_climb(trail.fixes, tick, sketch, :scout) + Glider.scout.sink
       felt_in_all += felt
       shared += min(felt, predicted)
       either += max(felt, predicted)

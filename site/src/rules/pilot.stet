@@ -21,6 +21,9 @@ pub fn Course.is_at_goal(self, place: Point) -> Bool {
   place.squared_distance(@goal) <= goal_radius * goal_radius
 }
 
+// How far a place is from the edge of the goal.
+pub fn Course.shortfall(self, place: Point) -> Int { max(0, place.distance(@goal) - goal_radius) }
+
 // Whether the flight ends over the goal, and still in the air.
 pub fn Course.is_completed_by(self, flight: Flight) -> Bool {
   @is_at_goal(flight.latest().place) and not flight.has_landed()

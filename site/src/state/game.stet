@@ -1,24 +1,45 @@
 // The round that's being played, and as much of it as the player has been shown.
+import ../rules/air { Column }
+import ../rules/flight { Glider }
 import ../rules/landscape { deal }
 import ../rules/point { Point }
 import ../rules/round { Round, Trail }
 import ./playback
 
 const scout_ticks_a_second = 16.0
+const mail_ticks_a_second = 22.0
+
+// The round knows how a launch ends at once, but the page mustn't tell until it has been watched.
+pub type Phase = scouting | mail_in_flight | mail_down | over
 
 pub var round = Round(deal(:first, 1))
 
-pub live briefing = @round.briefing()
+// The glider whose flights are on the map, the chart and the instruments.
+pub var glider = Glider.scout
 
-pub live scout_trails = {
-  var trails = @round.scout_trails()
-  trails[trails.size - 1] = playback.so_far(trails[trails.size - 1])
-  trails
+pub live briefing = @round.briefing()
+pub live phase = phase_of(@glider, playback.is_playing, @round.outcome == :open)
+
+pub live trails = {
+  var shown = if @glider == :mail and @round.mail_trail() is some(mail) {
+    [mail]
+  } else {
+    @round.scout_trails()
+  }
+
+  shown[shown.size - 1] = playback.so_far(shown[shown.size - 1])
+  shown
 }
 
-// The trail of the glider that the instruments are in.
-pub live current_trail = @scout_trails[@scout_trails.size - 1]
+pub live current_trail = @trails[@trails.size - 1]
 pub live current_fix = @current_trail.fixes[@current_trail.fixes.size - 1]
+
+table phase_of(flying: Glider, is_playing: Bool, is_open: Bool) -> Phase {
+  :mail  | true | _     => :mail_in_flight
+  _      | _    | false => :over
+  :mail  | _    | _     => :mail_down
+  :scout | _    | _     => :scouting
+}
 
 pub fn fly_leg(line: [Point]) {
   first_tick = if @round.scout().height == 0 { 0 } else { scout_ticks() }
@@ -26,4 +47,18 @@ pub fn fly_leg(line: [Point]) {
   playback.play(first_tick, scout_ticks(), scout_ticks_a_second)
 }
 
-fn scout_ticks() -> Int { (@round.scout_trails().last()?.fixes.size else 1) - 1 }
+fn scout_ticks() -> Int { ticks_in(@round.scout_trails().last()) }
+
+fn ticks_in(trail: Trail?) -> Int { (trail?.fixes.size else 1) - 1 }
+
+// Returns false if the sketch isn't ready, or the mail is already on its way.
+pub fn launch(columns: [Column]) -> Bool {
+  if @phase != :scouting or not @round.launch(columns) { return false }
+  @glider = :mail
+  playback.play(0, ticks_in(@round.mail_trail()), mail_ticks_a_second)
+  true
+}
+
+pub fn return_to_scout() {
+  if @phase == :mail_down { @glider = :scout }
+}

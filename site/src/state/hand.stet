@@ -41,9 +41,13 @@ pub live intended_leg = {
   if game.round.can_scout() and path.size >= shortest_leg { path } else { [] }
 }
 
+// Flying and sketching wait while the mail is in the air, and end with the round.
+pub fn can_choose(chosen: Tool) -> Bool { chosen == :look or game.phase is :scouting | :mail_down }
+
 pub fn choose(chosen: Tool) {
   cancel()
-  if chosen == @tool { return }
+  if chosen == @tool or not can_choose(chosen) { return }
+  if chosen != :look { game.return_to_scout() }
   @tool = chosen
   if chosen == :look { viewpoint.look_across() } else { viewpoint.look_down() }
 }

@@ -8,7 +8,12 @@ import ../state/game
 import ../state/guesses
 import ../state/hand
 
-live chart = Chart { trails: game.scout_trails, shift: guesses.shift, sketch: hand.sketch }
+live chart = Chart {
+  trails: game.trails,
+  shift: guesses.shift,
+  sketch: hand.sketch,
+  glider: game.glider,
+}
 
 pub view FlightLog() {
   var size = Spot {}
@@ -23,7 +28,9 @@ pub view FlightLog() {
 
   <section class="log">
     <header>
-      <h2>"Flight log"</h2>
+      <h2>
+        if game.glider == :mail { "Mail glider's log" } else { "Scout's log" }
+      </h2>
       <span class="key height">"Height, on time"</span>
       <span class="key gauge">"Gauge, late"</span>
       <span class="key sketch">"What your sketch predicts"</span>

@@ -10,6 +10,7 @@ import ../rules/point { Point }
 import ../state/game
 import ../state/guesses
 import ../state/hand
+import ../state/plan
 import ../state/playback
 import ../state/viewpoint
 
@@ -18,11 +19,12 @@ const reach_in_pixels = 20.0
 
 live scene = Scene {
   briefing: game.briefing,
-  trails: game.scout_trails,
+  trails: game.trails,
   shift: guesses.shift,
   sketch: hand.sketch,
   has_handles: hand.tool == :sketch,
-  aircraft: aircraft_on(:scout, game.current_trail.fixes, playback.share_of_tick),
+  route: plan.expected_flight?.fixes else [],
+  aircraft: aircraft_on(game.glider, game.current_trail.fixes, playback.share_of_tick),
   scout_place: game.round.scout().place,
   intended_leg: hand.intended_leg,
 }

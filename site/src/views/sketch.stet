@@ -7,7 +7,7 @@ import ../state/guesses
 import ../state/hand
 import ./words { lean_text }
 
-live fit = agreement(game.scout_trails, guesses.shift, hand.sketch)
+live fit = agreement(game.trails, guesses.shift, hand.sketch)
 
 pub view SketchPanel() {
   <section class="stack">

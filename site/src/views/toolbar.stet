@@ -13,5 +13,11 @@ pub view Toolbar() {
 }
 
 view ToolButton(tool: Tool, children: view()) {
-  <button aria-pressed={hand.tool == tool} on.click={hand.choose(tool)}>children()</button>
+  <button
+    aria-pressed={hand.tool == tool}
+    disabled={not hand.can_choose(tool)}
+    on.click={hand.choose(tool)}
+  >
+    children()
+  </button>
 }

@@ -1,0 +1,34 @@
+// The button that launches the mail glider, and what its pilot expects.
+import icons { Icon }
+import ../rules/point { in_meters }
+import ../rules/round { most_launches }
+import ../state/game
+import ../state/plan
+
+pub view LaunchPanel() {
+  live course = game.briefing.course
+
+  <section class="stack">
+    <div class="heading">
+      <h2>"Mail glider"</h2>
+      <span class="hint" id="launches">
+        "Launch {game.round.launch_count() + 1} of {most_launches}"
+      </span>
+    </div>
+    <p class="hint" id="forecast">
+      if plan.expected_flight is some(flight) {
+        end = flight.latest()
+        if @course.is_completed_by(flight) {
+          "If your sketch is right, it reaches the goal with {in_meters(end.height)} m of height to spare."
+        } else {
+          "Even if your sketch is right, it lands {in_meters(@course.shortfall(end.place))} m short of the goal."
+        }
+      } else {
+        "It's heavy, and circles wherever your sketch says. Sketch every column before you launch it."
+      }
+    </p>
+    <button class="primary" disabled={plan.expected_flight is none} on.click={plan.launch()}>
+      <Icon name={icons.send}/>"Launch the mail glider"
+    </button>
+  </section>
+}

@@ -1,0 +1,64 @@
+import test_tabs { css, wait }
+import ../playing { draw, instruments, launch, open_game, sketch, true_column, wrong_column }
+
+with test_tabs
+
+test "the launch waits for a whole sketch, and says what the pilot expects of it" {
+  tab = open_game()
+  expect tab.is_disabled("Launch the mail glider")
+  sketch(tab, true_column)
+  expect tab.is_enabled("Launch the mail glider")
+  expect tab.has_text(css("#forecast"), "it reaches the goal with 24 m of height to spare")
+
+  // From 150 m, the glider is down after 32 ticks, 640 m east of the start.
+  sketch(tab, wrong_column)
+  expect tab.has_text(css("#forecast"), "it lands 748 m short of the goal")
+}
+
+test "a true sketch delivers the mail, and nothing tells until it's there" {
+  tab = open_game(has_motion: true)
+  sketch(tab, true_column)
+  launch(tab)
+  wait(2s)
+  expect tab.is_visible("The mail is on its way") and not tab.is_visible("Mail delivered")
+  expect tab.is_disabled("Fly") and tab.is_disabled("Sketch")
+  wait(6s)
+  expect tab.is_visible("Mail delivered") and instruments(tab)[..2] == ["−4.8 m/s", "24 m"]
+  expect tab.texts(css("#verdict")) == ["It reached the goal with 24 m of height to spare."]
+}
+
+test "after a miss, the scout and the sketch are as they were left" {
+  tab = open_game(has_motion: true)
+  draw(tab, [(504, 554)])
+  sketch(tab, wrong_column)
+  launch(tab)
+  tab.click("Skip to the end")
+
+  // It brushes the true column on the way, and so stays up two ticks longer than was expected.
+  expect tab.texts(css("#verdict")) == ["The mail landed 708 m short. You have 2 launches left."]
+
+  tab.click("Revise the sketch")
+  wait(1s)
+  expect instruments(tab) == ["−2.4 m/s", "126 m", "9 of 10"]
+  expect tab.texts(css("#launches")) == ["Launch 2 of 3"] and tab.is_visible("Leans 0°")
+}
+
+test "a double click uses only one launch" {
+  tab = open_game(has_motion: true)
+  sketch(tab, wrong_column)
+  tab.double_click("Launch the mail glider")
+  wait(3s)
+  expect tab.has_text(css("#verdict"), "2 launches left")
+}
+
+test "the third miss ends the round" {
+  tab = open_game()
+  sketch(tab, wrong_column)
+  for _ in 0..2 {
+    launch(tab)
+    tab.click("Revise the sketch")
+  }
+
+  launch(tab)
+  expect tab.is_visible("No mail today") and not tab.is_visible("Revise the sketch")
+}

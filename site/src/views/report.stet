@@ -1,0 +1,49 @@
+// How a launch is going, and how it ended.
+import icons { Icon }
+import ../rules/point { in_meters }
+import ../rules/round { most_launches }
+import ../state/game
+import ../state/hand
+import ../state/playback
+
+live shortfall = in_meters(game.briefing.course.shortfall(game.current_fix.place))
+
+pub view InFlight() {
+  <section class="stack report">
+    <h2>"The mail is on its way"</h2>
+    <p>"The pilot follows the violet route from your sketch, and never looks at the gauge."</p>
+    <button autofocus on.click={playback.skip_to_end()}>
+      <Icon name={icons.fast_forward}/>"Skip to the end"
+    </button>
+  </section>
+}
+
+pub view MailDown() {
+  live launches_left = most_launches - game.round.launch_count()
+
+  <section class="stack report">
+    <h2>"Down in a field"</h2>
+    <p id="verdict">
+      "The mail landed {@shortfall} m short. You have {@launches_left.with_noun("launch", "launches")} left."
+    </p>
+    <p class="hint">
+      "Look for where its trail turned pale or blue while it was circling. That's where the sketch was wrong."
+    </p>
+    <button class="primary" autofocus on.click={hand.choose(:sketch)}>
+      <Icon name={icons.pencil}/>"Revise the sketch"
+    </button>
+  </section>
+}
+
+pub view Debrief() {
+  <section class="stack report">
+    if game.round.outcome == :delivered {
+      <h2>"Mail delivered"</h2>
+      <p id="verdict">
+        "It reached the goal with {in_meters(game.current_fix.height)} m of height to spare."
+      </p>
+    } else {
+      <h2>"No mail today"</h2>
+    }
+  </section>
+}
