@@ -89,3 +89,9 @@ h2 { margin: 0; font-size: 1rem }
 .heading output { font-size: 1.1rem; font-weight: 650; font-variant-numeric: tabular-nums }
 
 .hint { margin: 0; color: var(--muted-foreground); font-size: 0.87rem; line-height: 1.4 }
+
+aside .report { --gap: 12px }
+
+.report h2 { font: italic 600 1.45rem/1.2 var(--font-title) }
+
+.report p { margin: 0 }

@@ -1,12 +1,14 @@
 // Map the Rising Air: a puzzle about finding thermals with a gauge that's always a little late.
 import icons { Icon }
+import widgets/dialog
 import ./state/game
 import ./state/hand
+import ./views/debrief { Debrief }
 import ./views/instruments { Instruments }
 import ./views/launch { LaunchPanel }
 import ./views/log { FlightLog, LagSlider }
 import ./views/map { LandMap }
-import ./views/report { Debrief, InFlight, MailDown }
+import ./views/report { InFlight, MailDown }
 import ./views/sketch { SketchPanel }
 import ./views/toolbar { Toolbar }
 
@@ -32,5 +34,6 @@ view Page() {
         }
       </aside>
     </main>
+    <dialog.ConfirmDialog/>
   </div>
 }

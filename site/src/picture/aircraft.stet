@@ -43,7 +43,7 @@ pub fn draw_aircraft(pen: Pen, camera: Camera, aircraft: Aircraft) {
 // A glider keeps about the same size on any screen, since at true scale it would be a speck.
 fn silhouette(camera: Camera, heading: F64) -> List<Spot> {
   ahead = toward(heading)
-  size = (camera.scale * 2.6).clamp(0.7, 1.1) / camera.scale
+  size = (camera.scale * 2.6).clamp(0.7, 1.1) * (1.0 + 0.5 * camera.tilt.sin()) / camera.scale
   forward = (camera.east * ahead.x + camera.south * ahead.y) * size
   right = (camera.south * ahead.x - camera.east * ahead.y) * size
   half_outline.map(((x, y)) => forward * x + right * y)

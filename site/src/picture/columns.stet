@@ -12,7 +12,7 @@ const mark_spacing = 50 * meter
 
 // All the air that a column takes up. A stack of level circles has the same outline as a thick,
 // round-ended line, once the canvas is squashed as the circles are.
-fn fill_body(pen: Pen, camera: Camera, column: Column, radius: F64, color: Str) {
+pub fn fill_body(pen: Pen, camera: Camera, column: Column, radius: F64, color: Str) {
   squash = camera.tilt.cos()
   ends = axis(camera, column).map(end => Spot { x: end.x, y: end.y / squash })
   pen.save()
@@ -23,15 +23,15 @@ fn fill_body(pen: Pen, camera: Camera, column: Column, radius: F64, color: Str) 
   pen.restore()
 }
 
-fn axis(camera: Camera, column: Column) -> List<Spot> {
+pub fn axis(camera: Camera, column: Column) -> List<Spot> {
   [camera.spot_of(column.foot), camera.spot_of(column.top, height: cloud_base)]
 }
 
-fn ring_at(pen: Pen, camera: Camera, column: Column, height: F64, radius: F64) {
+pub fn ring_at(pen: Pen, camera: Camera, column: Column, height: F64, radius: F64) {
   ring(pen, camera, center_at(column, height), height, radius)
 }
 
-fn center_at(column: Column, height: F64) -> Spot {
+pub fn center_at(column: Column, height: F64) -> Spot {
   between(on_land(column.foot), on_land(column.top), height / sky_height)
 }
 

@@ -12,6 +12,7 @@ import ./columns { draw_sketch_axes, draw_sketch_bodies }
 import ./ground { draw_ground }
 import ./landmarks { draw_course, draw_wind }
 import ./pen { Pen }
+import ./rising_air { TrueAir, draw_clouds, draw_rising_air }
 import ./trails { draw_intended_leg, draw_peaks, draw_route, draw_trail, draw_trail_shadow }
 
 pub data Scene {
@@ -21,6 +22,7 @@ pub data Scene {
   sketch: Air,
   has_handles: Bool,
   route: List<Fix>,
+  truth: TrueAir?,
   aircraft: Aircraft,
   scout_place: Point,
   intended_leg: List<Point>,
@@ -30,8 +32,14 @@ pub fn draw_scene(pen: Pen, camera: Camera, ground: HTMLCanvasElement, scene: Sc
   draw_ground(pen, camera, ground)
   for trail in scene.trails { draw_trail_shadow(pen, camera, trail.fixes) }
   draw_course(pen, camera, scene.briefing.course)
-  draw_sketch_bodies(pen, camera, scene.sketch, scene.aircraft.height)
-  draw_route(pen, camera, scene.route)
+  if scene.truth is some(truth) {
+    draw_rising_air(pen, camera, truth)
+    draw_clouds(pen, camera, truth)
+  } else {
+    draw_sketch_bodies(pen, camera, scene.sketch, scene.aircraft.height)
+    draw_route(pen, camera, scene.route)
+  }
+
   for trail in scene.trails { draw_trail(pen, camera, trail.fixes, scene.shift) }
   draw_sketch_axes(pen, camera, scene.sketch, scene.has_handles)
   if scene.aircraft.glider == :scout { draw_peaks(pen, camera, scene.trails, scene.shift) }

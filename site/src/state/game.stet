@@ -62,3 +62,8 @@ pub fn launch(columns: [Column]) -> Bool {
 pub fn return_to_scout() {
   if @phase == :mail_down { @glider = :scout }
 }
+
+pub fn give_up() {
+  playback.skip_to_end()
+  @round.give_up()
+}

@@ -11,7 +11,8 @@ import ./viewpoint
 // A line that starts this near the scout is taken to start at the scout.
 const scout_size = 45 * meter
 
-pub type Tool = fly | sketch | look
+// To look is to see the land in 3D. To survey is to see the flat map once the round is over.
+pub type Tool = fly | sketch | look | survey
 
 type Gesture = drawing_leg(line: List<Point>) | shaping(grip: Grip, to: Point) | swinging
 
@@ -41,8 +42,13 @@ pub live intended_leg = {
   if game.round.can_scout() and path.size >= shortest_leg { path } else { [] }
 }
 
-// Flying and sketching wait while the mail is in the air, and end with the round.
-pub fn can_choose(chosen: Tool) -> Bool { chosen == :look or game.phase is :scouting | :mail_down }
+pub fn can_choose(chosen: Tool) -> Bool {
+  match chosen {
+    :fly | :sketch => game.phase is :scouting | :mail_down
+    :look => true
+    :survey => game.phase == :over
+  }
+}
 
 pub fn choose(chosen: Tool) {
   cancel()
@@ -59,6 +65,7 @@ pub fn press(place: Point, reach: Int) {
     :fly => :drawing_leg([])
     :sketch => :shaping(grip_for(place, reach) else return, place)
     :look => :swinging
+    :survey => return
   }
 
   move_to(place)

@@ -1,8 +1,10 @@
 // The button that launches the mail glider, and what its pilot expects.
 import icons { Icon }
+import widgets/dialog
 import ../rules/point { in_meters }
 import ../rules/round { most_launches }
 import ../state/game
+import ../state/hand
 import ../state/plan
 
 pub view LaunchPanel() {
@@ -30,5 +32,24 @@ pub view LaunchPanel() {
     <button class="primary" disabled={plan.expected_flight is none} on.click={plan.launch()}>
       <Icon name={icons.send}/>"Launch the mail glider"
     </button>
+    <GiveUpButton/>
   </section>
+}
+
+pub view GiveUpButton() {
+  <button class="ghost small" on.click={ask_to_give_up()}>"Give up"</button>
+}
+
+action ask_to_give_up() {
+  skip if running
+
+  is_sure = await dialog.confirm(
+    "Give up on this landscape?",
+    detail: "You'll see where the columns really are, and the round will be over.",
+    accept: "Show the air",
+    decline: "Keep looking",
+  )
+  if not is_sure { return }
+  game.give_up()
+  hand.choose(:look)
 }

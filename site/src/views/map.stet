@@ -12,6 +12,7 @@ import ../state/guesses
 import ../state/hand
 import ../state/plan
 import ../state/playback
+import ../state/truth
 import ../state/viewpoint
 
 // How many pixels from a sketched column a press can take hold of it.
@@ -24,6 +25,7 @@ live scene = Scene {
   sketch: hand.sketch,
   has_handles: hand.tool == :sketch,
   route: plan.expected_flight?.fixes else [],
+  truth: truth.air,
   aircraft: aircraft_on(game.glider, game.current_trail.fixes, playback.share_of_tick),
   scout_place: game.round.scout().place,
   intended_leg: hand.intended_leg,

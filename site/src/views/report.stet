@@ -1,10 +1,11 @@
-// How a launch is going, and how it ended.
+// The mail glider on its way, and after it has fallen short.
 import icons { Icon }
 import ../rules/point { in_meters }
 import ../rules/round { most_launches }
 import ../state/game
 import ../state/hand
 import ../state/playback
+import ./launch { GiveUpButton }
 
 live shortfall = in_meters(game.briefing.course.shortfall(game.current_fix.place))
 
@@ -27,23 +28,11 @@ pub view MailDown() {
       "The mail landed {@shortfall} m short. You have {@launches_left.with_noun("launch", "launches")} left."
     </p>
     <p class="hint">
-      "Look for where its trail turned pale or blue while it was circling. That's where the sketch was wrong."
+      "In its log, look for where the bars fall short of the violet line. That's where the sketch was wrong."
     </p>
     <button class="primary" autofocus on.click={hand.choose(:sketch)}>
       <Icon name={icons.pencil}/>"Revise the sketch"
     </button>
-  </section>
-}
-
-pub view Debrief() {
-  <section class="stack report">
-    if game.round.outcome == :delivered {
-      <h2>"Mail delivered"</h2>
-      <p id="verdict">
-        "It reached the goal with {in_meters(game.current_fix.height)} m of height to spare."
-      </p>
-    } else {
-      <h2>"No mail today"</h2>
-    }
+    <GiveUpButton/>
   </section>
 }

@@ -1,0 +1,45 @@
+import test_tabs { BrowserTab, css, wait }
+import ../playing { color_at, launch, open_game, sketch, true_column, wrong_column }
+
+with test_tabs
+
+fn earned(tab: BrowserTab) -> List<Text> { tab.texts(css(".stars .earned")) }
+
+test "a true sketch earns three stars" {
+  tab = open_game()
+  sketch(tab, true_column)
+  launch(tab)
+  expect earned(tab).size == 3
+}
+
+test "a late, rough success earns one star, and is set beside the truth" {
+  tab = open_game()
+  tab.type("Seconds of lag to undo", "2")
+  sketch(tab, wrong_column)
+  launch(tab)
+
+  // This is 20 m, 30 m and 40 m from the truth at the three heights that are judged.
+  sketch(tab, [(906, 909), (1285, 885)])
+  launch(tab)
+  expect earned(tab) == ["Earned: Reach the goal"]
+  expect tab.texts(css(".findings li")) == [
+    "Column 1 leans 60° east. Your nearest leans 62° east, 30 m off.",
+    "The gauge was 4 s late. You undid 2 s.",
+  ]
+}
+
+test "giving up asks first, and then shows the column where it really stands" {
+  tab = open_game()
+  tab.click("Give up")
+  tab.click("Keep looking")
+  expect color_at(tab, 1066, 897).r < 225 and not tab.is_visible("No mail today")
+
+  tab.click("Give up")
+  tab.click("Show the air")
+  expect tab.is_visible("No mail today") and earned(tab).is_empty()
+  expect tab.is_visible("You didn't sketch it.")
+  tab.click("Map")
+  wait(200ms)
+  color = color_at(tab, 1066, 897)
+  expect (color.r, color.g, color.b) == (232, 89, 12)
+}
