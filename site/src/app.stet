@@ -6,6 +6,7 @@ import ./state/hand
 import ./views/debrief { Debrief }
 import ./views/instruments { Instruments }
 import ./views/launch { LaunchPanel }
+import ./views/levels { LevelPicker }
 import ./views/log { FlightLog, LagSlider }
 import ./views/map { LandMap }
 import ./views/report { InFlight, MailDown }
@@ -16,6 +17,7 @@ view Page() {
   <div class="page dark" on.keydown.escape={hand.cancel()}>
     <header>
       <h1><Icon name={icons.wind}/>"Map the Rising Air"</h1>
+      <LevelPicker/>
     </header>
     <main>
       <div class="stage"><Toolbar/><LandMap/></div>

@@ -9,8 +9,10 @@ import ./pilot { Course }
 import ./point { meter }
 import ./proposal { Offset, propose }
 
+pub const last_number = 9999
+
 // A level and a number always give the same landscape.
-pub type Number = Int where 1 <= it <= 9999
+pub type Number = Int where 1 <= it <= last_number
 
 // A sketch that's off by this much, all in one direction, still has to get the glider there.
 const forgiven_error = 15 * meter

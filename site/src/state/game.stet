@@ -20,6 +20,9 @@ pub var glider = Glider.scout
 pub live briefing = @round.briefing()
 pub live phase = phase_of(@glider, playback.is_playing, @round.outcome == :open)
 
+pub live is_under_way =
+  @phase != :over and (@round.legs_left < @briefing.level.legs or @round.launch_count() > 0)
+
 pub live trails = {
   var shown = if @glider == :mail and @round.mail_trail() is some(mail) {
     [mail]
@@ -39,6 +42,12 @@ table phase_of(flying: Glider, is_playing: Bool, is_open: Bool) -> Phase {
   _      | _    | false => :over
   :mail  | _    | _     => :mail_down
   :scout | _    | _     => :scouting
+}
+
+pub fn start(dealt: Round) {
+  playback.skip_to_end()
+  @round = dealt
+  @glider = :scout
 }
 
 pub fn fly_leg(line: [Point]) {

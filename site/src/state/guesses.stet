@@ -9,6 +9,12 @@ var history = undo.History<List<Column>>.new()
 
 pub live can_undo = @history.can_undo()
 
+pub fn start() {
+  @shift = 0
+  @columns = []
+  @history.clear()
+}
+
 pub fn set_shift(ticks: Int) { @shift = Shift.of(ticks) else return }
 
 pub fn set_columns(sketch: List<Column>) { @history.change(edit @columns, it => it = copy sketch) }

@@ -6,6 +6,7 @@ import ../rules/score { accurate_within, nearest_match, stars }
 import ../state/game
 import ../state/guesses
 import ../state/truth
+import ./levels { WhatNext }
 import ./words { lean_text }
 
 pub view Debrief() {
@@ -27,6 +28,7 @@ pub view Debrief() {
       <Star is_earned={@earned.is_accurate}>"with every column within {accurate_within} m"</Star>
     </ul>
     if truth.secret is some(secret) { <Findings secret={secret}/> }
+    <WhatNext/>
   </section>
 }
 

@@ -1,0 +1,53 @@
+import test_tabs { css }
+import ../playing { draw, instruments, launch, open_game, sketch, true_column }
+
+with test_tabs
+
+test "the address names the landscape, and a shared one can be solved" {
+  tab = open_game(address: "/?level=breeze&landscape=1")
+  expect instruments(tab)[2] == "16 of 16" and tab.count(css(".sketched li")) == 2
+  expect tab.has_text(css("aside"), "lag is a secret")
+  tab.click("Sketch")
+  draw(tab, [(1235, 565), (1546, 633)])
+  expect tab.is_disabled("Launch the mail glider")
+  draw(tab, [(557, 843), (826, 944)])
+  launch(tab)
+  expect tab.count(css(".stars .earned")) == 3 and tab.has_text(css(".findings"), "was 3 s late")
+}
+
+test "an address that makes no sense gives the first landscape" {
+  tab = open_game(address: "/?level=gale&landscape=-3")
+  expect tab.address() == "/?level=first&landscape=1"
+}
+
+test "a round that's under way isn't left without asking" {
+  tab = open_game()
+  draw(tab, [(504, 554)])
+  tab.click("Fair breeze")
+  tab.click("Stay")
+  expect instruments(tab)[2] == "9 of 10"
+  tab.click("New landscape")
+  tab.click("Leave it")
+  expect instruments(tab)[2] == "10 of 10" and tab.address() != "/?level=first&landscape=1"
+}
+
+test "the next level starts with nothing left over from the last" {
+  tab = open_game()
+  tab.type("Seconds of lag to undo", "4")
+  sketch(tab, true_column)
+  launch(tab)
+  tab.click("Next level")
+  expect instruments(tab) == ["−2.4 m/s", "150 m", "16 of 16"]
+  expect tab.texts(css(".sketched span")) == ["Not sketched yet", "Not sketched yet"]
+  expect tab.texts(css("#shift")) == ["0 s"] and tab.is_disabled("Undo")
+  expect tab.attribute("Fly", "aria-pressed") == "true"
+}
+
+test "leaving while the mail is in the air stops its flight" {
+  tab = open_game(has_motion: true)
+  sketch(tab, true_column)
+  launch(tab)
+  tab.click("Fickle wind")
+  tab.click("Leave it")
+  expect instruments(tab) == ["−2.4 m/s", "150 m", "20 of 20"] and tab.is_enabled("Sketch")
+}
