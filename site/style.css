@@ -6,15 +6,17 @@
   --radius: 8px;
   --font-size: 15px;
   --font-title: "Iowan Old Style", Palatino, Georgia, serif;
-  --muted: #0f1b2b;
-  --background: #0f1b2b;
-  --card: #16263a;
-  --border: #2a3f59;
-  --muted-foreground: #a3b6cc;
-  color-scheme: dark;
+  background: #0f1b2b;
 }
 
+/* The page is always dark, so that the land and the trails are the brightest things on it. */
 .page {
+  --background: #0f1b2b;
+  --card: #16263a;
+  --popover: #1b2e46;
+  --border: #2a3f59;
+  --muted-foreground: #a3b6cc;
+  background: var(--background);
   display: grid;
   grid-template-rows: auto minmax(0, 1fr);
   gap: 12px;

@@ -1,9 +1,9 @@
 // The round that's being played, and as much of it as the player has been shown.
 import ../rules/air { Column }
 import ../rules/flight { Glider }
-import ../rules/landscape { deal }
+import ../rules/journal { Journal, Move }
 import ../rules/point { Point }
-import ../rules/round { Round, Trail }
+import ../rules/round { Trail }
 import ./playback
 
 const scout_ticks_a_second = 16.0
@@ -12,16 +12,14 @@ const mail_ticks_a_second = 22.0
 // The round knows how a launch ends at once, but the page mustn't tell until it has been watched.
 pub type Phase = scouting | mail_in_flight | mail_down | over
 
-pub var round = Round(deal(:first, 1))
+pub var round = Journal {}.replay()
+pub var moves = List<Move>()
 
 // The glider whose flights are on the map, the chart and the instruments.
 pub var glider = Glider.scout
 
 pub live briefing = @round.briefing()
 pub live phase = phase_of(@glider, playback.is_playing, @round.outcome == :open)
-
-pub live is_under_way =
-  @phase != :over and (@round.legs_left < @briefing.level.legs or @round.launch_count() > 0)
 
 pub live trails = {
   var shown = if @glider == :mail and @round.mail_trail() is some(mail) {
@@ -44,15 +42,17 @@ table phase_of(flying: Glider, is_playing: Bool, is_open: Bool) -> Phase {
   :scout | _    | _     => :scouting
 }
 
-pub fn start(dealt: Round) {
+pub fn start(journal: Journal) {
   playback.skip_to_end()
-  @round = dealt
-  @glider = :scout
+  @round = journal.replay()
+  @moves = journal.moves
+  @glider = if @round.outcome != :open and @round.launch_count() > 0 { :mail } else { :scout }
 }
 
 pub fn fly_leg(line: [Point]) {
   first_tick = if @round.scout().height == 0 { 0 } else { scout_ticks() }
   if not @round.fly_leg(line) { return }
+  @moves.push(:leg(line.list()))
   playback.play(first_tick, scout_ticks(), scout_ticks_a_second)
 }
 
@@ -63,6 +63,7 @@ fn ticks_in(trail: Trail?) -> Int { (trail?.fixes.size else 1) - 1 }
 // Returns false if the sketch isn't ready, or the mail is already on its way.
 pub fn launch(columns: [Column]) -> Bool {
   if @phase != :scouting or not @round.launch(columns) { return false }
+  @moves.push(:launch(columns.list()))
   @glider = :mail
   playback.play(0, ticks_in(@round.mail_trail()), mail_ticks_a_second)
   true
@@ -75,4 +76,5 @@ pub fn return_to_scout() {
 pub fn give_up() {
   playback.skip_to_end()
   @round.give_up()
+  @moves.push(:give_up)
 }

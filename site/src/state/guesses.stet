@@ -2,6 +2,7 @@
 import extra/undo
 import ../rules/air { Column }
 import ../rules/evidence { Shift }
+import ../rules/journal { Journal }
 
 pub var shift: Shift = 0
 pub var columns = List<Column>()
@@ -9,9 +10,9 @@ var history = undo.History<List<Column>>.new()
 
 pub live can_undo = @history.can_undo()
 
-pub fn start() {
-  @shift = 0
-  @columns = []
+pub fn start(journal: Journal) {
+  @shift = journal.shift
+  @columns = journal.columns[..min(journal.columns.size, journal.level.columns)].list()
   @history.clear()
 }
 

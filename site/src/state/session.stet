@@ -1,31 +1,81 @@
-// Which landscape is being played. The page's address names it, so that it can be shared.
+// Which landscape is being played, and what's kept between visits. The page's address names the
+// landscape, so that it can be shared.
+import json { Json }
 import router
+import storage
 import widgets/dialog
-import ../rules/landscape { Number, deal, last_number }
+import ../rules/journal { Journal }
+import ../rules/landscape { Number, last_number }
 import ../rules/level { Level }
-import ../rules/round { Round }
+import ../rules/score { stars }
 import ./game
 import ./guesses
 import ./hand
 
-task open_page {
-  level = Level.from_name(router.query("level") else "")
-  number = Number.of(router.query("landscape")?.to_int() else 1)
-  begin(level else :first, number else 1)
+// The most stars that have been earned on each level, by its name.
+data Best { stars: Map<Text, Int> = Map() }
+Best is Json
+
+live best = storage.slot("best", Best {})
+live saved = storage.slot("round", Journal {})
+
+live journal = Journal {
+  level: game.briefing.level,
+  number: game.briefing.number,
+  moves: game.moves,
+  columns: guesses.columns,
+  shift: guesses.shift,
 }
 
-fn begin(level: Level, number: Number) {
-  game.start(Round(deal(level, number)))
-  guesses.start()
-  hand.choose(:fly)
-  router.replace("?level={level.name}&landscape={number}")
+var is_open = false
+
+pub fn best_stars(level: Level) -> Int { @best.value.stars.get(level.name) else 0 }
+
+task open_page {
+  last_time = @saved.value
+  if linked_landscape() is some(linked)
+      and (linked.level, linked.number) != (last_time.level, last_time.number) {
+    begin(linked)
+  } else {
+    begin(last_time)
+  }
+
+  @is_open = true
+}
+
+task save_round {
+  run while @is_open
+  restart on @journal
+
+  @saved.set(@journal)
+}
+
+task save_stars {
+  run while game.phase == :over
+
+  name = game.briefing.level.name
+  earned = stars(game.round, guesses.columns).count()
+  @best.change(it => it.stars[name] = max(earned, it.stars.get(name) else 0))
+}
+
+fn linked_landscape() -> Journal? {
+  level = try Level.from_name(try router.query("level"))
+  Journal { level, number: try Number.of(try (try router.query("landscape")).to_int()) }
+}
+
+fn begin(from: Journal) {
+  game.start(from)
+  guesses.start(from)
+  hand.choose(if game.phase == :over { :look } else { :fly })
+  router.replace("?level={from.level.name}&landscape={from.number}")
 }
 
 // Deals any landscape of this level but the present one.
 pub action deal_another(level: Level) {
   skip if running
 
-  if game.is_under_way or (game.phase == :scouting and not guesses.columns.is_empty()) {
+  has_begun = not game.moves.is_empty() or not guesses.columns.is_empty()
+  if has_begun and game.phase != :over {
     is_sure = await dialog.confirm(
       "Leave this landscape?",
       detail: "Your flights and your sketch will be lost.",
@@ -35,5 +85,6 @@ pub action deal_another(level: Level) {
     if not is_sure { return }
   }
 
-  begin(level, (game.briefing.number + Random.below(last_number - 1)) % last_number + 1)
+  number = (game.briefing.number + Random.below(last_number - 1)) % last_number + 1
+  begin(Journal { level, number })
 }

@@ -3,7 +3,7 @@ import ../playing { color_at, launch, open_game, sketch, true_column, wrong_colu
 
 with test_tabs
 
-fn earned(tab: BrowserTab) -> List<Text> { tab.texts(css(".stars .earned")) }
+fn earned(tab: BrowserTab) -> List<Text> { tab.texts(css("aside .earned")) }
 
 test "a true sketch earns three stars" {
   tab = open_game()

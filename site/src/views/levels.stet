@@ -14,6 +14,14 @@ pub view LevelPicker() {
         on.click={if level != game.briefing.level { session.deal_another(level) }}
       >
         {level.title}
+        <span
+          class="stars"
+          title="Your best: {session.best_stars(level).with_noun("star", "stars")}"
+        >
+          for star in 0..3 {
+            <span class.earned={star < session.best_stars(level)}><Icon name={icons.star}/></span>
+          }
+        </span>
       </button>
     }
   </nav>

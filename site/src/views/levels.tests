@@ -12,7 +12,7 @@ test "the address names the landscape, and a shared one can be solved" {
   expect tab.is_disabled("Launch the mail glider")
   draw(tab, [(557, 843), (826, 944)])
   launch(tab)
-  expect tab.count(css(".stars .earned")) == 3 and tab.has_text(css(".findings"), "was 3 s late")
+  expect tab.count(css("aside .earned")) == 3 and tab.has_text(css(".findings"), "was 3 s late")
 }
 
 test "an address that makes no sense gives the first landscape" {
