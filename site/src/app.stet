@@ -4,6 +4,7 @@ import widgets/dialog
 import ./state/game
 import ./state/hand
 import ./views/debrief { Debrief }
+import ./views/help { Help }
 import ./views/instruments { Instruments }
 import ./views/launch { LaunchPanel }
 import ./views/levels { LevelPicker }
@@ -13,11 +14,16 @@ import ./views/report { InFlight, MailDown }
 import ./views/sketch { SketchPanel }
 import ./views/toolbar { Toolbar }
 
+var shows_help = false
+
 view Page() {
   <div class="page dark" on.keydown.escape={hand.cancel()}>
     <header>
       <h1><Icon name={icons.wind}/>"Map the Rising Air"</h1>
       <LevelPicker/>
+      <button class="ghost" on.click={@shows_help = true}>
+        <Icon name={icons.circle_question_mark}/>"How to play"
+      </button>
     </header>
     <main>
       <div class="stage"><Toolbar/><LandMap/></div>
@@ -36,6 +42,7 @@ view Page() {
         }
       </aside>
     </main>
+    if @shows_help { <Help on.close={@shows_help = false}/> }
     <dialog.ConfirmDialog/>
   </div>
 }

@@ -1,6 +1,7 @@
-// The start, the goal and the wind.
+// The start, the goal, the bare fields and the wind.
 import browser
 import math { tau }
+import ../rules/field { Field }
 import ../rules/pilot { Course, goal_radius }
 import ../rules/proposal { Offset }
 import ./camera { Camera, Spot, meters, on_land, toward }
@@ -28,6 +29,14 @@ pub fn draw_course(pen: Pen, camera: Camera, course: Course) {
   polygon(pen, [top, top + Spot { x: 19.0, y: 6.5 }, top + Spot { y: 13.0 }], "#d7263d")
   line(pen, [foot, top], ink, 2.0)
   tag(pen, foot + Spot { y: 28.0 }, "Goal")
+}
+
+// Points out where a column might stand.
+pub fn draw_field_hints(pen: Pen, camera: Camera, bare_fields: [Field]) {
+  for field in bare_fields {
+    disc(pen, camera.spot_of(field.center()), 11.0, "#ffb347")
+    write(pen, camera.spot_of(field.center()), "?", ink)
+  }
 }
 
 // An arrow and a mark for north in the corner, which turn with the camera.

@@ -10,7 +10,7 @@ import ./aircraft { Aircraft, draw_aircraft }
 import ./camera { Camera }
 import ./columns { draw_sketch_axes, draw_sketch_bodies }
 import ./ground { draw_ground }
-import ./landmarks { draw_course, draw_wind }
+import ./landmarks { draw_course, draw_field_hints, draw_wind }
 import ./pen { Pen }
 import ./rising_air { TrueAir, draw_clouds, draw_rising_air }
 import ./trails { draw_intended_leg, draw_peaks, draw_route, draw_trail, draw_trail_shadow }
@@ -21,6 +21,7 @@ pub data Scene {
   shift: Shift,
   sketch: Air,
   has_handles: Bool,
+  has_hints: Bool,
   route: List<Fix>,
   truth: TrueAir?,
   aircraft: Aircraft,
@@ -32,6 +33,7 @@ pub fn draw_scene(pen: Pen, camera: Camera, ground: HTMLCanvasElement, scene: Sc
   draw_ground(pen, camera, ground)
   for trail in scene.trails { draw_trail_shadow(pen, camera, trail.fixes) }
   draw_course(pen, camera, scene.briefing.course)
+  if scene.has_hints { draw_field_hints(pen, camera, scene.briefing.bare_fields) }
   if scene.truth is some(truth) {
     draw_rising_air(pen, camera, truth)
     draw_clouds(pen, camera, truth)

@@ -24,6 +24,7 @@ live scene = Scene {
   shift: guesses.shift,
   sketch: hand.sketch,
   has_handles: hand.tool == :sketch,
+  has_hints: game.moves.is_empty() and hand.tool == :fly,
   route: plan.expected_flight?.fixes else [],
   truth: truth.air,
   aircraft: aircraft_on(game.glider, game.current_trail.fixes, playback.share_of_tick),

@@ -2,6 +2,7 @@
 import icons { Icon }
 import ../state/game
 import ../state/hand { Tool }
+import ./coach { Coach }
 
 pub view Toolbar() {
   <div class="toolbar">
@@ -14,6 +15,7 @@ pub view Toolbar() {
       }
       <ToolButton tool={:look}><Icon name={icons.box}/>"3D"</ToolButton>
     </div>
+    <Coach/>
   </div>
 }
 

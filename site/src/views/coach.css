@@ -1,0 +1,1 @@
+p { margin: 0; line-height: 1.35 }

@@ -1,0 +1,44 @@
+import test_tabs { BrowserTab, css }
+import ../playing { cross_the_column, draw, instruments, open_game, true_column }
+
+with test_tabs
+
+fn says(tab: BrowserTab, words: Str) -> Bool { tab.has_text(css("#coach"), words) }
+
+test "the coach leads from the first leg to the launch" {
+  tab = open_game()
+  expect says(tab, "An invisible column")
+  cross_the_column(tab)
+  expect says(tab, "Undo the lag")
+  tab.type("Seconds of lag to undo", "4")
+  expect says(tab, "Then choose Sketch")
+  tab.click("Sketch")
+  expect says(tab, "Drag from a column's foot")
+  draw(tab, true_column)
+  expect says(tab, "Then launch")
+}
+
+test "a landing, the winch and the last leg go as the coach says" {
+  tab = open_game()
+  there_and_back = [(504, 454), (504, 774)]
+  draw(tab, there_and_back)
+  expect says(tab, "No climb on the gauge yet")
+  for _ in 0..2 { draw(tab, there_and_back) }
+  expect says(tab, "winch to 150 m") and instruments(tab)[1..] == ["0 m", "7 of 10"]
+  draw(tab, [(294, 704)])
+  expect instruments(tab)[1..] == ["126 m", "5 of 10"]
+
+  for x in [194, 394, 194, 394, 194] { draw(tab, [(x, 704)]) }
+  expect says(tab, "its last leg")
+  before = instruments(tab)
+  draw(tab, [(394, 704)])
+  expect instruments(tab) == before and before[2] == "0 of 10"
+}
+
+test "the help opens and closes" {
+  tab = open_game()
+  tab.click("How to play")
+  expect tab.has_text(css("dialog"), "This is landscape 1 of First lift")
+  tab.click("Got it")
+  expect tab.count(css("dialog")) == 0
+}

@@ -1,0 +1,40 @@
+// How to play.
+import widgets/dialog
+import ../rules/flight { Glider }
+import ../rules/leg { longest_leg }
+import ../rules/round { most_launches }
+import ../state/game
+import ./words { climb_text }
+
+pub view Help(on.close) {
+  <dialog.Dialog aria-label="How to play" on.close={on.close()}>
+    <div class="help">
+      <h2>"How to play"</h2>
+      <p>
+        "Warm air rises from bare fields in columns, called thermals, that lean with the wind. Map them well enough for a heavy mail glider to reach the goal."
+      </p>
+      <ol>
+        <li>
+          <b>"Fly the scout. "</b>
+          "Each leg lasts up to {longest_leg} seconds. In still air its gauge reads {climb_text(-Glider.scout.sink)} m/s, so a leg costs height unless it finds lift. Some brown fields have no column."
+        </li>
+        <li>
+          <b>"Undo the lag. "</b>
+          "The gauge is late by the same whole number of seconds all round, so the trail's colors lie too far along it. Height is never late."
+        </li>
+        <li>
+          <b>"Sketch each column. "</b>
+          "A dot on the trail marks the best lift of a pass, with its height. The dashed ring is where you'd meet your column at the scout's present height. Lift fades just under the clouds."
+        </li>
+        <li>
+          <b>"Launch the mail. "</b>
+          "It sinks twice as fast, and trusts your sketch completely. You have {most_launches} launches."
+        </li>
+      </ol>
+      <p class="hint">
+        "This is landscape {game.briefing.number} of {game.briefing.level.title}. A test pilot who knew its columns has already reached the goal. Share the page's address, and a friend gets the same one."
+      </p>
+      <button class="primary" on.click={on.close()}>"Got it"</button>
+    </div>
+  </dialog.Dialog>
+}
