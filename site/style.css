@@ -57,17 +57,6 @@ main {
   background: var(--card);
 }
 
-#map {
-  grid-row: 2;
-  width: 100%;
-  height: 100%;
-  background: linear-gradient(#1d4673, #4a86b8 55%, #a9cbe0);
-  touch-action: none;
-  cursor: crosshair;
-}
-
-#map.grabbable { cursor: grab }
-
 aside {
   grid-area: panel;
   display: flex;

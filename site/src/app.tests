@@ -51,7 +51,7 @@ test "Escape, or a click on the scout itself, flies nothing" {
   expect instruments(tab) == untouched
 }
 
-test "a touch that's canceled flies nothing, and a second finger can't steal the leg" {
+test "a touch flies a leg, unless it's canceled or a second finger joins it" {
   tab = open_game()
   (near, far) = (pixel(tab, 504, 554), pixel(tab, 100, 100))
   tab.finger_down(css("#map"), near.x, near.y)
@@ -60,9 +60,17 @@ test "a touch that's canceled flies nothing, and a second finger can't steal the
 
   tab.finger_down(css("#map"), near.x, near.y)
   tab.finger_down(css("#map"), far.x, far.y, finger: 2)
-  tab.finger_move(css("#map"), far.x + 40.0, far.y, finger: 2)
   tab.finger_up(finger: 2)
+  tab.finger_up()
   expect instruments(tab) == untouched
+
+  tab.finger_down(css("#map"), near.x, near.y)
   tab.finger_up()
   expect instruments(tab) == ["−2.4 m/s", "126 m", "9 of 10"]
+}
+
+test "the right button flies nothing" {
+  tab = open_game()
+  tab.right_click(css("#map"))
+  expect instruments(tab) == untouched
 }

@@ -76,6 +76,18 @@ fn scaled(center: Spot, scale: F64, turn: F64, tilt: F64) -> Camera {
   }
 }
 
+// The same view, enlarged about the canvas's top left corner and then slid by some pixels.
+pub fn Camera.zoomed(self, zoom: F64, slide: Spot) -> Camera {
+  Camera {
+    center: @center * zoom + slide,
+    scale: @scale * zoom,
+    tilt: @tilt,
+    east: @east * zoom,
+    south: @south * zoom,
+    up: @up * zoom,
+  }
+}
+
 pub fn Camera.project(self, land: Spot, height: F64) -> Spot {
   @center
     + @east * (land.x - land_width / 2.0)

@@ -11,6 +11,9 @@ import ./viewpoint
 // A line that starts this near the scout is taken to start at the scout.
 const scout_size = 45 * meter
 
+// How near to a sketched column a press has to be to take hold of it.
+const reach_in_pixels = 20.0
+
 // To look is to see the land in 3D. To survey is to see the flat map once the round is over.
 pub type Tool = fly | sketch | look | survey
 
@@ -18,10 +21,16 @@ type Gesture = drawing_leg(line: List<Point>) | shaping(grip: Grip, to: Point) |
 
 pub var tool = Tool.fly
 var gesture: Gesture? = none
-pub var pointer: Point? = none
+var pointer: Point? = none
 
 pub live is_holding = @gesture is not none
 pub live is_swinging = @gesture is some(:swinging)
+live reach = viewpoint.camera.length_of(reach_in_pixels)
+
+pub live is_over_column = @tool == :sketch
+  and @pointer is some(place)
+  and grip_at(@sketch.columns, place, @reach) is not none
+
 pub live has_room_to_sketch = guesses.columns.size < game.briefing.level.columns
 
 // The sketch as it would be if the hand let go now.
@@ -58,12 +67,11 @@ pub fn choose(chosen: Tool) {
   if chosen == :look { viewpoint.look_across() } else { viewpoint.look_down() }
 }
 
-// The reach is how far from a column a press can take hold of it.
-pub fn press(place: Point, reach: Int) {
+pub fn press(place: Point) {
   if @tool != :look { playback.skip_to_end() }
   @gesture = match @tool {
     :fly => :drawing_leg([])
-    :sketch => :shaping(grip_for(place, reach) else return, place)
+    :sketch => :shaping(grip_for(place) else return, place)
     :look => :swinging
     :survey => return
   }
@@ -71,8 +79,8 @@ pub fn press(place: Point, reach: Int) {
   move_to(place)
 }
 
-fn grip_for(place: Point, reach: Int) -> Grip? {
-  if grip_at(guesses.columns, place, reach) is some(grip) { return grip }
+fn grip_for(place: Point) -> Grip? {
+  if grip_at(guesses.columns, place, @reach) is some(grip) { return grip }
   if @has_room_to_sketch { new_grip(guesses.columns, place) } else { none }
 }
 

@@ -1,6 +1,7 @@
 // What the mail glider's pilot expects, going by the sketch.
 import ./game
 import ./hand
+import ./viewpoint
 
 // The flight as it would go if the sketch were the true air. It's none until the sketch is whole.
 pub live expected_flight = if hand.sketch.columns.size == game.briefing.level.columns {
@@ -11,5 +12,7 @@ pub live expected_flight = if hand.sketch.columns.size == game.briefing.level.co
 
 pub fn launch() {
   hand.cancel()
-  if game.launch(hand.sketch.columns) { hand.choose(:look) }
+  if not game.launch(hand.sketch.columns) { return }
+  viewpoint.show_all()
+  hand.choose(:look)
 }

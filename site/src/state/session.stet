@@ -11,6 +11,7 @@ import ../rules/score { stars }
 import ./game
 import ./guesses
 import ./hand
+import ./viewpoint
 
 // The most stars that have been earned on each level, by its name.
 data Best { stars: Map<Text, Int> = Map() }
@@ -66,6 +67,7 @@ fn linked_landscape() -> Journal? {
 fn begin(from: Journal) {
   game.start(from)
   guesses.start(from)
+  viewpoint.show_all()
   hand.choose(if game.phase == :over { :look } else { :fly })
   router.replace("?level={from.level.name}&landscape={from.number}")
 }

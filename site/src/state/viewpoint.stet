@@ -1,13 +1,51 @@
 // Where the land is seen from.
 import math { tau }
-import ../picture/camera { Pose }
+import extra/gestures { Motion, Placement }
+import ../picture/camera { Camera, Pose, Spot }
+import ../rules/flight { Fix }
 import ./playback
 
 const tilted = Pose { turn: -0.2, tilt: 1.08 }
 const glide_milliseconds = 800.0
 const radians_a_pixel = 0.006
+const closest_zoom = 4.0
 
-pub var pose = Pose {}
+// The canvas's size, in pixels.
+pub var size = Spot {}
+var pose = Pose {}
+var placement = Placement {}
+
+pub live camera =
+  Camera(@size, @pose).zoomed(@placement.scale, Spot { x: @placement.x, y: @placement.y })
+
+pub live can_zoom_in = @placement.scale < closest_zoom
+pub live can_zoom_out = @placement.scale > 1.0
+
+pub fn resize(to: Spot) {
+  @size = to
+  keep_land_in_view()
+}
+
+// Pans and zooms, as a pinch, a drag or the wheel asks.
+pub fn follow(motion: Motion) {
+  @placement.follow(motion, min_scale: 1.0, max_scale: closest_zoom)
+  keep_land_in_view()
+}
+
+// Zooms by a factor, and brings a glider as near to the middle as the land's edges allow.
+pub fn zoom_on(fix: Fix, factor: F64) {
+  middle = @size / 2.0
+  slide = middle - @camera.spot_of(fix.place, height: fix.height)
+  follow(Motion { x: middle.x, y: middle.y, dx: slide.x, dy: slide.y, scale: factor })
+}
+
+pub fn show_all() { @placement = Placement {} }
+
+fn keep_land_in_view() {
+  spare = @size * (@placement.scale - 1.0)
+  @placement.x = @placement.x.clamp(-spare.x, 0.0)
+  @placement.y = @placement.y.clamp(-spare.y, 0.0)
+}
 
 pub fn look_down() { glide_to(Pose {}) }
 

@@ -1,22 +1,18 @@
 // The canvas that shows the land.
 import browser
+import extra/zoomable/buttons
 import ../picture/aircraft { aircraft_on }
-import ../picture/camera { Camera, Spot }
 import ../picture/ground { paint_ground }
 import ../picture/pen { fresh_pen, size_of }
 import ../picture/scene { Scene, draw_scene }
-import ../rules/grip { grip_at }
-import ../rules/point { Point }
 import ../state/game
 import ../state/guesses
 import ../state/hand
 import ../state/plan
 import ../state/playback
+import ../state/pointers
 import ../state/truth
 import ../state/viewpoint
-
-// How many pixels from a sketched column a press can take hold of it.
-const reach_in_pixels = 20.0
 
 live scene = Scene {
   briefing: game.briefing,
@@ -33,30 +29,7 @@ live scene = Scene {
 }
 
 pub view LandMap() {
-  var size = Spot {}
   var ground: HTMLCanvasElement? = none
-
-  // Only the pointer that began a gesture may go on with it.
-  var holder: Int? = none
-  live camera = Camera(@size, viewpoint.pose)
-  live reach = @camera.length_of(reach_in_pixels)
-  live is_over_column = hand.tool == :sketch
-    and hand.pointer is some(place)
-    and grip_at(hand.sketch.columns, place, @reach) is not none
-
-  fn place_under(event: PointerEvent) -> Point { @camera.place_at(Spot { x: event.x, y: event.y }) }
-
-  fn press(event: PointerEvent) {
-    if event.button != 0 or hand.is_holding { return }
-    @holder = event.id
-    hand.press(place_under(event), @reach)
-  }
-
-  fn move(event: PointerEvent) {
-    if hand.is_holding and @holder != event.id { return }
-    if hand.is_swinging { viewpoint.swing(event.dx, event.dy) }
-    hand.move_to(place_under(event))
-  }
 
   task prepare_ground {
     restart on game.briefing
@@ -65,23 +38,32 @@ pub view LandMap() {
   }
 
   task paint {
-    restart on @scene, @camera, @ground
+    restart on @scene, @ground, viewpoint.camera, viewpoint.size
 
     await next_draw()
-    pen = fresh_pen(document.element("canvas#map"), @size) else return
-    draw_scene(pen, @camera, @ground else return, @scene)
+    pen = fresh_pen(document.element("canvas#map"), viewpoint.size) else return
+    draw_scene(pen, viewpoint.camera, @ground else return, @scene)
   }
 
-  <canvas
-    id="map"
-    class.grabbable={@is_over_column or hand.tool == :look}
-    role="img"
-    aria-label="Map"
-    on.mount={ResizeObserver(_ => @size = size_of(element)).observe(element)}
-    on.pointerdown={press(event)}
-    on.pointermove={move(event)}
-    on.pointerup={if @holder == event.id { hand.release() }}
-    on.pointercancel={if @holder == event.id { hand.cancel() }}
-    on.pointerleave={hand.leave()}
-  ></canvas>
+  <div class="window">
+    <canvas
+      id="map"
+      class.grabbable={hand.is_over_column or hand.tool == :look}
+      role="img"
+      aria-label="Map"
+      on.mount={ResizeObserver(_ => viewpoint.resize(size_of(element))).observe(element)}
+      on.pointerdown={pointers.press(event)}
+      on.pointermove={pointers.move(event)}
+      on.pointerup={pointers.lift(event)}
+      on.pointercancel={pointers.cancel(event)}
+      on.pointerleave={hand.leave()}
+      on.wheel={pointers.wheel(event)}
+      on.contextmenu={event.prevent_default()}
+    ></canvas>
+    <buttons.Buttons
+      can_zoom_in={viewpoint.can_zoom_in}
+      can_zoom_out={viewpoint.can_zoom_out}
+      on.zoom={viewpoint.zoom_on(game.current_fix, value)}
+    />
+  </div>
 }

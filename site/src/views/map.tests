@@ -1,5 +1,5 @@
-import test_tabs { wait }
-import ../playing { color_at, draw, instruments, is_sink_blue, open_game }
+import test_tabs { css, wait }
+import ../playing { color_at, draw, instruments, is_sink_blue, open_game, pixel }
 
 with test_tabs
 
@@ -17,4 +17,29 @@ test "a drag in 3D turns the land and flies nothing, and Fly brings the map back
   tab.click("Fly")
   wait(2s)
   expect color_at(tab, 2380, 20).a == 255 and is_sink_blue(color_at(tab, 504, 664))
+}
+
+test "zoomed in twice over, the same pixels make half the leg" {
+  tab = open_game()
+  draw(tab, [(814, 764)])
+  expect instruments(tab)[1] == "114 m"
+  tab.click("Zoom in")
+
+  // The scout is now in the middle, where (1200, 700) was, so this is 210 m to its north.
+  draw(tab, [(1200, 280)])
+  expect instruments(tab)[1] == "90 m"
+  tab.click("Zoom out")
+  expect is_sink_blue(color_at(tab, 804, 684))
+}
+
+test "a pinch zooms in, and flies nothing" {
+  tab = open_game()
+  middle = pixel(tab, 1200, 700)
+  expect tab.is_disabled("Zoom out")
+  tab.finger_down(css("#map"), middle.x - 40.0, middle.y)
+  tab.finger_down(css("#map"), middle.x + 40.0, middle.y, finger: 2)
+  tab.finger_move(css("#map"), middle.x + 140.0, middle.y, finger: 2)
+  tab.finger_up()
+  tab.finger_up(finger: 2)
+  expect tab.is_enabled("Zoom out") and instruments(tab)[2] == "10 of 10"
 }

@@ -1,0 +1,49 @@
+// Sorts the mouse and the fingers on the map into the hand's gestures and the camera's moves. One
+// finger, or the main button, is the hand. Two fingers, or any other button, move the map.
+import extra/gestures
+import ../picture/camera { Spot }
+import ../rules/point { Point }
+import ./hand
+import ./viewpoint
+
+var pointers = gestures.Pointers.new()
+var is_moving_map = false
+
+fn place_under(event: PointerEvent) -> Point {
+  viewpoint.camera.place_at(Spot { x: event.x, y: event.y })
+}
+
+pub fn press(event: PointerEvent) {
+  hand.cancel()
+  @pointers.press(event)
+  @is_moving_map = @pointers.count() > 1 or event.button != 0
+  if not @is_moving_map { hand.press(place_under(event)) }
+}
+
+pub fn move(event: PointerEvent) {
+  motion = @pointers.move(event)
+  if @is_moving_map {
+    viewpoint.follow(motion else return)
+  } else if hand.is_swinging {
+    if motion is some(drag) { viewpoint.swing(drag.dx, drag.dy) }
+  } else {
+    hand.move_to(place_under(event))
+  }
+}
+
+pub fn lift(event: PointerEvent) {
+  @pointers.lift(event)
+  hand.release()
+  if @pointers.count() == 0 { @is_moving_map = false }
+}
+
+pub fn cancel(event: PointerEvent) {
+  @pointers.cancel(event)
+  hand.cancel()
+  if @pointers.count() == 0 { @is_moving_map = false }
+}
+
+pub fn wheel(event: PointerEvent) {
+  event.prevent_default()
+  if not hand.is_holding { viewpoint.follow(gestures.wheel(event, always_zooms: true)) }
+}

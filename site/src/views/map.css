@@ -1,0 +1,12 @@
+.window { position: relative }
+
+canvas {
+  position: absolute;
+  width: 100%;
+  height: 100%;
+  background: linear-gradient(#1d4673, #4a86b8 55%, #a9cbe0);
+  touch-action: none;
+  cursor: crosshair;
+}
+
+.grabbable { cursor: grab }
