@@ -1,8 +1,8 @@
 // Map the Rising Air: a puzzle about finding thermals with a gauge that's always a little late.
 import icons { Icon }
 import widgets/dialog
+import ./state/commands
 import ./state/game
-import ./state/hand
 import ./views/debrief { Debrief }
 import ./views/help { Help }
 import ./views/instruments { Instruments }
@@ -14,14 +14,12 @@ import ./views/report { InFlight, MailDown }
 import ./views/sketch { SketchPanel }
 import ./views/toolbar { Toolbar }
 
-var shows_help = false
-
 view Page() {
-  <div class="page dark" on.keydown.escape={hand.cancel()}>
+  <div class="page dark" on.keydown={commands.press_key(event)}>
     <header>
       <h1><Icon name={icons.wind}/>"Map the Rising Air"</h1>
       <LevelPicker/>
-      <button class="ghost" on.click={@shows_help = true}>
+      <button class="ghost" on.click={commands.run(:help)}>
         <Icon name={icons.circle_question_mark}/>"How to play"
       </button>
     </header>
@@ -42,7 +40,7 @@ view Page() {
         }
       </aside>
     </main>
-    if @shows_help { <Help on.close={@shows_help = false}/> }
+    if commands.shows_help { <Help on.close={commands.close_help()}/> }
     <dialog.ConfirmDialog/>
   </div>
 }

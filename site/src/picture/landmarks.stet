@@ -1,4 +1,4 @@
-// The start, the goal, the bare fields and the wind.
+// The start, the goal, the bare fields, the wind and the keyboard's crosshair.
 import browser
 import math { tau }
 import ../rules/field { Field }
@@ -52,4 +52,13 @@ pub fn draw_wind(pen: Pen, camera: Camera, wind: Offset) {
   disc(pen, north, 8.0, ink)
   write(pen, north, "N", "#ffb347")
   tag(pen, center + Spot { y: 46.0 }, "Wind")
+}
+
+pub fn draw_crosshair(pen: Pen, center: Spot) {
+  for (color, width) in [("#fff", 4.5), (ink, 2.0)] {
+    for quarter in 0..4 {
+      arm = toward(F64(quarter) * tau / 4.0)
+      line(pen, [center + arm * 5.0, center + arm * 14.0], color, width)
+    }
+  }
 }

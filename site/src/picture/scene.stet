@@ -10,7 +10,7 @@ import ./aircraft { Aircraft, draw_aircraft }
 import ./camera { Camera }
 import ./columns { draw_sketch_axes, draw_sketch_bodies }
 import ./ground { draw_ground }
-import ./landmarks { draw_course, draw_field_hints, draw_wind }
+import ./landmarks { draw_course, draw_crosshair, draw_field_hints, draw_wind }
 import ./pen { Pen }
 import ./rising_air { TrueAir, draw_clouds, draw_rising_air }
 import ./trails { draw_intended_leg, draw_peaks, draw_route, draw_trail, draw_trail_shadow }
@@ -27,6 +27,7 @@ pub data Scene {
   aircraft: Aircraft,
   scout_place: Point,
   intended_leg: List<Point>,
+  crosshair: Point?,
 }
 
 pub fn draw_scene(pen: Pen, camera: Camera, ground: HTMLCanvasElement, scene: Scene) {
@@ -47,5 +48,6 @@ pub fn draw_scene(pen: Pen, camera: Camera, ground: HTMLCanvasElement, scene: Sc
   if scene.aircraft.glider == :scout { draw_peaks(pen, camera, scene.trails, scene.shift) }
   draw_intended_leg(pen, camera, scene.scout_place, scene.intended_leg)
   draw_aircraft(pen, camera, scene.aircraft)
+  if scene.crosshair is some(place) { draw_crosshair(pen, camera.spot_of(place)) }
   draw_wind(pen, camera, scene.briefing.wind)
 }

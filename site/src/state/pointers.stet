@@ -3,6 +3,7 @@
 import extra/gestures
 import ../picture/camera { Spot }
 import ../rules/point { Point }
+import ./cursor
 import ./hand
 import ./viewpoint
 
@@ -15,6 +16,7 @@ fn place_under(event: PointerEvent) -> Point {
 
 pub fn press(event: PointerEvent) {
   hand.cancel()
+  cursor.hide()
   @pointers.press(event)
   @is_moving_map = @pointers.count() > 1 or event.button != 0
   if not @is_moving_map { hand.press(place_under(event)) }

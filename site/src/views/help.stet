@@ -1,8 +1,10 @@
 // How to play.
 import widgets/dialog
+import widgets/shortcuts
 import ../rules/flight { Glider }
 import ../rules/leg { longest_leg }
 import ../rules/round { most_launches }
+import ../state/commands
 import ../state/game
 import ./words { climb_text }
 
@@ -31,10 +33,17 @@ pub view Help(on.close) {
           "It sinks twice as fast, and trusts your sketch completely. You have {most_launches} launches."
         </li>
       </ol>
+      <details>
+        <summary>"Keys and zooming"</summary>
+        <p class="hint">
+          "Scroll or pinch to zoom, and drag with the right button or two fingers to pan. On the map, the arrow keys move a crosshair, more finely with Shift. Enter clicks, Space holds and lets go, and Escape drops what's held."
+        </p>
+        <shortcuts.Sheet commands={commands.all}/>
+      </details>
       <p class="hint">
         "This is landscape {game.briefing.number} of {game.briefing.level.title}. A test pilot who knew its columns has already reached the goal. Share the page's address, and a friend gets the same one."
       </p>
-      <button class="primary" on.click={on.close()}>"Got it"</button>
+      <button class="primary" autofocus on.click={on.close()}>"Got it"</button>
     </div>
   </dialog.Dialog>
 }

@@ -10,3 +10,5 @@ canvas {
 }
 
 .grabbable { cursor: grab }
+
+canvas:focus-visible { outline-offset: -3px }

@@ -5,6 +5,7 @@ import ../picture/aircraft { aircraft_on }
 import ../picture/ground { paint_ground }
 import ../picture/pen { fresh_pen, size_of }
 import ../picture/scene { Scene, draw_scene }
+import ../state/cursor
 import ../state/game
 import ../state/guesses
 import ../state/hand
@@ -26,6 +27,7 @@ live scene = Scene {
   aircraft: aircraft_on(game.glider, game.current_trail.fixes, playback.share_of_tick),
   scout_place: game.round.scout().place,
   intended_leg: hand.intended_leg,
+  crosshair: if hand.tool is :fly | :sketch { cursor.place } else { none },
 }
 
 pub view LandMap() {
@@ -49,14 +51,20 @@ pub view LandMap() {
     <canvas
       id="map"
       class.grabbable={hand.is_over_column or hand.tool == :look}
-      role="img"
-      aria-label="Map"
+      role="application"
+      tabindex="0"
+      aria-label="Map. The arrow keys move a crosshair, Enter clicks, and Space holds and lets go."
       on.mount={ResizeObserver(_ => viewpoint.resize(size_of(element))).observe(element)}
       on.pointerdown={pointers.press(event)}
       on.pointermove={pointers.move(event)}
       on.pointerup={pointers.lift(event)}
       on.pointercancel={pointers.cancel(event)}
       on.pointerleave={hand.leave()}
+      on.keydown={cursor.press_key(event)}
+      on.blur={
+        hand.cancel()
+        cursor.hide()
+      }
       on.wheel={pointers.wheel(event)}
       on.contextmenu={event.prevent_default()}
     ></canvas>

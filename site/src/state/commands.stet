@@ -1,0 +1,47 @@
+// The page's keyboard shortcuts.
+import widgets/shortcuts { Command }
+import ./game
+import ./guesses
+import ./hand
+
+pub type Action = fly | sketch | look | less_shift | more_shift | undo | redo | help
+
+pub const all: List<Command<Action>> = [
+  Command { id: Action.fly, label: "Fly", keys: "f" },
+  Command { id: Action.sketch, label: "Sketch", keys: "s" },
+  Command { id: Action.look, label: "See it in 3D", keys: "d" },
+  Command { id: Action.less_shift, label: "Undo less lag", keys: "[" },
+  Command { id: Action.more_shift, label: "Undo more lag", keys: "]" },
+  Command { id: Action.undo, label: "Undo a change to the sketch", keys: "mod+z" },
+  Command { id: Action.redo, label: "Redo it", keys: "mod+shift+z" },
+  Command { id: Action.help, label: "How to play", keys: "?" },
+]
+
+var listener = shortcuts.Listener()
+pub var shows_help = false
+
+// A sketch that's being flown, marked or dragged mustn't change under the pilot or the hand.
+live can_revise = game.phase == :scouting and not hand.is_holding
+
+pub fn press_key(event: KeyEvent) {
+  if event.key == "Escape" { hand.cancel() }
+  run(@listener.press(event, all) else return)
+}
+
+pub fn run(chosen: Action) {
+  match chosen {
+    :fly => hand.choose(:fly)
+    :sketch => hand.choose(:sketch)
+    :look => hand.choose(:look)
+    :less_shift => if @can_revise { guesses.set_shift(guesses.shift - 1) }
+    :more_shift => if @can_revise { guesses.set_shift(guesses.shift + 1) }
+    :undo => if @can_revise { guesses.undo_sketch() }
+    :redo => if @can_revise { guesses.redo_sketch() }
+    :help => {
+      hand.cancel()
+      @shows_help = true
+    }
+  }
+}
+
+pub fn close_help() { @shows_help = false }

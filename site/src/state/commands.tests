@@ -1,0 +1,54 @@
+import test_tabs { BrowserTab, css }
+import ../playing { instruments, launch, open_game, sketch, true_column }
+
+with test_tabs
+
+fn press_times(tab: BrowserTab, name: Str, times: Int) {
+  for _ in 0..times { tab.press(name) }
+}
+
+test "the keys alone can fly a leg and sketch a column" {
+  tab = open_game()
+  tab.focus(css("#map"))
+  press_times(tab, "up", 10)
+  tab.press("enter")
+  expect instruments(tab)[1..] == ["126 m", "9 of 10"]
+
+  tab.press("s")
+  tab.press("space")
+  press_times(tab, "right", 10)
+  tab.press("space")
+  expect tab.is_visible("Leans 45° east")
+  tab.press("ctrl+z")
+  expect tab.is_visible("Not sketched yet")
+  tab.press("ctrl+shift+z")
+  expect tab.is_visible("Leans 45° east")
+}
+
+test "a hold is dropped when the map loses the focus" {
+  tab = open_game()
+  tab.focus(css("#map"))
+  for name in ["s", "right", "space", "right"] { tab.press(name) }
+  expect not tab.is_visible("Not sketched yet")
+  tab.press("tab")
+  expect tab.is_visible("Not sketched yet")
+}
+
+test "the brackets move the shift, and stop at its ends" {
+  tab = open_game()
+  tab.press("[")
+  expect tab.texts(css("#shift")) == ["0 s"]
+  press_times(tab, "]", 10)
+  tab.press("[")
+  expect tab.texts(css("#shift")) == ["7 s"]
+}
+
+test "no key changes a sketch once it's in the air" {
+  tab = open_game(has_motion: true)
+  sketch(tab, true_column)
+  launch(tab)
+  for name in ["ctrl+z", "s", "f"] { tab.press(name) }
+  tab.click("Skip to the end")
+  tab.press("ctrl+z")
+  expect tab.count(css("aside .earned")) == 3
+}

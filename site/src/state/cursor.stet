@@ -1,0 +1,63 @@
+// The keyboard's stand-in for the pointer. It drives the same hand, so it can do all the same
+// things.
+import ../picture/camera { Spot }
+import ../rules/point { Point, meter }
+import ./game
+import ./hand
+import ./viewpoint
+
+const step = 20 * meter
+const fine_step = 4 * meter
+
+// How many pixels of dragging an arrow key stands for in the 3D view.
+const swing_pixels = 25.0
+
+// Where the crosshair is, while the keys are in use.
+pub var place: Point? = none
+
+table direction_of(name: Str) -> Spot? {
+  "ArrowLeft"  => Spot { x: -1.0 }
+  "ArrowRight" => Spot { x: 1.0 }
+  "ArrowUp"    => Spot { y: -1.0 }
+  "ArrowDown"  => Spot { y: 1.0 }
+  else         => none
+}
+
+pub fn press_key(event: KeyEvent) {
+  if event.ctrl or event.alt or event.meta { return }
+
+  if direction_of(event.key) is some(direction) {
+    nudge(direction, if event.shift { fine_step } else { step })
+  } else if event.key is " " | "Enter" {
+    if not event.repeat { press_or_release(is_click: event.key == "Enter") }
+  } else {
+    return
+  }
+
+  event.prevent_default()
+}
+
+pub fn hide() { @place = none }
+
+fn nudge(direction: Spot, length: Int) {
+  if hand.tool == :look {
+    viewpoint.swing(direction.x * swing_pixels, direction.y * swing_pixels)
+    return
+  }
+
+  camera = viewpoint.camera
+  from = camera.spot_of(@place else game.round.scout().place)
+  to = camera.place_at(from + direction * (camera.scale * F64(length / meter)))
+  @place = to
+  hand.move_to(to)
+}
+
+fn press_or_release(is_click: Bool = false) {
+  at = @place else return
+  if hand.is_holding {
+    hand.release()
+  } else {
+    hand.press(at)
+    if is_click { hand.release() }
+  }
+}
