@@ -14,14 +14,17 @@
   --background: #0f1b2b;
   --card: #16263a;
   --popover: #1b2e46;
+  --secondary: #2a3f59;
+  --accent: #34506f;
+  --muted: #22364e;
   --border: #2a3f59;
   --muted-foreground: #a3b6cc;
   background: var(--background);
   display: grid;
-  grid-template-rows: auto minmax(0, 1fr);
+  grid-template: auto minmax(0, 1fr) / minmax(0, 1fr);
   gap: 12px;
   height: 100dvh;
-  min-height: 660px;
+  min-height: 600px;
   padding: 12px 16px 16px;
 }
 
@@ -73,6 +76,8 @@ aside > section {
 
 aside .stack { --gap: 8px }
 
+aside .row .primary { flex: 1 }
+
 h2 { margin: 0; font-size: 1rem }
 
 .heading { display: flex; align-items: center; justify-content: space-between; gap: 8px }
@@ -86,3 +91,37 @@ aside .report { --gap: 12px }
 .report h2 { font: italic 600 1.45rem/1.2 var(--font-title) }
 
 .report p { margin: 0 }
+
+@media (max-height: 800px) {
+  aside { gap: 8px }
+
+  aside > section { padding-block: 9px }
+
+  aside .stack { --gap: 5px }
+}
+
+@media (max-width: 1180px) {
+  header > button > span { position: absolute; clip-path: inset(50%); width: 1px; overflow: hidden }
+}
+
+/* In one column, the instruments go above the map and the log just under it. */
+@media (max-width: 960px) {
+  .page { height: auto; padding: 10px }
+
+  main { display: flex; flex-direction: column; gap: 10px }
+
+  .stage { height: clamp(420px, 66vw, 80dvh) }
+
+  aside { display: contents }
+
+  aside > section:first-child { order: -1; padding-block: 8px }
+}
+
+/* On a phone, the map stands on end, and leaves room on the screen for the log. */
+@media (max-width: 640px) {
+  .stage { height: max(540px, 100dvh - 190px) }
+
+  .page > header { gap: 6px 0 }
+
+  h1 { font-size: 1.2rem }
+}

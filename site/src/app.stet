@@ -20,7 +20,7 @@ view Page() {
       <h1><Icon name={icons.wind}/>"Map the Rising Air"</h1>
       <LevelPicker/>
       <button class="ghost" on.click={commands.run(:help)}>
-        <Icon name={icons.circle_question_mark}/>"How to play"
+        <Icon name={icons.circle_question_mark}/><span>"How to play"</span>
       </button>
     </header>
     <main>

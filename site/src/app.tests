@@ -1,6 +1,7 @@
 import test_tabs { css, wait }
 import ./playing {
-  color_at, cross_the_column, draw, hold, instruments, is_lift_red, is_sink_blue, open_game, pixel,
+  color_at, cross_the_column, draw, hold, instruments, is_lift_red, is_sink_blue, launch, open_game,
+  pixel, sketch, true_column,
 }
 
 with test_tabs
@@ -73,4 +74,29 @@ test "the right button flies nothing" {
   tab = open_game()
   tab.right_click(css("#map"))
   expect instruments(tab) == untouched
+}
+
+test "the page fits a phone, where the map stands on end and still takes a leg" {
+  tab = open_game()
+  tab.resize(360, 740, pixel_ratio: 3.0)
+  wait(200ms)
+  box = tab.bounding_box(css("#map"))
+  expect box.height > box.width and not tab.overflows_horizontally(css("html"))
+  draw(tab, [(504, 554)])
+  expect instruments(tab)[1] == "126 m"
+
+  // The trail's pieces are so short here that their soft ends overlap, and blending rounds down.
+  color = color_at(tab, 504, 704)
+  expect color.r is 65 | 66 and color.g is 132 | 133 and color.b is 223 | 224
+}
+
+test "on a phone, a launch brings the map back into view" {
+  tab = open_game(has_motion: true)
+  tab.resize(360, 740)
+  wait(200ms)
+  sketch(tab, true_column)
+  launch(tab)
+  wait(8s)
+  expect tab.has_text(css("#coach"), "The mail is delivered")
+  expect 0.0 <= tab.bounding_box(css("#map")).y < 400.0
 }

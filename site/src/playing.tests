@@ -77,4 +77,4 @@ pub fn sketch(tab: BrowserTab, column: [(Int, Int)]) {
   draw(tab, column)
 }
 
-pub fn launch(tab: BrowserTab) { tab.click("Launch the mail glider") }
+pub fn launch(tab: BrowserTab) { tab.click("Launch the mail") }

@@ -37,15 +37,20 @@ pub fn draw_aircraft(pen: Pen, camera: Camera, aircraft: Aircraft) {
   line(pen, [ground, spot], "rgb(255 255 255 / 0.6)", 1.0)
   color = if aircraft.glider == :mail { "#ffd23f" } else { "#fff" }
   polygon(pen, shape.map(corner => spot + corner), color)
-  stroke(pen, ink, 1.4)
+  stroke(pen, ink, 1.0)
 }
 
 // A glider keeps about the same size on any screen, since at true scale it would be a speck.
 fn silhouette(camera: Camera, heading: F64) -> List<Spot> {
   ahead = toward(heading)
-  size = (camera.scale * 2.6).clamp(0.7, 1.1) * (1.0 + 0.5 * camera.tilt.sin()) / camera.scale
-  forward = (camera.east * ahead.x + camera.south * ahead.y) * size
-  right = (camera.south * ahead.x - camera.east * ahead.y) * size
+  size = (camera.scale * 2.6).clamp(0.7, 1.1) * (1.0 + 0.25 * camera.tilt.sin()) / camera.scale
+  forward = plump(camera.east * ahead.x + camera.south * ahead.y, camera) * size
+  right = plump(camera.south * ahead.x - camera.east * ahead.y, camera) * size
   half_outline.map(((x, y)) => forward * x + right * y)
     + half_outline.reversed().map(((x, y)) => forward * x - right * y)
+}
+
+// Takes back most of the tilt's squashing, which would leave a wing thinner than its outline.
+fn plump(spot: Spot, camera: Camera) -> Spot {
+  Spot { x: spot.x, y: spot.y * max(1.0, 0.8 / camera.tilt.cos()) }
 }

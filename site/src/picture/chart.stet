@@ -24,27 +24,36 @@ const muted = "#a3b6cc"
 pub data Chart { trails: List<Trail>, shift: Shift, sketch: Air, glider: Glider }
 
 // Where ticks, heights and climbs fall on the canvas.
-pub type Axes { size: Spot, ticks: Int }
+type Axes { size: Spot, ticks: Int }
 
-pub fn Axes.new(size: Spot, trails: [Trail]) -> Axes {
+fn Axes.new(size: Spot, trails: [Trail]) -> Axes {
   Axes { size, ticks: max(trails.sum(trail => trail.fixes.size), fewest_ticks) }
 }
 
 fn Axes.tick_width(self) -> F64 { (@size.x - 2.0 * side_margin) / F64(@ticks) }
 
-pub fn Axes.x_of(self, tick: Int) -> F64 { side_margin + F64(tick) * @tick_width() }
+fn Axes.x_of(self, tick: Int) -> F64 { side_margin + F64(tick) * @tick_width() }
 
-pub fn Axes.y_of_height(self, height: Int) -> F64 {
+fn Axes.y_of_height(self, height: Int) -> F64 {
   @size.y - end_margin - (@size.y - 2.0 * end_margin) * F64(height) / F64(cloud_base)
 }
 
-pub fn Axes.y_of_climb(self, climb: Int) -> F64 {
+fn Axes.y_of_climb(self, climb: Int) -> F64 {
   @y_of_height(cloud_base / 2 + climb * cloud_base / (2 * climb_range))
+}
+
+// The width that gives each tick two pixels. A log that needs more room than it has is scrolled.
+pub fn narrowest_chart(trails: [Trail]) -> Int {
+  2 * (trails.sum(trail => trail.fixes.size) + side_margin.to_int_clamped())
 }
 
 pub fn draw_chart(pen: Pen, size: Spot, chart: Chart) {
   axes = Axes(size, chart.trails)
   draw_scales(pen, axes)
+  if chart.trails.all(trail => trail.fixes.size == 1) {
+    write(pen, Spot { x: size.x / 2.0, y: size.y * 0.3 }, "Fly a leg to start the log.", muted)
+  }
+
   var start = 0
   for trail in chart.trails {
     draw_bars(pen, axes, start, trail.fixes, chart.shift)

@@ -51,19 +51,24 @@ pub fn draw_sketch_bodies(pen: Pen, camera: Camera, sketch: Air, glider_height: 
   }
 }
 
-pub fn draw_sketch_axes(pen: Pen, camera: Camera, sketch: Air, has_handles: Bool) {
-  for index, column in sketch.columns {
-    ends = axis(camera, column)
-    outline(pen, ends)
+pub fn draw_sketch_axes(pen: Pen, camera: Camera, sketch: Air) {
+  for column in sketch.columns {
+    outline(pen, axis(camera, column))
     stroke(pen, "rgb(255 255 255 / 0.85)", 4.5)
     stroke(pen, sketch_color, 2.5)
-    if has_handles { draw_height_marks(pen, camera, column) }
+  }
+}
+
+pub fn draw_sketch_handles(pen: Pen, camera: Camera, sketch: Air) {
+  for index, column in sketch.columns {
+    draw_height_marks(pen, camera, column)
+    ends = axis(camera, column)
     for end in ends {
-      disc(pen, end, if has_handles { 10.5 } else { 5.0 }, "#fff")
-      disc(pen, end, if has_handles { 8.5 } else { 3.5 }, sketch_color)
+      disc(pen, end, 10.5, "#fff")
+      disc(pen, end, 8.5, sketch_color)
     }
 
-    if has_handles { write(pen, ends[1], column_name(index), "#fff") }
+    write(pen, ends[1], column_name(index), "#fff")
   }
 }
 

@@ -19,7 +19,7 @@ pub fn draw_course(pen: Pen, camera: Camera, course: Course) {
   ring(pen, camera, on_land(course.start), 0.0, 24.0)
   fill(pen, "rgb(255 255 255 / 0.45)")
   stroke(pen, "#fff", 2.0)
-  tag(pen, camera.spot_of(course.start) + Spot { y: 34.0 }, "Start")
+  tag(pen, camera.spot_of(course.start) + Spot { x: -30.0, y: 30.0 }, "Start")
 
   ring(pen, camera, on_land(course.goal), 0.0, meters(goal_radius))
   fill(pen, "rgb(255 255 255 / 0.55)")

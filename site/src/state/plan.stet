@@ -15,4 +15,5 @@ pub fn launch() {
   if not game.launch(hand.sketch.columns) { return }
   viewpoint.show_all()
   hand.choose(:look)
+  viewpoint.focus_map()
 }

@@ -89,4 +89,5 @@ pub action deal_another(level: Level) {
 
   number = (game.briefing.number + Random.below(last_number - 1)) % last_number + 1
   begin(Journal { level, number })
+  viewpoint.focus_map()
 }

@@ -6,6 +6,10 @@ import ../rules/flight { Fix }
 import ./playback
 
 const tilted = Pose { turn: -0.2, tilt: 1.08 }
+
+// A map that stands on end is swung round, so that the course isn't seen from behind.
+const tilted_on_end = Pose { turn: 0.5, tilt: 0.85 }
+
 const glide_milliseconds = 800.0
 const radians_a_pixel = 0.006
 const closest_zoom = 4.0
@@ -41,6 +45,13 @@ pub fn zoom_on(fix: Fix, factor: F64) {
 
 pub fn show_all() { @placement = Placement {} }
 
+// A button that starts something on the map usually goes when it's pressed, and on a phone it's far
+// below the map.
+pub fn focus_map() {
+  Window.focus("map")
+  Window.scroll_into_view("map")
+}
+
 fn keep_land_in_view() {
   spare = @size * (@placement.scale - 1.0)
   @placement.x = @placement.x.clamp(-spare.x, 0.0)
@@ -49,7 +60,9 @@ fn keep_land_in_view() {
 
 pub fn look_down() { glide_to(Pose {}) }
 
-pub fn look_across() { glide_to(tilted) }
+pub fn look_across() {
+  glide_to(if @size.y > @size.x { tilted_on_end } else { tilted })
+}
 
 // Turns the land by a drag of this many pixels.
 pub fn swing(right: F64, down: F64) {

@@ -14,12 +14,16 @@ fn advice() -> Text {
   match (game.phase, hand.tool) {
     (:mail_in_flight, _) => "The mail glider is flying your sketch. Drag to turn the land."
     (:mail_down, _) =>
-      "It fell short, but the air is unchanged. You can scout and sketch some more."
-    (:over, _) => "Orange is the true air, and violet is your sketch."
+      "The mail fell short, but the air is unchanged. You can scout and sketch some more."
+    (:over, _) => "{ending()} Orange is the true air, and violet is your sketch."
     (_, :fly) => flying_advice()
     (_, :sketch) => sketching_advice()
     else => "Drag to turn the land. Heights are drawn taller than life."
   }
+}
+
+fn ending() -> Str {
+  if game.round.outcome == :delivered { "The mail is delivered!" } else { "The round is over." }
 }
 
 fn flying_advice() -> Text {

@@ -14,3 +14,10 @@ dd { margin: 0; font-size: 1.25rem; font-weight: 650; font-variant-numeric: tabu
 @media (prefers-reduced-motion: no-preference) {
   .needle { transition: rotate 120ms linear }
 }
+
+@media (max-width: 960px) {
+  .instruments { grid-template-columns: 48px 1fr }
+  text { display: none }
+  dl { grid-template-columns: repeat(3, 1fr) }
+  dl > div { display: grid; gap: 0; line-height: 1.2 }
+}

@@ -6,6 +6,7 @@ import ../rules/round { most_launches }
 import ../state/game
 import ../state/hand
 import ../state/plan
+import ../state/viewpoint
 
 pub view LaunchPanel() {
   live course = game.briefing.course
@@ -29,15 +30,17 @@ pub view LaunchPanel() {
         "It's heavy, and circles wherever your sketch says. Sketch every column before you launch it."
       }
     </p>
-    <button class="primary" disabled={plan.expected_flight is none} on.click={plan.launch()}>
-      <Icon name={icons.send}/>"Launch the mail glider"
-    </button>
-    <GiveUpButton/>
+    <div class="row">
+      <button class="primary" disabled={plan.expected_flight is none} on.click={plan.launch()}>
+        <Icon name={icons.send}/>"Launch the mail"
+      </button>
+      <GiveUpButton/>
+    </div>
   </section>
 }
 
 pub view GiveUpButton() {
-  <button class="ghost small" on.click={ask_to_give_up()}>"Give up"</button>
+  <button class="ghost" on.click={ask_to_give_up()}>"Give up"</button>
 }
 
 action ask_to_give_up() {
@@ -52,4 +55,5 @@ action ask_to_give_up() {
   if not is_sure { return }
   game.give_up()
   hand.choose(:look)
+  viewpoint.focus_map()
 }

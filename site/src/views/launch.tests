@@ -5,9 +5,9 @@ with test_tabs
 
 test "the launch waits for a whole sketch, and says what the pilot expects of it" {
   tab = open_game()
-  expect tab.is_disabled("Launch the mail glider")
+  expect tab.is_disabled("Launch the mail")
   sketch(tab, true_column)
-  expect tab.is_enabled("Launch the mail glider")
+  expect tab.is_enabled("Launch the mail")
   expect tab.has_text(css("#forecast"), "it reaches the goal with 24 m of height to spare")
 
   // From 150 m, the glider is down after 32 ticks, 640 m east of the start.
@@ -46,7 +46,7 @@ test "after a miss, the scout and the sketch are as they were left" {
 test "a double click uses only one launch" {
   tab = open_game(has_motion: true)
   sketch(tab, wrong_column)
-  tab.double_click("Launch the mail glider")
+  tab.double_click("Launch the mail")
   wait(3s)
   expect tab.has_text(css("#verdict"), "2 launches left")
 }

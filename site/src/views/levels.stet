@@ -26,7 +26,7 @@ pub view LevelPicker() {
     }
   </nav>
   <button class="ghost" on.click={session.deal_another(game.briefing.level)}>
-    <Icon name={icons.dices}/>"New landscape"
+    <Icon name={icons.dices}/><span>"New landscape"</span>
   </button>
 }
 
@@ -36,12 +36,10 @@ pub view WhatNext() {
 
   <div class="row">
     if game.round.outcome == :delivered and @level.next() is some(next) {
-      <button class="primary" autofocus on.click={session.deal_another(next)}>"Next level"</button>
+      <button class="primary" on.click={session.deal_another(next)}>"Next level"</button>
       <button on.click={session.deal_another(@level)}>"Play another"</button>
     } else {
-      <button class="primary" autofocus on.click={session.deal_another(@level)}>
-        "Play another"
-      </button>
+      <button class="primary" on.click={session.deal_another(@level)}>"Play another"</button>
     }
   </div>
 }

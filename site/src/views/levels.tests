@@ -9,7 +9,7 @@ test "the address names the landscape, and a shared one can be solved" {
   expect tab.has_text(css("aside"), "lag is a secret")
   tab.click("Sketch")
   draw(tab, [(1235, 565), (1546, 633)])
-  expect tab.is_disabled("Launch the mail glider")
+  expect tab.is_disabled("Launch the mail")
   draw(tab, [(557, 843), (826, 944)])
   launch(tab)
   expect tab.count(css("aside .earned")) == 3 and tab.has_text(css(".findings"), "was 3 s late")

@@ -1,10 +1,11 @@
 .log { grid-area: chart; padding: 10px 0; border-radius: 14px; background: var(--card) }
 header { display: flex; flex-wrap: wrap; align-items: baseline; gap: 2px 18px; padding: 0 16px 4px }
 header h2 { margin-right: auto }
+#chart-window { overflow-x: auto }
 canvas { display: block; width: 100%; height: clamp(90px, 14vh, 170px) }
 .key { color: var(--muted-foreground); font-size: 0.85rem }
 .key::before { content: ""; display: inline-block; width: 16px; margin-right: 6px; vertical-align: middle }
 .key.height::before { border-top: 2.5px solid #fff }
 .key.sketch::before { border-top: 2.5px solid #b79bff }
 .key.gauge::before { height: 10px; background: linear-gradient(90deg, #4285e0, #f0f4f0, #ffd64a, #de1840) }
-input { width: 100% }
+input { width: 100%; max-width: none }

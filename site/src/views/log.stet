@@ -1,7 +1,7 @@
 // The flight log, and the slider that takes the lag out of it.
 import browser
 import ../picture/camera { Spot }
-import ../picture/chart { Chart, draw_chart }
+import ../picture/chart { Chart, draw_chart, narrowest_chart }
 import ../picture/pen { fresh_pen, size_of }
 import ../rules/flight { longest_lag }
 import ../state/game
@@ -17,6 +17,14 @@ live chart = Chart {
 
 pub view FlightLog() {
   var size = Spot {}
+  live least_width = narrowest_chart(game.trails)
+
+  task follow_the_glider {
+    restart on @least_width
+
+    await next_draw()
+    Window.scroll("chart-window", @least_width, 0)
+  }
 
   task paint {
     restart on @chart, @size
@@ -35,12 +43,15 @@ pub view FlightLog() {
       <span class="key gauge">"Gauge, late"</span>
       <span class="key sketch">"What your sketch predicts"</span>
     </header>
-    <canvas
-      id="chart"
-      role="img"
-      aria-label="A chart of the height and the gauge at each second"
-      on.mount={ResizeObserver(_ => @size = size_of(element)).observe(element)}
-    ></canvas>
+    <div id="chart-window">
+      <canvas
+        id="chart"
+        role="img"
+        aria-label="A chart of the height and the gauge at each second"
+        style.min-width="{@least_width}px"
+        on.mount={ResizeObserver(_ => @size = size_of(element)).observe(element)}
+      ></canvas>
+    </div>
   </section>
 }
 

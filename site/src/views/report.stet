@@ -5,15 +5,26 @@ import ../rules/round { most_launches }
 import ../state/game
 import ../state/hand
 import ../state/playback
+import ../state/viewpoint
 import ./launch { GiveUpButton }
 
 live shortfall = in_meters(game.briefing.course.shortfall(game.current_fix.place))
+
+fn skip() {
+  playback.skip_to_end()
+  viewpoint.focus_map()
+}
+
+fn revise() {
+  hand.choose(:sketch)
+  viewpoint.focus_map()
+}
 
 pub view InFlight() {
   <section class="stack report">
     <h2>"The mail is on its way"</h2>
     <p>"The pilot follows the violet route from your sketch, and never looks at the gauge."</p>
-    <button autofocus on.click={playback.skip_to_end()}>
+    <button on.click={skip()}>
       <Icon name={icons.fast_forward}/>"Skip to the end"
     </button>
   </section>
@@ -30,9 +41,11 @@ pub view MailDown() {
     <p class="hint">
       "In its log, look for where the bars fall short of the violet line. That's where the sketch was wrong."
     </p>
-    <button class="primary" autofocus on.click={hand.choose(:sketch)}>
-      <Icon name={icons.pencil}/>"Revise the sketch"
-    </button>
-    <GiveUpButton/>
+    <div class="row">
+      <button class="primary" on.click={revise()}>
+        <Icon name={icons.pencil}/>"Revise the sketch"
+      </button>
+      <GiveUpButton/>
+    </div>
   </section>
 }

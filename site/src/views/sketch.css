@@ -4,4 +4,4 @@ li span { flex: 1 }
 b { display: grid; place-items: center; width: 22px; height: 22px; border-radius: 50%; background: #6a35d6; color: #fff; font-size: 0.8rem }
 .missing { color: var(--muted-foreground) }
 .missing b { border: 1.5px dashed currentColor; background: none; color: inherit }
-progress { width: 100%; accent-color: #b79bff; --primary: #b79bff }
+progress { width: 100% }
