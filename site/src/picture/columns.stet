@@ -59,9 +59,10 @@ pub fn draw_sketch_axes(pen: Pen, camera: Camera, sketch: Air) {
   }
 }
 
-pub fn draw_sketch_handles(pen: Pen, camera: Camera, sketch: Air) {
+// Only the column that's being touched shows its heights, since they cover part of the trail.
+pub fn draw_sketch_handles(pen: Pen, camera: Camera, sketch: Air, touched: Size?) {
   for index, column in sketch.columns {
-    draw_height_marks(pen, camera, column)
+    if touched == index { draw_height_marks(pen, camera, column) }
     ends = axis(camera, column)
     for end in ends {
       disc(pen, end, 10.5, "#fff")

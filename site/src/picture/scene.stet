@@ -8,7 +8,7 @@ import ../rules/point { Point }
 import ../rules/round { Trail }
 import ./aircraft { Aircraft, draw_aircraft }
 import ./camera { Camera }
-import ./columns { draw_sketch_axes, draw_sketch_bodies, draw_sketch_handles }
+import ./columns { axis, draw_sketch_axes, draw_sketch_bodies, draw_sketch_handles }
 import ./ground { draw_ground }
 import ./landmarks { draw_course, draw_crosshair, draw_field_hints, draw_wind }
 import ./pen { Pen }
@@ -21,6 +21,7 @@ pub data Scene {
   shift: Shift,
   sketch: Air,
   has_handles: Bool,
+  touched_column: Size?,
   has_hints: Bool,
   route: List<Fix>,
   truth: TrueAir?,
@@ -45,8 +46,17 @@ pub fn draw_scene(pen: Pen, camera: Camera, ground: HTMLCanvasElement, scene: Sc
 
   for trail in scene.trails { draw_trail(pen, camera, trail.fixes, scene.shift) }
   draw_sketch_axes(pen, camera, scene.sketch)
-  if scene.aircraft.glider == :scout { draw_peaks(pen, camera, scene.trails, scene.shift) }
-  if scene.has_handles { draw_sketch_handles(pen, camera, scene.sketch) }
+  handles = if scene.has_handles {
+    scene.sketch.columns.flat_map(column => axis(camera, column))
+  } else {
+    []
+  }
+
+  if scene.aircraft.glider == :scout { draw_peaks(pen, camera, scene.trails, scene.shift, handles) }
+  if scene.has_handles {
+    draw_sketch_handles(pen, camera, scene.sketch, scene.touched_column)
+  }
+
   draw_intended_leg(pen, camera, scene.scout_place, scene.intended_leg)
   draw_aircraft(pen, camera, scene.aircraft)
   if scene.crosshair is some(place) { draw_crosshair(pen, camera.spot_of(place)) }

@@ -9,8 +9,13 @@ import ./colors { color_of }
 import ./columns { sketch_color }
 import ./pen { Pen, disc, ink, line, stroke, tag }
 
+// A weaker climb than this is too far from a core, or too near the clouds, to be worth a label.
+const weakest_peak = 150
+
 // Two height labels nearer than this many pixels would overlap.
 const label_room = Spot { x: 50.0, y: 20.0 }
+
+const label_offsets = [Spot { y: -34.0 }, Spot { y: 34.0 }, Spot { y: -54.0 }, Spot { y: 54.0 }]
 
 // In the tilted view, a shadow and a curtain of plumb lines tie a trail to the ground.
 pub fn draw_trail_shadow(pen: Pen, camera: Camera, fixes: [Fix]) {
@@ -43,18 +48,31 @@ pub fn draw_trail(pen: Pen, camera: Camera, fixes: [Fix], shift: Shift) {
   }
 }
 
-// Marks the best of each stretch of lift with the height at which it was met.
-pub fn draw_peaks(pen: Pen, camera: Camera, trails: [Trail], shift: Shift) {
-  var labels = List<Spot>()
-  for fix in trails.flat_map(trail => peaks(trail.fixes, shift).map(tick => trail.fixes[tick])) {
+// Marks the best of each stretch of lift with the height at which it was met. A label goes wherever
+// it's clear of the other labels and of the sketch's handles, or else it's left out.
+pub fn draw_peaks(pen: Pen, camera: Camera, trails: [Trail], shift: Shift, handles: [Spot]) {
+  fixes = trails.flat_map(trail => strong_peaks(trail.fixes, shift))
+  var taken = handles.list()
+  for fix in fixes {
     spot = aloft(camera, fix)
-    disc(pen, spot, 4.5, ink)
-    disc(pen, spot, 2.5, "#fff")
-    label = spot - Spot { y: 17.0 }
-    if labels.any(other => overlap(label, other)) { continue }
-    labels.push(label)
+    choices = label_offsets.map(offset => spot + offset)
+    label =
+      choices.first_where(choice => not taken.any(other => overlap(choice, other))) else continue
+    taken.push(label)
+    line(pen, [spot, label], ink, 1.2)
     tag(pen, label, "{in_meters(fix.height)} m", color: ink, backing: "#fff3d6")
   }
+
+  for fix in fixes {
+    disc(pen, aloft(camera, fix), 4.5, ink)
+    disc(pen, aloft(camera, fix), 2.5, "#fff")
+  }
+}
+
+fn strong_peaks(fixes: [Fix], shift: Shift) -> List<Fix> {
+  peaks(fixes, shift)
+    .filter(tick => reading_for(fixes, tick, shift) is some(reading) and reading >= weakest_peak)
+    .map(tick => fixes[tick])
 }
 
 // The flight that the mail glider's pilot expects. Its circles would only clutter the flat map, so

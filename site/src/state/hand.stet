@@ -27,9 +27,12 @@ pub live is_holding = @gesture is not none
 pub live is_swinging = @gesture is some(:swinging)
 live reach = viewpoint.camera.length_of(reach_in_pixels)
 
-pub live is_over_column = @tool == :sketch
-  and @pointer is some(place)
-  and grip_at(@sketch.columns, place, @reach) is not none
+// The index of the sketched column that's held, or that a press would take hold of.
+pub live touched_column: Size? = match (@gesture, @pointer) {
+  (some(:shaping(grip, _)), _) => grip.index
+  (none, some(place)) if @tool == :sketch => grip_at(guesses.columns, place, @reach)?.index
+  else => none
+}
 
 pub live has_room_to_sketch = guesses.columns.size < game.briefing.level.columns
 

@@ -21,3 +21,12 @@ test "the slider moves the chart's bars, and leaves its height line alone" {
   expect chart_color(tab, 26.0, 0.44).g == 255 and chart_color(tab, 29.5, 0.72).r == 255
   expect chart_color(tab, 29.5, 0.83).a == 0
 }
+
+// The best climb is at 1104 m, and the gauge shows it 80 m later.
+test "the slider moves the dot that marks the best lift" {
+  tab = open_game()
+  cross_the_column(tab)
+  expect color_at(tab, 1184, 904).b > 200 and color_at(tab, 1104, 904).b < 100
+  tab.type("Seconds of lag to undo", "4")
+  expect color_at(tab, 1104, 904).b > 200 and color_at(tab, 1184, 904).b < 100
+}

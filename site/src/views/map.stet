@@ -21,6 +21,7 @@ live scene = Scene {
   shift: guesses.shift,
   sketch: hand.sketch,
   has_handles: hand.tool == :sketch,
+  touched_column: hand.touched_column,
   has_hints: game.moves.is_empty() and hand.tool == :fly,
   route: plan.expected_flight?.fixes else [],
   truth: truth.air,
@@ -50,7 +51,7 @@ pub view LandMap() {
   <div class="window">
     <canvas
       id="map"
-      class.grabbable={hand.is_over_column or hand.tool == :look}
+      class.grabbable={hand.touched_column is not none or hand.tool == :look}
       role="application"
       tabindex="0"
       aria-label="Map. The arrow keys move a crosshair, Enter clicks, and Space holds and lets go."
