@@ -71,11 +71,23 @@ pub fn Flight.follow(edit self, path: [Point]) {
   claim every tick in start..@fixes.size { @fixes[tick].place == path[tick - start] }
 
   // A leg that finds no lift costs the whole of the glider's sink, for every tick of it.
-  claim if (every place in path {
-    every height: Height { @air.lift_at(place, height) == 0 }
+  claim if (every tick in start..@fixes.size {
+    @air.lift_at(@fixes[tick].place, @fixes[tick - 1].height) == 0
   }) {
     @latest().height == max(0, old @latest().height - path.size * @glider.sink)
   }
 
   for place in path { @advance(place) }
+}
+
+// Height never comes from nowhere. A glider only holds its height while it's inside a column.
+pub proof fn climbs_only_in_a_column(flight: Flight, tick: Size) {
+  require 1 <= tick < flight.fixes.size
+
+  spec before = flight.fixes[tick - 1]
+  spec after = flight.fixes[tick]
+  claim after.height < before.height or any column in flight.air.columns {
+    after.place.squared_distance(column.center_at(before.height))
+      < flight.air.radius * flight.air.radius
+  }
 }

@@ -76,6 +76,7 @@ pub fn Round.can_scout(self) -> Bool { @outcome == :open and @legs_left > 0 }
 // winched up where it lies, which uses an extra leg.
 pub fn Round.fly_leg(edit self, line: [Point]) -> Bool {
   claim identical(self, Round { ..old self, scouting: @scouting, legs_left: @legs_left })
+  claim result == old (@can_scout() and path_along(@scout().place, line).size >= shortest_leg)
   claim if result { @legs_left < old @legs_left } else { identical(self, old self) }
 
   from = @scout().place
@@ -102,7 +103,12 @@ pub fn Round.launch(edit self, columns: [Column]) -> Bool {
   claim result == old @can_launch(columns)
   claim if not result { identical(self, old self) }
 
-  // A player who sketches the true columns always wins.
+  claim if result {
+    course = @landscape.briefing.course
+    @launches == old @launches + [course.fly(@imagine(columns), @landscape.air, @landscape.lag)]
+  }
+
+  // A sketch that's exactly the true columns always wins.
   claim if result and columns == @landscape.air.columns { @outcome == :delivered }
 
   if not @can_launch(columns) { return false }
