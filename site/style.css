@@ -100,7 +100,7 @@ aside .report { --gap: 12px }
   aside .stack { --gap: 5px }
 }
 
-@media (max-width: 1180px) {
+@media (max-width: 1240px) {
   header > button > span { position: absolute; clip-path: inset(50%); width: 1px; overflow: hidden }
 }
 

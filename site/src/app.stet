@@ -1,6 +1,7 @@
 // Map the Rising Air: a puzzle about finding thermals with a gauge that's always a little late.
 import icons { Icon }
 import widgets/dialog
+import ./state/beeper
 import ./state/commands
 import ./state/game
 import ./views/debrief { Debrief }
@@ -21,6 +22,15 @@ view Page() {
       <LevelPicker/>
       <button class="ghost" on.click={commands.run(:help)}>
         <Icon name={icons.circle_question_mark}/><span>"How to play"</span>
+      </button>
+      <button
+        class="ghost icon"
+        aria-label="Gauge sound"
+        title="Gauge sound"
+        aria-pressed={beeper.is_on}
+        on.click={beeper.toggle()}
+      >
+        <Icon name={if beeper.is_on { icons.volume_2 } else { icons.volume_x }}/>
       </button>
     </header>
     <main>

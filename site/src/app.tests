@@ -100,3 +100,13 @@ test "on a phone, a launch brings the map back into view" {
   expect tab.has_text(css("#coach"), "The mail is delivered")
   expect 0.0 <= tab.bounding_box(css("#map")).y < 400.0
 }
+
+test "the gauge's sound is off at first, and a flight through lift goes the same with it on" {
+  tab = open_game(has_motion: true)
+  expect tab.attribute("Gauge sound", "aria-pressed") == "false"
+  tab.click("Gauge sound")
+  expect tab.attribute("Gauge sound", "aria-pressed") == "true"
+  cross_the_column(tab)
+  wait(3s)
+  expect instruments(tab) == ["+1.5 m/s", "168 m", "7 of 10"]
+}
