@@ -21,6 +21,10 @@ pub data Journal {
 
 pub Journal is Json
 
+pub fn Journal.is_same_landscape(self, other: Journal) -> Bool {
+  @level == other.level and @number == other.number
+}
+
 pub fn Journal.replay(self) -> Round {
   var round = Round(deal(@level, @number))
   for move in @moves {

@@ -17,8 +17,15 @@ import ./viewpoint
 data Best { stars: Map<Text, Int> = Map() }
 Best is Json
 
+// The latest few rounds, oldest first. Keeping more than one means that opening a friend's link, or
+// playing in a second tab, doesn't wipe out a round that's half done.
+const most_kept = 6
+
+data Recent { journals: List<Journal> = [] }
+Recent is Json
+
 live best = storage.slot("best", Best {})
-live saved = storage.slot("round", Journal {})
+live saved = storage.slot("rounds", Recent {})
 
 live journal = Journal {
   level: game.briefing.level,
@@ -33,14 +40,9 @@ var is_open = false
 pub fn best_stars(level: Level) -> Int { @best.value.stars.get(level.name) else 0 }
 
 task open_page {
-  last_time = @saved.value
-  if linked_landscape() is some(linked)
-      and (linked.level, linked.number) != (last_time.level, last_time.number) {
-    begin(linked)
-  } else {
-    begin(last_time)
-  }
-
+  journals = @saved.value.journals
+  wanted = linked_landscape() else journals.last() else Journal {}
+  begin(journals.first_where(kept => kept.is_same_landscape(wanted)) else wanted)
   @is_open = true
 }
 
@@ -48,7 +50,12 @@ task save_round {
   run while @is_open
   restart on @journal
 
-  @saved.set(@journal)
+  latest = @journal
+  @saved.change(it => {
+    it.journals.retain(kept => not kept.is_same_landscape(latest))
+    it.journals.push(copy latest)
+    if it.journals.size > most_kept { _ = it.journals.remove(0) }
+  })
 }
 
 task save_stars {
@@ -80,7 +87,7 @@ pub action deal_another(level: Level) {
   if has_begun and game.phase != :over {
     is_sure = await dialog.confirm(
       "Leave this landscape?",
-      detail: "Your flights and your sketch will be lost.",
+      detail: "You'll start afresh on another one, without your flights or your sketch.",
       accept: "Leave it",
       decline: "Stay",
     )

@@ -18,13 +18,15 @@ test "a reload keeps the flights, the sketch, the shift and the launches used" {
   expect tab.texts(css("#shift, #launches")) == ["3 s", "Launch 2 of 3"]
 }
 
-test "the bare address resumes the last round, and a link to another landscape starts that" {
+test "the bare address resumes the last round, and a link to another landscape doesn't lose it" {
   tab = open_game(address: "/?level=breeze&landscape=1")
   draw(tab, [(144, 434)])
   tab.visit("/")
   expect instruments(tab)[1..] == ["126 m", "15 of 16"]
   tab.visit("/?level=breeze&landscape=2")
   expect instruments(tab)[1..] == ["150 m", "16 of 16"]
+  tab.visit("/?level=breeze&landscape=1")
+  expect instruments(tab)[1..] == ["126 m", "15 of 16"]
 }
 
 test "stars show once the mail has arrived, and outlast a reload and a worse round" {
@@ -46,7 +48,18 @@ test "stars show once the mail has arrived, and outlast a reload and a worse rou
 
 test "saved text that makes no sense gives a fresh round" {
   tab = open_game()
-  tab.store(:local, "round", `{"level":"first","number":0,"moves":7}`, is_heard: false)
+  tab.store(:local, "rounds", `{"journals":[{"number":0,"moves":7}]}`, is_heard: false)
   tab.visit("/")
   expect instruments(tab) == ["−2.4 m/s", "150 m", "10 of 10"]
+}
+
+test "two tabs each keep their own round" {
+  first = open_game()
+  second = open_game(address: "/?level=breeze&landscape=1")
+  draw(first, [(504, 554)])
+  draw(second, [(144, 234)])
+  first.reload()
+  second.reload()
+  expect instruments(first)[1..] == ["126 m", "9 of 10"]
+  expect instruments(second)[1..] == ["102 m", "15 of 16"]
 }
