@@ -110,3 +110,10 @@ test "the gauge's sound is off at first, and a flight through lift goes the same
   wait(3s)
   expect instruments(tab) == ["+1.5 m/s", "168 m", "7 of 10"]
 }
+
+test "random clicks, keys and reloads never make the page panic" {
+  tab = open_game()
+  cross_the_column(tab)
+  sketch(tab, true_column)
+  tab.run_random_steps(60)
+}
