@@ -117,3 +117,8 @@ test "random clicks, keys and reloads never make the page panic" {
   sketch(tab, true_column)
   tab.run_random_steps(60)
 }
+
+test "the needle swings 20° for each meter a second" {
+  tab = open_game()
+  expect tab.attribute(css(".needle"), "style") == "rotate: -48deg;"
+}

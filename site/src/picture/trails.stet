@@ -60,7 +60,7 @@ pub fn draw_peaks(pen: Pen, camera: Camera, trails: [Trail], shift: Shift, handl
       choices.first_where(choice => not taken.any(other => overlap(choice, other))) else continue
     taken.push(label)
     line(pen, [spot, label], ink, 1.2)
-    tag(pen, label, "{in_meters(fix.height)} m", color: ink, backing: "#fff3d6")
+    tag(pen, label, height_label(fix), color: ink, backing: "#fff3d6")
   }
 
   for fix in fixes {
@@ -68,6 +68,8 @@ pub fn draw_peaks(pen: Pen, camera: Camera, trails: [Trail], shift: Shift, handl
     disc(pen, aloft(camera, fix), 2.5, "#fff")
   }
 }
+
+fn height_label(fix: Fix) -> Text { "{in_meters(fix.height)} m" }
 
 fn strong_peaks(fixes: [Fix], shift: Shift) -> List<Fix> {
   peaks(fixes, shift)

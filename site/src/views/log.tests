@@ -1,5 +1,7 @@
 import test_tabs { css }
-import ../playing { chart_color, color_at, cross_the_column, is_sink_blue, open_game }
+import ../playing {
+  chart_color, color_at, cross_the_column, is_sink_blue, launch, open_game, sketch, true_column,
+}
 
 with test_tabs
 
@@ -29,4 +31,11 @@ test "the slider moves the dot that marks the best lift" {
   expect color_at(tab, 1184, 904).b > 200 and color_at(tab, 1104, 904).b < 100
   tab.type("Seconds of lag to undo", "4")
   expect color_at(tab, 1104, 904).b > 200 and color_at(tab, 1184, 904).b < 100
+}
+
+test "the mail glider's log predicts the mail glider's sink, and not the scout's" {
+  tab = open_game()
+  sketch(tab, true_column)
+  launch(tab)
+  expect chart_color(tab, 10.0, 0.1).b == 255 and chart_color(tab, 10.0, 0.3).b < 255
 }
