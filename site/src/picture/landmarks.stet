@@ -3,8 +3,9 @@ import browser
 import math { tau }
 import ../rules/field { Field }
 import ../rules/pilot { Course, goal_radius }
+import ../rules/point { Point }
 import ../rules/proposal { Offset }
-import ./camera { Camera, Spot, meters, on_land, toward }
+import ./camera { Camera, Pose, Spot, land_corners, meters, on_land, toward }
 import ./pen { Pen, disc, fill, ink, line, polygon, stroke, tag, write }
 
 // Begins a path round a level circle, whose center and radius are in meters.
@@ -19,7 +20,7 @@ pub fn draw_course(pen: Pen, camera: Camera, course: Course) {
   ring(pen, camera, on_land(course.start), 0.0, 24.0)
   fill(pen, "rgb(255 255 255 / 0.45)")
   stroke(pen, "#fff", 2.0)
-  tag(pen, camera.spot_of(course.start) + Spot { x: -30.0, y: 30.0 }, "Start")
+  tag(pen, label_spot(camera, course.start), "Start")
 
   ring(pen, camera, on_land(course.goal), 0.0, meters(goal_radius))
   fill(pen, "rgb(255 255 255 / 0.55)")
@@ -28,7 +29,27 @@ pub fn draw_course(pen: Pen, camera: Camera, course: Course) {
   top = foot - Spot { y: 30.0 }
   polygon(pen, [top, top + Spot { x: 19.0, y: 6.5 }, top + Spot { y: 13.0 }], "#d7263d")
   line(pen, [foot, top], ink, 2.0)
-  tag(pen, foot + Spot { y: 28.0 }, "Goal")
+  tag(pen, label_spot(camera, course.goal), "Goal")
+}
+
+// A label goes below its place, unless that's near the land's lower edge.
+fn label_spot(camera: Camera, place: Point) -> Spot {
+  spot = camera.spot_of(place)
+  lowest = land_corners().map(corner => camera.project(corner, 0.0).y).max() else spot.y
+  spot + Spot { y: if lowest - spot.y < 70.0 { -44.0 } else { 34.0 } }
+}
+
+// A corner for the wind's arrow where, on the flat map, it hides neither the start nor the goal.
+// The zoom buttons have the fourth corner.
+pub fn wind_corner(size: Spot, course: Course) -> Spot {
+  flat = Camera(size, Pose {})
+  ends = [flat.spot_of(course.start), flat.spot_of(course.goal)]
+  corners = [
+    Spot { x: 46.0, y: 46.0 },
+    Spot { x: size.x - 46.0, y: 46.0 },
+    Spot { x: 46.0, y: size.y - 66.0 },
+  ]
+  corners.first_where(corner => ends.all(end => (end - corner).length() > 110.0)) else corners[0]
 }
 
 // Points out where a column might stand.
@@ -39,9 +60,8 @@ pub fn draw_field_hints(pen: Pen, camera: Camera, bare_fields: [Field]) {
   }
 }
 
-// An arrow and a mark for north in the corner, which turn with the camera.
-pub fn draw_wind(pen: Pen, camera: Camera, wind: Offset) {
-  center = Spot { x: 46.0, y: 46.0 }
+// An arrow and a mark for north, which turn with the camera.
+pub fn draw_wind(pen: Pen, camera: Camera, wind: Offset, center: Spot) {
   along = toward((camera.east * F64(wind.east) + camera.south * F64(wind.south)).angle())
   across = Spot { x: -along.y, y: along.x }
   disc(pen, center, 24.0, "rgb(22 38 58 / 0.85)")

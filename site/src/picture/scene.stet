@@ -7,7 +7,7 @@ import ../rules/landscape { Briefing }
 import ../rules/point { Point }
 import ../rules/round { Trail }
 import ./aircraft { Aircraft, draw_aircraft }
-import ./camera { Camera }
+import ./camera { Camera, Spot }
 import ./columns { axis, draw_sketch_axes, draw_sketch_bodies, draw_sketch_handles }
 import ./ground { draw_ground }
 import ./landmarks { draw_course, draw_crosshair, draw_field_hints, draw_wind }
@@ -17,6 +17,7 @@ import ./trails { draw_intended_leg, draw_peaks, draw_route, draw_trail, draw_tr
 
 pub data Scene {
   briefing: Briefing,
+  wind_corner: Spot,
   trails: List<Trail>,
   shift: Shift,
   sketch: Air,
@@ -60,5 +61,5 @@ pub fn draw_scene(pen: Pen, camera: Camera, ground: HTMLCanvasElement, scene: Sc
   draw_intended_leg(pen, camera, scene.scout_place, scene.intended_leg)
   draw_aircraft(pen, camera, scene.aircraft)
   if scene.crosshair is some(place) { draw_crosshair(pen, camera.spot_of(place)) }
-  draw_wind(pen, camera, scene.briefing.wind)
+  draw_wind(pen, camera, scene.briefing.wind, scene.wind_corner)
 }

@@ -54,6 +54,7 @@ action ask_to_give_up() {
   )
   if not is_sure { return }
   game.give_up()
+  viewpoint.show_all()
   hand.choose(:look)
   viewpoint.focus_map()
 }

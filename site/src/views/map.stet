@@ -3,6 +3,7 @@ import browser
 import extra/zoomable/buttons
 import ../picture/aircraft { aircraft_on }
 import ../picture/ground { paint_ground }
+import ../picture/landmarks { wind_corner }
 import ../picture/pen { fresh_pen, size_of }
 import ../picture/scene { Scene, draw_scene }
 import ../state/cursor
@@ -17,6 +18,7 @@ import ../state/viewpoint
 
 live scene = Scene {
   briefing: game.briefing,
+  wind_corner: wind_corner(viewpoint.size, game.briefing.course),
   trails: game.trails,
   shift: guesses.shift,
   sketch: hand.sketch,

@@ -3,8 +3,12 @@
 .segmented { flex: none; background: var(--background) }
 button[aria-pressed="true"] { background: var(--primary); color: var(--primary-foreground) }
 
+@media (max-width: 1240px) {
+  .toolbar { font-size: 0.87rem }
+}
+
 @media (max-width: 640px) {
-  .toolbar { display: grid; height: auto; grid-template-rows: auto 3.6rem; padding: 8px 10px; font-size: 0.87rem }
+  .toolbar { display: grid; height: auto; grid-template-rows: auto 3.6rem; padding: 8px 10px }
   .segmented { display: flex }
   button { flex: 1 }
 }
