@@ -63,3 +63,35 @@ test "two tabs each keep their own round" {
   expect instruments(first)[1..] == ["126 m", "9 of 10"]
   expect instruments(second)[1..] == ["102 m", "15 of 16"]
 }
+
+// Four rounds as the first release saved them, with true sketches on all but the first level.
+// Players have such text in their browsers, so it isn't to be brought up to date.
+const saved_rounds: Str = embed "saved_rounds.json"
+
+fn resume(level: Str) -> BrowserTab {
+  tab = open_game()
+  tab.store(:local, "rounds", saved_rounds, is_heard: false)
+  tab.visit("/?level={level}&landscape=9999")
+  tab
+}
+
+test "a round that the first release saved is still over, with the scout where it was" {
+  tab = resume("first")
+  expect tab.is_visible("No mail today") and instruments(tab)[1..] == ["165 m", "8 of 10"]
+  expect tab.texts(css(".findings li"))
+    == ["Column 1 leans 59° north. You didn't sketch it.", "The gauge was 4 s late. You undid 4 s."]
+}
+
+test "a round that the first release saved can still be won, on each of the later levels" {
+  (level, readings, spare) = each(
+    ("breeze", "+5.5 m/s, 163 m, 14 of 16", 30),
+    ("cross_country", "+5.2 m/s, 154 m, 20 of 22", 26),
+    ("fickle", "+5.6 m/s, 175 m, 18 of 20", 31),
+  )
+
+  tab = resume(level)
+  expect instruments(tab).join(", ") == readings and tab.texts(css("#fit")) == ["100%"]
+  launch(tab)
+  expect tab.texts(css("#verdict")) == ["It reached the goal with {spare} m of height to spare."]
+  expect lit_stars(tab) == 3
+}
