@@ -50,6 +50,12 @@ pub fn Flight.latest(self) -> Fix { @fixes[@fixes.size - 1] }
 
 pub fn Flight.has_landed(self) -> Bool { @latest().height == 0 }
 
+pub spec fn Flight.finds_no_lift_from(self, start: Int) -> Bool {
+  every tick in max(1, start)..@fixes.size {
+    @air.lift_at(@fixes[tick].place, @fixes[tick - 1].height) == 0
+  }
+}
+
 // Flies for one tick, which ends at the given place. A glider that has landed stays where it is.
 pub fn Flight.advance(edit self, place: Point) {
   if @has_landed() { return }
@@ -71,9 +77,7 @@ pub fn Flight.follow(edit self, path: [Point]) {
   claim every tick in start..@fixes.size { @fixes[tick].place == path[tick - start] }
 
   // A leg that finds no lift costs the whole of the glider's sink, for every tick of it.
-  claim if (every tick in start..@fixes.size {
-    @air.lift_at(@fixes[tick].place, @fixes[tick - 1].height) == 0
-  }) {
+  claim if @finds_no_lift_from(start) {
     @latest().height == max(0, old @latest().height - path.size * @glider.sink)
   }
 

@@ -1,9 +1,9 @@
 // One round of the puzzle: the scout's legs, and then up to three launches of the mail glider. The
 // landscape and the flights are private, so the page can't show the true air before it's over.
 import ./air { Air, Column }
-import ./flight { Fix, Flight, Lag }
+import ./flight { Fix, Flight, Glider, Lag, release_height }
 import ./landscape { Briefing, Landscape }
-import ./leg { path_along, shortest_leg }
+import ./leg { longest_leg, path_along, shortest_leg }
 import ./point { Point }
 
 pub const most_launches = 3
@@ -32,20 +32,40 @@ pub type Round {
   claim every launch in @launches {
     identical(launch.air, @landscape.air) and launch.lag == @landscape.lag
   }
+  // The scout sets out from the start. It's only winched up once it's on the ground, where it lies.
+  claim every flight in @scouting { flight.glider == :scout }
+  claim @scouting[0].fixes[0].place == @landscape.briefing.course.start
+  claim every i in 1..@scouting.size {
+    landing = @scouting[i - 1].latest()
+    landing.height == 0 and @scouting[i].fixes[0].place == landing.place
+  }
+  // However the legs are drawn, the scout gets no more time in the air than its level allows.
+  claim @scouting.sum(flight => flight.fixes.size - 1)
+    <= (@landscape.briefing.level.legs - @legs_left) * longest_leg
   // The round is won if, and only if, a mail glider has reached the goal in the air.
   claim (@outcome == :delivered)
     == any launch in @launches { @landscape.briefing.course.is_completed_by(launch) }
 
 pub fn Round.new(landscape: Landscape) -> Round {
+  claim identical(result.landscape, landscape) and result.outcome == :open
+  claim result.legs_left == landscape.briefing.level.legs and result.launches.is_empty()
+
   scout = Flight(landscape.air, landscape.lag, :scout, landscape.briefing.course.start)
   Round { landscape, scouting: [scout], legs_left: landscape.briefing.level.legs }
 }
 
 pub fn Round.briefing(self) -> Briefing { @landscape.briefing }
 
-pub fn Round.scout(self) -> Fix { @scouting[@scouting.size - 1].latest() }
+pub fn Round.scout(self) -> Fix {
+  claim result == @scouting.last()?.fixes.last()
+
+  @scouting[@scouting.size - 1].latest()
+}
 
 pub fn Round.scout_trails(self) -> List<Trail> {
+  claim result.size == @scouting.size
+  claim every i in 0..result.size { result[i].fixes == @scouting[i].fixes }
+
   @scouting.map(flight => Trail { fixes: flight.fixes })
 }
 
@@ -76,8 +96,37 @@ pub fn Round.can_scout(self) -> Bool { @outcome == :open and @legs_left > 0 }
 // winched up where it lies, which uses an extra leg.
 pub fn Round.fly_leg(edit self, line: [Point]) -> Bool {
   claim identical(self, Round { ..old self, scouting: @scouting, legs_left: @legs_left })
-  claim result == old (@can_scout() and path_along(@scout().place, line).size >= shortest_leg)
-  claim if result { @legs_left < old @legs_left } else { identical(self, old self) }
+  spec leg = path_along(old @scout().place, line)
+  claim result == (old @outcome == :open and old @legs_left > 0 and leg.size >= shortest_leg)
+  claim if not result { identical(self, old self) }
+
+  // The winch is used if, and only if, the scout is on the ground.
+  spec winches = if old @scout().height == 0 { 1 } else { 0 }
+  claim if result { @scouting.size == (old @scouting).size + winches }
+  claim if result { @legs_left == max(0, old @legs_left - 1 - winches) }
+
+  // Nothing that was logged before the leg changes.
+  spec current = (old @scouting).size - 1 + winches
+  spec start = if winches == 1 { 1 } else { (old @scouting)[current].fixes.size }
+  claim if result { @scouting[..current] == (old @scouting)[..current] }
+  claim if winches == 0 {
+    @scouting[current].fixes[..start] == (old @scouting)[current].fixes
+  }
+
+  // The scout flies every tick of the leg, unless it lands first.
+  claim if result {
+    log = @scouting[current].fixes
+    start < log.size <= start + leg.size
+      and (log.size == start + leg.size or @scout().height == 0)
+      and every tick in start..log.size { log[tick].place == leg[tick - start] }
+  }
+
+  // A leg that finds no lift costs height: the scout's sink for every tick, or all that's left.
+  spec from_height = if winches == 1 { release_height } else { old @scout().height }
+  claim if result and @scouting[current].finds_no_lift_from(start) {
+    @scout().height == max(0, from_height - leg.size * Glider.scout.sink)
+      and @scout().height < from_height
+  }
 
   from = @scout().place
   path = path_along(from, line)

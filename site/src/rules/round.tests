@@ -31,6 +31,27 @@ test "a scout that has landed is winched up where it lies, for an extra leg" {
   expect round.scout_trails()[1].fixes[0].place == landed.place
 }
 
+test "a scout that's only just in the air isn't winched, and comes down partway along its leg" {
+  var round = Round(dealt)
+  for _ in 0..2 { expect round.fly_leg(loitering) }
+  low = round.scout()
+  expect low.height == 6 * meter
+
+  expect round.fly_leg([low.place.moved(-200 * meter, 0)])
+  expect round.scout().height == 0 and round.scout().place == low.place.moved(-60 * meter, 0)
+  expect round.legs_left == 7 and round.scout_trails().size == 1
+}
+
+test "the winch is free on the last leg" {
+  var round = Round(dealt)
+  for south in [60, 0, 60] { expect round.fly_leg([start.moved(0, south * meter)]) }
+  for _ in 0..5 { expect round.fly_leg(loitering) }
+  expect round.legs_left == 1 and round.scout().height == 0
+
+  expect round.fly_leg(loitering)
+  expect round.legs_left == 0 and round.scout().height == 78 * meter
+}
+
 test "the legs run out, but the mail can still go" {
   var round = Round(dealt)
   while round.legs_left > 0 { expect round.fly_leg(loitering) }
