@@ -1,7 +1,7 @@
 // A glider's flight, tick by tick. The brief's rules about height and the gauge are claims on the
 // type Flight, so no code can make a flight that breaks them.
 import ./air { Air, Height }
-import ./point { Point, meter }
+import ./point { Point, has_no_jumps, meter, stride }
 
 pub const release_height = 150 * meter
 pub const longest_lag = 8
@@ -25,6 +25,10 @@ pub type Flight {
   pub readonly fixes: List<Fix>,
 }
   claim @fixes.size > 0 and @fixes[0].height == release_height
+  // A glider never jumps, so its fixes miss none of the air on its way.
+  claim every tick in 1..@fixes.size {
+    @fixes[tick - 1].place.squared_distance(@fixes[tick].place) <= stride * stride
+  }
   // Height follows the air along the path, at once, until the glider meets the ground.
   claim every tick in 1..@fixes.size {
     before = @fixes[tick - 1].height
@@ -58,6 +62,8 @@ pub spec fn Flight.finds_no_lift_from(self, start: Int) -> Bool {
 
 // Flies for one tick, which ends at the given place. A glider that has landed stays where it is.
 pub fn Flight.advance(edit self, place: Point) {
+  proved require @has_landed() or @latest().place.squared_distance(place) <= stride * stride
+
   if @has_landed() { return }
 
   before = @latest().height
@@ -69,6 +75,7 @@ pub fn Flight.advance(edit self, place: Point) {
 
 // Flies through each place in turn, or as many as it reaches before it lands.
 pub fn Flight.follow(edit self, path: [Point]) {
+  proved require has_no_jumps(@latest().place, path)
   spec start = (old @fixes).size
   claim identical(self, Flight { ..old self, fixes: @fixes })
   claim start <= @fixes.size <= start + path.size

@@ -3,7 +3,7 @@
 // the gauge, whatever the true air does.
 import ./air { Air, Column, cloud_base }
 import ./flight { Flight, Lag }
-import ./point { Point, meter }
+import ./point { Point, has_no_jumps, meter }
 
 pub const goal_radius = 50 * meter
 const circle_radius = 50 * meter
@@ -31,16 +31,23 @@ pub fn Course.is_completed_by(self, flight: Flight) -> Bool {
 
 // Climbs each sketched column, from west to east, and then glides to the goal.
 pub fn Course.route(self, sketch: Air) -> List<Point> {
+  claim terminates
   claim @is_at_goal(result.last() else @start)
+  claim has_no_jumps(@start, result)
 
   var imagined = Flight(sketch, 1, :mail, @start)
   for column in sketch.columns.sorted_by(column => column.middle().x) {
+    invariant imagined.fixes[0].place == @start
+
     climb(edit imagined, column)
   }
 
   var route = imagined.fixes[1..].map(fix => fix.place)
   var place = route.last() else @start
   while not @is_at_goal(place) {
+    invariant has_no_jumps(@start, route) and place == (route.last() else @start)
+    decreases place.squared_distance(@goal)
+
     place = place.step_toward(@goal)
     route.push(place)
   }
@@ -64,6 +71,8 @@ pub fn Course.fly(self, sketch: Air, truth: Air, lag: Lag) -> Flight {
 }
 
 fn climb(edit imagined: Flight, column: Column) {
+  claim imagined.fixes[0] == old imagined.fixes[0]
+
   var ticks_at_top = 0
   for _ in 0..patience {
     if ticks_at_top == ticks_in_a_turn or imagined.has_landed() { return }

@@ -1,5 +1,6 @@
 // Places on the map. The rules count in whole centimeters and whole ticks, so that a flight comes
 // out the same on every machine. A tick is one second.
+part point_proofs
 
 pub const meter = 100
 pub const map_width = 2400 * meter
@@ -31,15 +32,33 @@ pub fn Point.squared_distance(self, other: Point) -> Size {
 
 // This rounds up, so that a step toward a place that's very near is no longer than a stride.
 pub fn Point.distance(self, other: Point) -> Int {
+  claim result >= 0 and result * result >= @squared_distance(other)
+  claim result == 0 or (result - 1) * (result - 1) < @squared_distance(other)
+
   squared = @squared_distance(other)
   if squared == 0 { 0 } else { (squared - 1).isqrt() + 1 }
 }
 
 // Where one tick's flight toward the target ends, which may be past it.
 pub fn Point.step_toward(self, target: Point) -> Point {
+  claim @squared_distance(result) <= stride * stride
+  claim if @distance(target) >= stride {
+    result.squared_distance(target) < @squared_distance(target)
+  }
+
   gap = @distance(target)
   if gap == 0 { return self }
-  @moved((target.x - @x) * stride / gap, (target.y - @y) * stride / gap)
+  end = @moved((target.x - @x) * stride / gap, (target.y - @y) * stride / gap)
+  proof step_is_short(target.x - @x, target.y - @y, gap, end.x - @x, end.y - @y)
+  proof if gap >= stride { step_gains(self, target, gap, end) }
+  end
+}
+
+// Whether a glider could fly through these places, one on each tick.
+pub spec fn has_no_jumps(from: Point, path: [Point]) -> Bool {
+  every i in 0..path.size {
+    (if i == 0 { from } else { path[i - 1] }).squared_distance(path[i]) <= stride * stride
+  }
 }
 
 expect at_meters(100, 100).step_toward(at_meters(400, 500)) == at_meters(112, 116)
