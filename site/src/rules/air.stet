@@ -22,6 +22,11 @@ pub fn Column.center_at(self, height: Height) -> Point {
   claim if height == 0 { result == @foot }
   claim if height == cloud_base { result == @top }
 
+  // In between, it's less than a centimeter from the straight line, along each axis.
+  spec rest = cloud_base - height
+  claim (result.x * cloud_base - @foot.x * rest - @top.x * height).abs() < cloud_base
+  claim (result.y * cloud_base - @foot.y * rest - @top.y * height).abs() < cloud_base
+
   on_map(
     @foot.x + (@top.x - @foot.x) * height / cloud_base,
     @foot.y + (@top.y - @foot.y) * height / cloud_base,
@@ -49,6 +54,13 @@ pub fn Air.lift_at(self, place: Point, height: Height) -> Lift {
     any column in @columns {
       place.squared_distance(column.center_at(height)) < @radius * @radius
     }
+  }
+
+  // Below 170 m, the inner half of every column's radius lifts at least 6 m, which is more than
+  // either glider sinks.
+  claim every column in @columns {
+    is_in_core = 4 * place.squared_distance(column.center_at(height)) <= @radius * @radius
+    if is_in_core and height <= 170 * meter { result >= 6 * meter }
   }
 
   var strongest: Lift = 0

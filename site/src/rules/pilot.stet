@@ -26,6 +26,9 @@ pub fn Course.shortfall(self, place: Point) -> Int { max(0, place.distance(@goal
 
 // Whether the flight ends over the goal, and still in the air.
 pub fn Course.is_completed_by(self, flight: Flight) -> Bool {
+  spec end = flight.fixes[flight.fixes.size - 1]
+  claim result == (end.height > 0 and end.place.distance(@goal) <= 50 * meter)
+
   @is_at_goal(flight.latest().place) and not flight.has_landed()
 }
 

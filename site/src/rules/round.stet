@@ -42,6 +42,13 @@ pub type Round {
   // However the legs are drawn, the scout gets no more time in the air than its level allows.
   claim @scouting.sum(flight => flight.fixes.size - 1)
     <= (@landscape.briefing.level.legs - @legs_left) * longest_leg
+  // Every launch is of the mail glider, from the start.
+  claim every launch in @launches {
+    launch.glider == :mail and launch.fixes[0].place == @landscape.briefing.course.start
+  }
+  // No move changes the landscape, and none changes anything once the round is over.
+  claim every method { identical(@landscape, old @landscape) }
+  claim every method { old @outcome == :open or identical(self, old self) }
   // The round is won if, and only if, a mail glider has reached the goal in the air.
   claim (@outcome == :delivered)
     == any launch in @launches { @landscape.briefing.course.is_completed_by(launch) }
@@ -71,15 +78,22 @@ pub fn Round.scout_trails(self) -> List<Trail> {
 
 pub fn Round.launch_count(self) -> Size { @launches.size }
 
-pub fn Round.mail_trail(self) -> Trail? { Trail { fixes: (try @launches.last()).fixes } }
+pub fn Round.mail_trail(self) -> Trail? {
+  claim result?.fixes == @launches.last()?.fixes
+
+  Trail { fixes: (try @launches.last()).fixes }
+}
 
 // The lag, on a level that gives it away.
 pub fn Round.told_lag(self) -> Lag? {
+  claim result == if @landscape.briefing.level == :first { some(@landscape.lag) } else { none }
+
   if @landscape.briefing.level.tells_lag { @landscape.lag } else { none }
 }
 
 pub fn Round.secret(self) -> Secret? {
   claim (result is none) == (@outcome == :open)
+  claim if result is some(truth) { truth.air == @landscape.air and truth.lag == @landscape.lag }
 
   if @outcome == :open { return none }
   Secret { air: @landscape.air, lag: @landscape.lag }
@@ -87,6 +101,8 @@ pub fn Round.secret(self) -> Secret? {
 
 // The air as it would be if these were its columns.
 pub fn Round.imagine(self, columns: [Column]) -> Air {
+  claim result.columns == columns and result.radius == @landscape.air.radius
+
   Air { columns: columns.list(), radius: @landscape.air.radius }
 }
 
@@ -149,13 +165,16 @@ pub fn Round.can_launch(self, columns: [Column]) -> Bool {
 // Launches the mail glider on a sketch of every column, and returns whether it did.
 pub fn Round.launch(edit self, columns: [Column]) -> Bool {
   claim identical(self, Round { ..old self, launches: @launches, outcome: @outcome })
-  claim result == old @can_launch(columns)
+  claim result == (old @outcome == :open and columns.size == @landscape.briefing.level.columns)
   claim if not result { identical(self, old self) }
 
   claim if result {
     course = @landscape.briefing.course
     @launches == old @launches + [course.fly(@imagine(columns), @landscape.air, @landscape.lag)]
   }
+
+  // A miss only loses the round if it's the third.
+  claim if result and @outcome != :delivered { (@outcome == :lost) == (@launches.size == 3) }
 
   // A sketch that's exactly the true columns always wins.
   claim if result and columns == @landscape.air.columns { @outcome == :delivered }
@@ -177,6 +196,7 @@ pub fn Round.launch(edit self, columns: [Column]) -> Bool {
 
 pub fn Round.give_up(edit self) {
   claim identical(self, Round { ..old self, outcome: @outcome })
+  claim @outcome == if old @outcome == :delivered { :delivered } else { :lost }
 
   if @outcome == :open { @outcome = :lost }
 }
