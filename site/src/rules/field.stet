@@ -18,6 +18,13 @@ pub fn field_at(place: Point) -> Field {
   }
 }
 
+// From west to east, and then from north to south.
+pub spec fn is_in_map_order(fields: [Field]) -> Bool {
+  every i in 1..fields.size {
+    (fields[i - 1].across, fields[i - 1].down) <= (fields[i].across, fields[i].down)
+  }
+}
+
 pub fn Field.center(self) -> Point {
   on_map(@across * field_size + field_size / 2, @down * field_size + field_size / 2)
 }

@@ -1,7 +1,7 @@
 // A glider's flight, tick by tick. The brief's rules about height and the gauge are claims on the
 // type Flight, so no code can make a flight that breaks them.
 import ./air { Air, Height }
-import ./point { Point, has_no_jumps, meter, stride }
+import ./point { Point, has_no_jumps, is_within_a_stride, meter }
 
 pub const release_height = 150 * meter
 pub const longest_lag = 8
@@ -27,7 +27,7 @@ pub type Flight {
   claim @fixes.size > 0 and @fixes[0].height == release_height
   // A glider never jumps, so its fixes miss none of the air on its way.
   claim every tick in 1..@fixes.size {
-    @fixes[tick - 1].place.squared_distance(@fixes[tick].place) <= stride * stride
+    is_within_a_stride(@fixes[tick - 1].place, @fixes[tick].place)
   }
   // Height follows the air along the path, at once, until the glider meets the ground.
   claim every tick in 1..@fixes.size {
@@ -62,7 +62,8 @@ pub spec fn Flight.finds_no_lift_from(self, start: Int) -> Bool {
 
 // Flies for one tick, which ends at the given place. A glider that has landed stays where it is.
 pub fn Flight.advance(edit self, place: Point) {
-  proved require @has_landed() or @latest().place.squared_distance(place) <= stride * stride
+  spec now = (old @fixes)[(old @fixes).size - 1]
+  proved require now.height == 0 or is_within_a_stride(now.place, place)
 
   if @has_landed() { return }
 
@@ -75,7 +76,7 @@ pub fn Flight.advance(edit self, place: Point) {
 
 // Flies through each place in turn, or as many as it reaches before it lands.
 pub fn Flight.follow(edit self, path: [Point]) {
-  proved require has_no_jumps(@latest().place, path)
+  proved require has_no_jumps(@fixes[@fixes.size - 1].place, path)
   spec start = (old @fixes).size
   claim identical(self, Flight { ..old self, fixes: @fixes })
   claim start <= @fixes.size <= start + path.size

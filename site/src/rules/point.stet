@@ -41,7 +41,7 @@ pub fn Point.distance(self, other: Point) -> Int {
 
 // Where one tick's flight toward the target ends, which may be past it.
 pub fn Point.step_toward(self, target: Point) -> Point {
-  claim @squared_distance(result) <= stride * stride
+  claim is_within_a_stride(self, result)
   claim if @distance(target) >= stride {
     result.squared_distance(target) < @squared_distance(target)
   }
@@ -54,10 +54,14 @@ pub fn Point.step_toward(self, target: Point) -> Point {
   end
 }
 
+pub spec fn is_within_a_stride(from: Point, to: Point) -> Bool {
+  (to.x - from.x) * (to.x - from.x) + (to.y - from.y) * (to.y - from.y) <= stride * stride
+}
+
 // Whether a glider could fly through these places, one on each tick.
 pub spec fn has_no_jumps(from: Point, path: [Point]) -> Bool {
   every i in 0..path.size {
-    (if i == 0 { from } else { path[i - 1] }).squared_distance(path[i]) <= stride * stride
+    is_within_a_stride(if i == 0 { from } else { path[i - 1] }, path[i])
   }
 }
 

@@ -2,7 +2,7 @@
 // before it's dealt.
 import random { Rng }
 import ./air { Column }
-import ./field { Field, clear_of_hedges, field_at, fields_across, fields_down }
+import ./field { Field, clear_of_hedges, field_at, fields_across, fields_down, is_in_map_order }
 import ./level { Level }
 import ./pilot { Course }
 import ./point { Point, at_meters, map_depth, map_width, meter }
@@ -21,6 +21,8 @@ fn Offset.plus(self, other: Offset) -> Offset {
 
 // Lays out a chain of glides and climbs. Returns none if it doesn't fit on the map.
 pub fn propose(edit rng: Rng, level: Level) -> Proposal? {
+  claim if result is some(proposal) { proposal.columns.size == level.columns }
+
   wind = eastward(edit rng, level.drift)
   var chain: List<Offset> = [Offset { east: 0, south: 0 }]
   var end = chain[0]
@@ -45,6 +47,9 @@ pub fn propose(edit rng: Rng, level: Level) -> Proposal? {
 
 // The columns' own fields and some decoys, in an order that doesn't tell them apart.
 pub fn Proposal.bare_fields(self, edit rng: Rng, decoys: Size) -> List<Field> {
+  claim result.size == @columns.size + decoys and is_in_map_order(result)
+  claim every column in @columns { result.has(field_at(column.foot)) }
+
   var bare = @columns.map(column => field_at(column.foot))
   ends = [field_at(@course.start), field_at(@course.goal)]
   wanted = bare.size + decoys

@@ -1,4 +1,5 @@
-import ./landscape { deal }
+import ./landscape { Number, deal }
+import ./level { Level }
 import ./point { at_meters, meter }
 
 const dealt = deal(:first, 1)
@@ -81,4 +82,25 @@ test "giving up loses an open round, but can't spoil a win" {
 
 test "only the first level tells its lag" {
   expect Round(dealt).told_lag() == 4 and Round(deal(:breeze, 1)).told_lag() is none
+}
+
+fn is_won_by(landscape: Landscape, sketch: [Column]) -> Bool {
+  var round = Round(landscape)
+  expect round.launch(sketch)
+  round.outcome == :delivered
+}
+
+test "a sketch 15 m off wins in any order, and an upright one doesn't" (
+  level: Level,
+  number: Number,
+) {
+  landscape = deal(level, number)
+  columns = landscape.air.columns
+  for (east, south) in [(0, 0), (15, 0), (-15, 0), (0, 15), (0, -15)] {
+    sketch = columns.map(column => column.moved(east * meter, south * meter))
+    expect is_won_by(landscape, sketch) and is_won_by(landscape, sketch.reversed())
+  }
+
+  upright = columns.map(column => Column { foot: column.middle(), top: column.middle() })
+  expect not is_won_by(landscape, upright)
 }
