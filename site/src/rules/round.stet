@@ -20,6 +20,8 @@ pub type Round {
   // The scout has a new flight each time it's winched up from a field.
   scouting: List<Flight>,
   launches: List<Flight> = [],
+  // The sketch that the latest launch trusted.
+  pub readonly launched_sketch: List<Column> = [],
   pub readonly legs_left: Size,
   pub readonly outcome: Outcome = :open,
 }
@@ -45,6 +47,14 @@ pub type Round {
   // Every launch is of the mail glider, from the start.
   claim every launch in @launches {
     launch.glider == :mail and launch.fixes[0].place == @landscape.briefing.course.start
+  }
+  // The latest launch flew on the sketch that's kept, and no launch before it reached the goal.
+  claim if @launches.last() is some(latest) {
+    sketch = Air { columns: @launched_sketch, radius: @landscape.air.radius }
+    latest == @landscape.briefing.course.fly(sketch, @landscape.air, @landscape.lag)
+  }
+  claim every i in 0..@launches.size - 1 {
+    not @landscape.briefing.course.is_completed_by(@launches[i])
   }
   // No move changes the landscape, and none changes anything once the round is over.
   claim every method { identical(@landscape, old @landscape) }
@@ -76,7 +86,11 @@ pub fn Round.scout_trails(self) -> List<Trail> {
   @scouting.map(flight => Trail { fixes: flight.fixes })
 }
 
-pub fn Round.launch_count(self) -> Size { @launches.size }
+pub fn Round.launch_count(self) -> Size {
+  claim result == @launches.size
+
+  @launches.size
+}
 
 pub fn Round.mail_trail(self) -> Trail? {
   claim result?.fixes == @launches.last()?.fixes
@@ -164,7 +178,13 @@ pub fn Round.can_launch(self, columns: [Column]) -> Bool {
 
 // Launches the mail glider on a sketch of every column, and returns whether it did.
 pub fn Round.launch(edit self, columns: [Column]) -> Bool {
-  claim identical(self, Round { ..old self, launches: @launches, outcome: @outcome })
+  claim identical(self, Round {
+    ..old self,
+    launches: @launches,
+    launched_sketch: @launched_sketch,
+    outcome: @outcome,
+  })
+
   claim result == (old @outcome == :open and columns.size == @landscape.briefing.level.columns)
   claim if not result { identical(self, old self) }
 
@@ -172,6 +192,8 @@ pub fn Round.launch(edit self, columns: [Column]) -> Bool {
     course = @landscape.briefing.course
     @launches == old @launches + [course.fly(@imagine(columns), @landscape.air, @landscape.lag)]
   }
+
+  claim if result { @launched_sketch == columns }
 
   // A miss only loses the round if it's the third.
   claim if result and @outcome != :delivered { (@outcome == :lost) == (@launches.size == 3) }
@@ -185,6 +207,7 @@ pub fn Round.launch(edit self, columns: [Column]) -> Bool {
   flight = course.fly(@imagine(columns), @landscape.air, @landscape.lag)
   has_arrived = course.is_completed_by(flight)
   @launches.push(flight)
+  @launched_sketch = columns.list()
   if has_arrived {
     @outcome = :delivered
   } else if @launches.size == most_launches {

@@ -62,7 +62,7 @@ task save_stars {
   run while game.phase == :over
 
   name = game.briefing.level.name
-  earned = stars(game.round, guesses.columns).count()
+  earned = stars(game.round).count()
   @best.change(it => it.stars[name] = max(earned, it.stars.get(name) else 0))
 }
 

@@ -10,7 +10,7 @@ import ./levels { WhatNext }
 import ./words { lean_text }
 
 pub view Debrief() {
-  live earned = stars(game.round, guesses.columns)
+  live earned = stars(game.round)
 
   <section class="stack report">
     if @earned.is_delivered {
@@ -43,12 +43,19 @@ view Star(is_earned: Bool, children: view()) {
 }
 
 view Findings(secret: Secret) {
+  // A round that was given up may have a newer sketch than any that was launched.
+  live sketch = if game.round.outcome == :delivered {
+    game.round.launched_sketch
+  } else {
+    guesses.columns
+  }
+
   <ul class="findings">
     for i, column in secret.air.columns key i {
       <li>
         "Column {i + 1} leans {lean_text(column)}. "
         <small>
-          if nearest_match(column, guesses.columns) is some(found) {
+          if nearest_match(column, @sketch) is some(found) {
             "Your nearest leans {lean_text(found.sketched)}, {found.miss} m off."
           } else {
             "You didn't sketch it."

@@ -43,3 +43,15 @@ test "giving up asks first, and then shows the column where it really stands" {
   color = color_at(tab, 1066, 897)
   expect (color.r, color.g, color.b) == (232, 89, 12)
 }
+
+test "it's the sketch that was launched that's marked, whatever the page holds afterward" {
+  rough = `[{"foot":{"x":90600,"y":90900},"top":{"x":128500,"y":88500}}]`
+  exact = `[{"foot":{"x":89600,"y":90900},"top":{"x":123500,"y":88500}}]`
+  (launched, held, count, off) = each((rough, exact, 2, "30 m off"), (exact, rough, 3, " 0 m off"))
+  tab = open_game()
+  saved = "\{\"journals\":[\{\"moves\":[\{\"launch\":{launched}}],\"columns\":{held}}]}"
+  tab.store(:local, "rounds", saved, is_heard: false)
+  tab.visit("/")
+  expect earned(tab).size == count and tab.count(css("nav .earned")) == count
+  expect tab.has_text(css(".findings"), off)
+}
