@@ -1,5 +1,5 @@
 import test_tabs { BrowserTab, css }
-import ../playing { instruments, launch, open_game, sketch, true_column }
+import ../playing { draw, hold, instruments, launch, open_game, sketch, true_column }
 
 with test_tabs
 
@@ -41,6 +41,17 @@ test "the brackets move the shift, and stop at its ends" {
   press_times(tab, "]", 10)
   tab.press("[")
   expect tab.texts(css("#shift")) == ["7 s"]
+}
+
+test "undo does nothing while a column is held" {
+  tab = open_game()
+  sketch(tab, true_column)
+  draw(tab, [(1235, 885), (896, 709)])
+  hold(tab, [(896, 709), (1096, 909)])
+  tab.press("ctrl+z")
+  tab.press("escape")
+  tab.pointer_up()
+  expect tab.is_visible("Leans 45° north")
 }
 
 test "no key changes a sketch once it's in the air" {

@@ -15,6 +15,10 @@ pub type Phase = scouting | mail_in_flight | mail_down | over
 pub var round = Journal {}.replay()
 pub var moves = List<Move>()
 
+// Only the moves are saved, so they have to give back exactly the round that's in play.
+tested claim @round
+  == Journal { level: @briefing.level, number: @briefing.number, moves: @moves }.replay()
+
 // The glider whose flights are on the map, the chart and the instruments.
 pub var glider = Glider.scout
 

@@ -64,6 +64,50 @@ test "two tabs each keep their own round" {
   expect instruments(second)[1..] == ["102 m", "15 of 16"]
 }
 
+test "a reload keeps the corners of a drawn leg" {
+  tab = open_game()
+  draw(tab, [(504, 764), (504, 554), (294, 564)])
+  tab.reload()
+  expect instruments(tab)[1..] == ["102 m", "9 of 10"]
+}
+
+test "a reload doesn't reopen a round whose air has been shown" {
+  tab = open_game()
+  tab.click("Give up")
+  tab.click("Show the air")
+  tab.reload()
+  expect tab.is_visible("No mail today") and not tab.is_visible("Launch the mail")
+}
+
+test "the last six rounds are kept, and a seventh drops the one that was opened longest ago" {
+  tab = open_game()
+  for number in [1, 2, 3, 4, 5, 6, 1, 7] {
+    tab.visit("/?level=first&landscape={number}")
+    tab.type("Seconds of lag to undo", "{number}")
+  }
+
+  for (number, shift) in [
+    (3, "3 s"), (4, "4 s"), (5, "5 s"), (6, "6 s"), (1, "1 s"), (7, "7 s"), (2, "0 s"),
+  ] {
+    tab.visit("/?level=first&landscape={number}")
+    expect tab.texts(css("#shift")) == [shift]
+  }
+}
+
+test "a saved sketch with too many columns is cut down, so that it can be launched" {
+  tab = open_game()
+  column = `{"foot":{"x":89600,"y":90900},"top":{"x":123500,"y":88500}}`
+  tab.store(
+    :local,
+    "rounds",
+    "\{\"journals\":[\{\"columns\":[{column},{column}]}]}",
+    is_heard: false,
+  )
+  tab.visit("/")
+  launch(tab)
+  expect tab.is_visible("Mail delivered")
+}
+
 // Four rounds as the first release saved them, with true sketches on all but the first level.
 // Players have such text in their browsers, so it isn't to be brought up to date.
 const saved_rounds: Str = embed "saved_rounds.json"
@@ -94,4 +138,19 @@ test "a round that the first release saved can still be won, on each of the late
   launch(tab)
   expect tab.texts(css("#verdict")) == ["It reached the goal with {spare} m of height to spare."]
   expect lit_stars(tab) == 3
+}
+
+test "two tabs that win at the same time each keep their stars, on their own levels" {
+  second = resume("breeze")
+  first = open_game(address: "/?level=first&landscape=1", has_motion: true)
+  second.set_reduced_motion(false)
+  sketch(first, [(906, 909), (1285, 885)])
+  launch(first)
+  launch(second)
+  wait(15s)
+  for tab in [first, second] {
+    tab.reload()
+    lit = Level.all.map(level => tab.count(css("nav [aria-label='{level.title}'] .earned")))
+    expect lit == [2, 3, 0, 0]
+  }
 }

@@ -44,6 +44,17 @@ test "giving up asks first, and then shows the column where it really stands" {
   expect (color.r, color.g, color.b) == (232, 89, 12)
 }
 
+test "giving up sets the newest sketch beside the truth, and not one that was launched" {
+  tab = open_game()
+  sketch(tab, wrong_column)
+  launch(tab)
+  sketch(tab, [(906, 909), (1285, 885)])
+  tab.click("Give up")
+  tab.click("Show the air")
+  expect tab.has_text(css(".findings"), "Your nearest leans 62° east, 30 m off.")
+  expect earned(tab).is_empty()
+}
+
 test "it's the sketch that was launched that's marked, whatever the page holds afterward" {
   rough = `[{"foot":{"x":90600,"y":90900},"top":{"x":128500,"y":88500}}]`
   exact = `[{"foot":{"x":89600,"y":90900},"top":{"x":123500,"y":88500}}]`

@@ -31,6 +31,14 @@ test "a round that's under way isn't left without asking" {
   expect instruments(tab)[2] == "10 of 10" and tab.address() != "/?level=first&landscape=1"
 }
 
+test "a sketch alone is enough to be asked before leaving" {
+  tab = open_game()
+  sketch(tab, true_column)
+  tab.click("New landscape")
+  tab.click("Stay")
+  expect tab.address() == "/?level=first&landscape=1" and tab.is_enabled("Launch the mail")
+}
+
 test "the next level starts with nothing left over from the last" {
   tab = open_game()
   tab.type("Seconds of lag to undo", "4")
