@@ -3,12 +3,13 @@
 //
 // If one fails, then links that people have shared, and rounds that they have saved, have changed
 // their meaning. So don't just paste in the new figure. Undo the change, or put it in a new level.
+import random { Rng }
 import ./air { Column }
 import ./field { Field }
 import ./flight { Fix }
 import ./landscape { Landscape, deal, last_number }
 import ./level { Level }
-import ./point { Point, at_meters, meter }
+import ./point { Point, at_meters, map_depth, map_width, meter, on_map }
 import ./round { Round }
 
 // Each level's name in a link, and the fingerprints of its landscapes and of play on them.
@@ -85,4 +86,37 @@ test "every number deals the landscape that it always has, and the same moves fl
   (name, land, play) = fingerprints[each(0..fingerprints.size)]
   level = Level.from_name(name) else panic("a level has been renamed")
   expect fingerprints_of(level) == (land, play)
+}
+
+fn place_near(edit rng: Rng, center: Point, reach: Int) -> Point {
+  center.moved(rng.below(2 * reach + 1) - reach, rng.below(2 * reach + 1) - reach)
+}
+
+// Scribbled legs, and sketches that overlap, lean too far to climb or lie on the map's edge.
+fn fingerprint_of_wild_play() -> Int {
+  var rng = random.new(1), play = Fingerprint {}
+  for number in 1..=500 {
+    landscape = deal(Level.all[number % 4], number)
+    var round = Round(landscape)
+    for _ in 0..6 {
+      from = round.scout().place
+      _ = round.fly_leg(List.filled_by(4, _ => place_near(edit rng, from, 300 * meter)))
+    }
+
+    for trail in round.scout_trails() { play.add_fixes(trail.fixes) }
+    for reach in [300 * meter, 600 * meter, 1200 * meter] {
+      sketch = landscape.air.columns.map(column => Column {
+        foot: place_near(edit rng, column.foot, reach),
+        top: place_near(edit rng, column.top, reach),
+      })
+
+      play.add_places(landscape.briefing.course.route(round.imagine(sketch)))
+    }
+  }
+
+  play.value
+}
+
+test "wild legs and wild sketches fly as they always have" {
+  expect fingerprint_of_wild_play() == 1_846_042_472
 }
