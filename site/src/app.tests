@@ -121,4 +121,8 @@ test "random clicks, keys and reloads never make the page panic" {
 test "the needle swings 20° for each meter a second" {
   tab = open_game()
   expect tab.attribute(css(".needle"), "style") == "rotate: -48deg;"
+
+  // The needle shows the late reading of +1.49 m/s, though the scout is sinking by now.
+  cross_the_column(tab)
+  expect tab.attribute(css(".needle"), "style") == "rotate: 29.8deg;"
 }

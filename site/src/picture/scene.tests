@@ -46,6 +46,18 @@ test "hovering shows the leg that a click would fly, which stops at 600 m" {
   expect color_at(tab, 804, 764) != near and color_at(tab, 1204, 764) == far
 }
 
+test "hovering shows no leg once they have run out" {
+  tab = open_game()
+  for leg in 0..10 {
+    draw(tab, [(504, if leg % 2 == 0 { 694 } else { 774 })])
+  }
+
+  expect tab.texts(css("#legs")) == ["0 of 10"]
+  before = color_at(tab, 804, 764)
+  point_at(tab, 1500, 764)
+  expect color_at(tab, 804, 764) == before
+}
+
 // At 150 m, this column is centered at 1300 m, so its ring is 170 m beyond that.
 test "the dashed ring is where the sketch meets the scout's height" {
   tab = open_game()

@@ -1,5 +1,5 @@
 import test_tabs { BrowserTab, css }
-import ../playing { draw, hold, instruments, launch, open_game, sketch, true_column }
+import ../playing { draw, hold, instruments, launch, open_game, sketch, true_column, wrong_column }
 
 with test_tabs
 
@@ -62,4 +62,15 @@ test "no key changes a sketch once it's in the air" {
   tab.click("Skip to the end")
   tab.press("ctrl+z")
   expect tab.count(css("aside .earned")) == 3
+}
+
+test "the keys leave the sketch and the shift alone until a miss is being revised" {
+  tab = open_game(has_motion: true)
+  sketch(tab, wrong_column)
+  launch(tab)
+  for name in ["ctrl+z", "]"] { tab.press(name) }
+  tab.click("Skip to the end")
+  for name in ["ctrl+z", "]"] { tab.press(name) }
+  tab.click("Revise the sketch")
+  expect tab.is_visible("Leans 0°") and tab.texts(css("#shift")) == ["0 s"]
 }
