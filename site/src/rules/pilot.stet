@@ -60,6 +60,9 @@ pub fn Course.route(self, sketch: Air) -> List<Point> {
 
 // Flies the route that the sketch calls for, through the true air.
 pub fn Course.fly(self, sketch: Air, truth: Air, lag: Lag) -> Flight {
+  claim terminates
+  claim never panics
+
   spec route = @route(sketch)
   claim identical(result.air, truth) and result.lag == lag and result.glider == :mail
 

@@ -125,6 +125,9 @@ pub fn Round.can_scout(self) -> Bool { @outcome == :open and @legs_left > 0 }
 // Flies the scout along a drawn line, and returns whether it did. A scout that has landed is first
 // winched up where it lies, which uses an extra leg.
 pub fn Round.fly_leg(edit self, line: [Point]) -> Bool {
+  claim terminates
+  claim never panics
+
   claim identical(self, Round { ..old self, scouting: @scouting, legs_left: @legs_left })
   spec leg = path_along(old @scout().place, line)
   claim result == (old @outcome == :open and old @legs_left > 0 and leg.size >= shortest_leg)
@@ -178,6 +181,9 @@ pub fn Round.can_launch(self, columns: [Column]) -> Bool {
 
 // Launches the mail glider on a sketch of every column, and returns whether it did.
 pub fn Round.launch(edit self, columns: [Column]) -> Bool {
+  claim terminates
+  claim never panics
+
   claim identical(self, Round {
     ..old self,
     launches: @launches,
