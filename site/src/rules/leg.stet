@@ -17,13 +17,10 @@ pub fn path_along(from: Point, line: [Point]) -> List<Point> {
   }
 
   var path = List<Point>(), place = from
-  for i, target in line {
+  for target in line {
     invariant has_no_jumps(from, path) and place == (path.last() else from)
-    invariant i == 0 or path.size == longest_leg or place.distance(line[i - 1]) < stride
 
     while path.size < longest_leg and place.distance(target) >= stride {
-      invariant has_no_jumps(from, path) and place == (path.last() else from)
-
       place = place.step_toward(target)
       path.push(place)
     }

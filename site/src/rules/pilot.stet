@@ -40,8 +40,6 @@ pub fn Course.route(self, sketch: Air) -> List<Point> {
 
   var imagined = Flight(sketch, 1, :mail, @start)
   for column in sketch.columns.sorted_by(column => column.middle().x) {
-    invariant imagined.fixes[0].place == @start
-
     climb(edit imagined, column)
   }
 

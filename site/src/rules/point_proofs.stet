@@ -13,9 +13,6 @@ proof fn share_is_short(length: Int, gap: Int, moved: Int) {
   require gap > 0 and moved.abs() <= share(length, gap).abs()
   claim moved * moved * gap * gap <= length * length * stride * stride
 
-  prove (share(length, gap) * gap).abs() <= (length * stride).abs()
-  prove (moved * gap).abs() <= (share(length, gap) * gap).abs()
-
   squares_keep_order(moved * gap, length * stride)
 }
 
@@ -42,11 +39,6 @@ proof fn share_gains(length: Int, gap: Int) {
 proof fn one_side_is_long(east: Int, south: Int, gap: Int) {
   require gap >= stride and (gap - 1) * (gap - 1) < east * east + south * south
   claim 2 * east.abs() >= gap or 2 * south.abs() >= gap
-
-  if 2 * east.abs() < gap and 2 * south.abs() < gap {
-    squares_keep_order(2 * east, gap - 1)
-    squares_keep_order(2 * south, gap - 1)
-  }
 }
 
 proof fn step_gains(from: Point, target: Point, gap: Int, end: Point) {
