@@ -22,7 +22,7 @@ been tried in Chromium.
    hugs the bars.
 4. **Launch.** The mail glider circles up each sketched column, from west to east, and makes for the
    goal. There's a star for arriving, one for doing so on the first of three launches, and one for
-   arriving with every column within 25 m, averaged over the heights 50, 100 and 150 m.
+   arriving on a sketch with every column within 25 m, averaged over the heights 50, 100 and 150 m.
 
 "3D" tilts the land, and the wheel or a pinch zooms. It can all be played by keyboard, and "How to
 play" lists the keys. There are four levels with 9,999 landscapes each, and the address names the one
@@ -44,35 +44,57 @@ that's showing, so it can be shared. The last six rounds and your best stars sta
 These are proved for every input, by claims in site/src/rules:
 
 - **The gauge lags by a fixed whole number of ticks throughout a round.** Each reading is the climb of
-  exactly that many ticks before, in every flight of the round, by either glider.
+  exactly that many ticks before, in every flight of the round, by either glider. The lag is from 2 to
+  7, and only the first level tells it.
 - **Height always follows the true air along the path.** On each tick it changes by the lift at that
-  place and height, less the glider's sink, until it meets the ground. A glider only holds its height
-  or climbs while it's inside a column.
-- **A leg that finds no lift costs height:** the whole of the sink for each of its ticks, or all that
-  the glider has left.
-- **A landscape is dealt only after a trial flight that knows the columns has reached the goal.** This
-  holds because the dealer flies the trial on every deal, and throws away a landscape that fails. So a
+  place and height, less the glider's sink, until it meets the ground. No glider moves more than 20 m
+  in a tick, and one only holds its height or climbs while it's inside a column. A column's center
+  runs straight from its foot to its top. Up to 170 m, the air within half its radius rises by at least
+  6 m a tick.
+- **A leg that finds no lift costs the scout height:** the whole of the sink for each of its ticks, or
+  all that it has left. The scout flies every tick of a leg unless it lands first, and its earlier log
+  never changes. A leg ends within 20 m of where its line does, unless it's cut off at 30 ticks.
+- A leg of 3 ticks or more is flown whenever the round is open and a leg is left, and uses one up. The
+  scout is winched if, and only if, it's on the ground. It's then released at 150 m over where it lay,
+  for one more leg if there's one to spare.
+- **A landscape is dealt only after a trial flight that knows the columns has reached the goal.** So a
   launch on exactly the true columns, listed in their order, always wins.
+- **Every landscape is a fair puzzle.** A sketch that leaves out any column fails, and so does an
+  upright one through the columns' middles. One that's 15 m off to the north, south, east or west still
+  arrives. These, like the trial, are checked on every deal, and a landscape that fails is thrown away.
+- Every column stands on a bare field, and the bare fields are listed as they lie on the map, so their
+  order doesn't tell the true ones from the decoys.
 - **The mail glider trusts the sketch completely.** It flies the route that's worked out from the
   sketch alone, and the true air can only cut that short by bringing it down.
-- A round is won if, and only if, a mail glider has reached the goal in the air. It has at most three
-  launches, and only gives out its true air once it's over.
+- A round is won if, and only if, a mail glider has ended its flight in the air, within 50 m of the
+  goal. Giving up or a third miss loses it. Once it's over, no move changes it, and only then does
+  `Round.secret` give out the true air.
+- **The stars come from the round alone.** The one for accuracy is earned if, and only if, the mail
+  arrived and the sketch that it flew has a column within 25 m of each true one, to the nearest meter.
 - With the right lag, each reading goes back to the tick that it measured, and a true sketch predicts
   it exactly.
+- Any leg and any launch comes to an end without a panic, whatever was drawn.
 
-The proofs take it for granted that dealing and planning a route come to an end. That's only tested,
-though all 39,996 landscapes were dealt in a one-off run. These are only tested too:
+**Where the proofs stop.** They say nothing of whether dealing ends, or of what the page passes to the
+rules and shows of their answers. The dealer's claims take it for granted that the flights they speak
+of can be worked out, and the dealer flies those same flights. The claims share the tables of sinks
+and levels with the code, and a few small helpers, such as those that move a column and find its
+field. These are only tested:
 
-- How lift falls off from a column's center, where that center lies between the foot and the top, what
-  counts as reaching the goal, and that the pilot's route is a sensible one.
-- That a drawn line is flown at a steady speed, and how the winch and the count of legs work.
-- The fit, the marking of a sketch, saving, the gestures, and all that the page draws and says. Page
-  tests read the figures back, and check chosen pixels of the canvases.
+- **A link or a saved round keeps its meaning.** rules/catalog.tests deals all 39,996 landscapes, plays
+  a tenth of them and some wild legs and sketches, and compares fingerprints with the first release's.
+  That also shows that dealing ends. It runs as native code, and `stet test --js` runs it as the page's
+  JavaScript. Page tests resume a round of each level from the first release's saved text.
+- The saved moves replay to the round that's in play. That's checked after every event of every page
+  test.
+- Just how lift falls off toward a column's edge and under the clouds, and that the pilot's route is a
+  sensible one, in whichever order the columns were sketched.
+- That a leg keeps a steady speed, and goes round its line's corners.
+- The fit, saving, the gestures, and all that the page draws and says, including that it shows no true
+  air too soon. Page tests read the figures back, and check chosen pixels of the canvases.
 
-The dealer also checks, on every deal, that each column is needed, that an upright sketch through the
-columns' middles fails, and that a sketch 15 m off to the north, south, east or west still arrives.
-Nothing is proved of those checks, or of whether a person can find the columns in the legs allowed.
-No test listens to the gauge's beep.
+Nothing checks whether a person can find the columns in the legs allowed, and no test listens to the
+gauge's beep.
 
 ## The code
 

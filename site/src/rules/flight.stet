@@ -25,7 +25,7 @@ pub type Flight {
   pub readonly fixes: List<Fix>,
 }
   claim @fixes.size > 0 and @fixes[0].height == release_height
-  // A glider never jumps, so its fixes miss none of the air on its way.
+  // A glider never jumps, so it can't skip over a column, or save height by hurrying.
   claim every tick in 1..@fixes.size {
     is_within_a_stride(@fixes[tick - 1].place, @fixes[tick].place)
   }
