@@ -76,9 +76,9 @@ These are proved for every input, by claims in site/src/rules:
 - Any leg and any launch comes to an end without a panic, whatever was drawn.
 
 **Where the proofs stop.** They say nothing of whether dealing ends, or of what the page passes to the
-rules and shows of their answers. The dealer's claims take it for granted that the flights they speak
-of can be worked out, and the dealer flies those same flights. The claims share the tables of sinks
-and levels with the code, and a few small helpers, such as those that move a column and find its
+rules and shows of their answers. Those about a landscape or a round take it for granted that the
+dealer's trial flights can be worked out, as they are on every deal. The claims share the tables of
+sinks and levels with the code, and a few small helpers, such as those that move a column and find its
 field. These are only tested:
 
 - **A link or a saved round keeps its meaning.** rules/catalog.tests deals all 39,996 landscapes, plays

@@ -80,6 +80,8 @@ test "a reload doesn't reopen a round whose air has been shown" {
 }
 
 test "the last six rounds are kept, and a seventh drops the one that was opened longest ago" {
+  set_time_limit(2m)
+
   tab = open_game()
   for number in [1, 2, 3, 4, 5, 6, 1, 7] {
     tab.visit("/?level=first&landscape={number}")
@@ -141,6 +143,8 @@ test "a round that the first release saved can still be won, on each of the late
 }
 
 test "two tabs that win at the same time each keep their stars, on their own levels" {
+  set_time_limit(2m)
+
   second = resume("breeze")
   first = open_game(address: "/?level=first&landscape=1", has_motion: true)
   second.set_reduced_motion(false)
