@@ -64,6 +64,36 @@ test "two tabs each keep their own round" {
   expect instruments(second)[1..] == ["102 m", "15 of 16"]
 }
 
+test "a second tab on the same round doesn't wipe out what the first has done" {
+  first = open_game()
+  second = open_game()
+  cross_the_column(first)
+  sketch(first, true_column)
+  second.press("]")
+  first.reload()
+  for tab in [first, second] {
+    expect instruments(tab)[2] == "7 of 10" and tab.is_visible("Leans 60° east")
+    expect tab.texts(css("#shift")) == ["1 s"]
+  }
+}
+
+test "a tab that slept through a save takes up the saved round, and doesn't overwrite it" {
+  tab = open_game()
+  tab.store(:local, "rounds", `{"journals":[{"moves":["give_up"]}]}`, is_heard: false)
+  draw(tab, [(504, 554)])
+  expect tab.is_visible("No mail today")
+  tab.reload()
+  expect tab.is_visible("No mail today")
+}
+
+test "being dealt a landscape that has a saved round resumes that round" {
+  tab = open_game()
+  rounds = List.filled_by(last_number, i => Journal { level: :breeze, number: i + 1, shift: 5 })
+  tab.store(:local, "rounds", json.encode(Recent { journals: rounds }))
+  tab.click("Fair breeze")
+  expect instruments(tab)[2] == "16 of 16" and tab.texts(css("#shift")) == ["5 s"]
+}
+
 test "a reload keeps the corners of a drawn leg" {
   tab = open_game()
   draw(tab, [(504, 764), (504, 554), (294, 564)])
