@@ -7,6 +7,7 @@ import widgets/dialog
 import ../rules/journal { Journal }
 import ../rules/landscape { Number, last_number }
 import ../rules/level { Level }
+import ../rules/recent { Recent }
 import ../rules/score { stars }
 import ./game
 import ./guesses
@@ -16,13 +17,6 @@ import ./viewpoint
 // The most stars that have been earned on each level, by its name.
 data Best { stars: Map<Text, Int> = Map() }
 Best is Json
-
-// The latest few rounds, oldest first. Keeping more than one means that opening a friend's link, or
-// playing in a second tab, doesn't wipe out a round that's half done.
-const most_kept = 6
-
-data Recent { journals: List<Journal> = [] }
-Recent is Json
 
 live best = storage.slot("best", Best {})
 live saved = storage.slot("rounds", Recent {})
@@ -40,9 +34,8 @@ var is_open = false
 pub fn best_stars(level: Level) -> Int { @best.value.stars.get(level.name) else 0 }
 
 task open_page {
-  journals = @saved.value.journals
-  wanted = linked_landscape() else journals.last() else Journal {}
-  begin(journals.first_where(kept => kept.is_same_landscape(wanted)) else wanted)
+  wanted = linked_landscape() else @saved.value.journals.last() else Journal {}
+  begin(@saved.value.find(wanted) else wanted)
   @is_open = true
 }
 
@@ -50,12 +43,8 @@ task save_round {
   run while @is_open
   restart on @journal
 
-  latest = @journal
-  @saved.change(it => {
-    it.journals.retain(kept => not kept.is_same_landscape(latest))
-    it.journals.push(copy latest)
-    if it.journals.size > most_kept { _ = it.journals.remove(0) }
-  })
+  (latest, seen) = (@journal, @saved.value.find(@journal))
+  _ = @saved.change(it => it.keep(latest, seen))
 }
 
 task save_stars {

@@ -1,0 +1,35 @@
+// The rounds that are kept between visits. Every tab saves into the same list.
+import json { Json }
+import ./journal { Journal }
+
+// Keeping more than one means that opening a friend's link, or playing in a second tab, doesn't
+// wipe out a round that's half done.
+const most_kept = 6
+
+// The oldest comes first.
+pub data Recent { journals: List<Journal> = [] }
+pub Recent is Json
+
+// The round that's kept for this journal's landscape.
+pub fn Recent.find(self, wanted: Journal) -> Journal? {
+  @journals.first_where(kept => kept.is_same_landscape(wanted))
+}
+
+// Saves a round, and returns whether it did. `seen` is the saved copy that the tab last heard of.
+pub fn Recent.keep(edit self, journal: Journal, seen: Journal?) -> Bool {
+  claim if result { @journals.last() == journal } else { identical(self, old self) }
+  claim if result {
+    every kept in @journals { kept == journal or not kept.is_same_landscape(journal) }
+  }
+
+  // No save takes back a move, or replaces work that the tab hasn't seen. All others go through.
+  claim result == match old @find(journal) {
+    some(kept) => kept == seen and journal.moves.starts_with(kept.moves)
+    none => true
+  }
+
+  @journals.retain(kept => not kept.is_same_landscape(journal))
+  @journals.push(journal)
+  if @journals.size > most_kept { _ = @journals.remove(0) }
+  true
+}
