@@ -28,6 +28,10 @@ pub fn Recent.keep(edit self, journal: Journal, seen: Journal?) -> Bool {
     none => true
   }
 
+  if @find(journal) is some(kept) {
+    if kept != seen or not journal.moves.starts_with(kept.moves) { return false }
+  }
+
   @journals.retain(kept => not kept.is_same_landscape(journal))
   @journals.push(journal)
   if @journals.size > most_kept { _ = @journals.remove(0) }

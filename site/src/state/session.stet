@@ -19,7 +19,7 @@ data Best { stars: Map<Text, Int> = Map() }
 Best is Json
 
 live best = storage.slot("best", Best {})
-live saved = storage.slot("rounds", Recent {})
+live saved = storage.slot("rounds", Recent {}, on.outside_change: catch_up())
 
 live journal = Journal {
   level: game.briefing.level,
@@ -31,11 +31,13 @@ live journal = Journal {
 
 var is_open = false
 
+// This landscape's saved round, as this tab last read or wrote it.
+var last_seen: Journal? = none
+
 pub fn best_stars(level: Level) -> Int { @best.value.stars.get(level.name) else 0 }
 
 task open_page {
-  wanted = linked_landscape() else @saved.value.journals.last() else Journal {}
-  begin(@saved.value.find(wanted) else wanted)
+  begin(linked_landscape() else @saved.value.journals.last() else Journal {})
   @is_open = true
 }
 
@@ -43,8 +45,20 @@ task save_round {
   run while @is_open
   restart on @journal
 
-  (latest, seen) = (@journal, @saved.value.find(@journal))
-  _ = @saved.change(it => it.keep(latest, seen))
+  // Saving what has just come from another tab would race with that tab's next save.
+  if @saved.value.journals.last() == @journal { return }
+
+  (latest, seen) = (@journal, @last_seen)
+  if @saved.change(it => it.keep(latest, seen)) {
+    @last_seen = @saved.value.find(latest)
+  } else {
+    catch_up()
+  }
+}
+
+// Takes up whatever another tab has done on this landscape.
+fn catch_up() {
+  if @saved.value.find(@journal) is some(kept) and kept != @last_seen { begin(kept) }
 }
 
 task save_stars {
@@ -60,7 +74,10 @@ fn linked_landscape() -> Journal? {
   Journal { level, number: try Number.of(try (try router.query("landscape")).to_int()) }
 }
 
-fn begin(from: Journal) {
+// Shows a landscape, with its saved round if it has one.
+fn begin(wanted: Journal) {
+  @last_seen = @saved.value.find(wanted)
+  from = @last_seen else wanted
   game.start(from)
   guesses.start(from)
   viewpoint.show_all()

@@ -86,6 +86,42 @@ test "a tab that slept through a save takes up the saved round, and doesn't over
   expect tab.is_visible("No mail today")
 }
 
+test "a save on another landscape doesn't disturb this one, whether or not it's heard" {
+  tab = open_game()
+  tab.store(
+    :local,
+    "rounds",
+    `{"journals":[{},{"number":2,"shift":1}]}`,
+    is_heard: each(true, false),
+  )
+  sketch(tab, true_column)
+  expect tab.is_enabled("Undo")
+  tab.reload()
+  expect tab.is_visible("Leans 60° east")
+}
+
+test "a round that can't be saved goes on, and is saved once there's room" {
+  tab = open_game()
+  tab.set_storage_full(true)
+  cross_the_column(tab)
+  expect instruments(tab)[2] == "7 of 10"
+
+  tab.set_storage_full(false)
+  tab.press("]")
+  tab.reload()
+  expect instruments(tab)[2] == "7 of 10"
+}
+
+test "another tab's save doesn't take back moves that couldn't be saved" {
+  tab = open_game()
+  tab.set_storage_full(true)
+  cross_the_column(tab)
+  tab.set_storage_full(false)
+  _ = open_game(address: "/?level=breeze&landscape=1")
+  tab.press("]")
+  expect instruments(tab)[2] == "7 of 10" and tab.texts(css("#shift")) == ["1 s"]
+}
+
 test "being dealt a landscape that has a saved round resumes that round" {
   tab = open_game()
   rounds = List.filled_by(last_number, i => Journal { level: :breeze, number: i + 1, shift: 5 })
