@@ -162,6 +162,18 @@ test "the last six rounds are kept, and a seventh drops the one that was opened 
   }
 }
 
+test "looking through landscapes doesn't push out a round that's half done" {
+  tab = open_game()
+  cross_the_column(tab)
+  tab.visit("/?level=breeze&landscape=1")
+  for _ in 0..6 { tab.click("New landscape") }
+  showing = tab.address()
+  tab.visit("/")
+  expect tab.address() == showing
+  tab.visit("/?level=first&landscape=1")
+  expect instruments(tab)[2] == "7 of 10"
+}
+
 test "a saved sketch with too many columns is cut down, so that it can be launched" {
   tab = open_game()
   column = `{"foot":{"x":89600,"y":90900},"top":{"x":123500,"y":88500}}`
