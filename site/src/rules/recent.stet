@@ -28,6 +28,13 @@ pub fn Recent.keep(edit self, journal: Journal, seen: Journal?) -> Bool {
     none => true
   }
 
+  // Work on another landscape is only dropped for six newer rounds that each have work in them.
+  spec others =
+    (old @journals).filter(kept => not kept.is_blank() and not kept.is_same_landscape(journal))
+  claim every i in 0..others.size {
+    @journals.has(others[i]) or (not journal.is_blank() and others.size - i >= 6)
+  }
+
   if @find(journal) is some(kept) {
     if kept != seen or not journal.moves.starts_with(kept.moves) { return false }
   }
