@@ -6,7 +6,8 @@ import ./journal { Journal }
 // wipe out a round that's half done.
 const most_kept = 6
 
-// The oldest comes first.
+// The oldest comes first. A blank round takes no other's place, and is only kept while it's the
+// latest, so that the bare address can return to its landscape.
 pub data Recent { journals: List<Journal> = [] }
 pub Recent is Json
 
@@ -39,8 +40,8 @@ pub fn Recent.keep(edit self, journal: Journal, seen: Journal?) -> Bool {
     if kept != seen or not journal.moves.starts_with(kept.moves) { return false }
   }
 
-  @journals.retain(kept => not kept.is_same_landscape(journal))
+  @journals.retain(kept => not kept.is_blank() and not kept.is_same_landscape(journal))
+  if not journal.is_blank() and @journals.size >= most_kept { _ = @journals.remove(0) }
   @journals.push(journal)
-  if @journals.size > most_kept { _ = @journals.remove(0) }
   true
 }
