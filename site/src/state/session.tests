@@ -46,6 +46,15 @@ test "stars show once the mail has arrived, and outlast a reload and a worse rou
   expect lit_stars(tab) == 3
 }
 
+test "a win keeps its stars if the player moves on before the mail is there" {
+  tab = open_game(has_motion: true)
+  sketch(tab, true_column)
+  launch(tab)
+  tab.click("Fickle wind")
+  tab.click("Leave it")
+  expect tab.count(css("nav [aria-label='First lift'] .earned")) == 3 and lit_stars(tab) == 3
+}
+
 test "saved text that makes no sense gives a fresh round" {
   tab = open_game()
   tab.store(:local, "rounds", `{"journals":[{"number":0,"moves":7}]}`, is_heard: false)
