@@ -46,12 +46,28 @@ test "stars show once the mail has arrived, and outlast a reload and a worse rou
   expect lit_stars(tab) == 3
 }
 
-test "a win keeps its stars if the player moves on before the mail is there" {
+type WayOut = button(Text) | link | reload | second_tab
+
+test "a win's stars are hidden in flight, and kept however the player moves on" {
+  set_time_limit(2m)
+
+  way = each(WayOut.button("Fickle wind"), :button("New landscape"), :link, :reload, :second_tab)
   tab = open_game(has_motion: true)
   sketch(tab, true_column)
   launch(tab)
-  tab.click("Fickle wind")
-  tab.click("Leave it")
+  if way == :second_tab { _ = open_game() }
+  expect tab.is_visible("The mail is on its way") and lit_stars(tab) == 0
+
+  match way {
+    :button(label) => {
+      tab.click(label)
+      tab.click("Leave it")
+    }
+    :link => tab.visit("/?level=breeze&landscape=1")
+    :reload => tab.reload()
+    :second_tab => tab.click("Skip to the end")
+  }
+
   expect tab.count(css("nav [aria-label='First lift'] .earned")) == 3 and lit_stars(tab) == 3
 }
 
