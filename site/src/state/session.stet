@@ -34,7 +34,10 @@ var is_open = false
 // This landscape's saved round, as this tab last read or wrote it.
 var last_seen: Journal? = none
 
-pub fn best_stars(level: Level) -> Int { @best.value.stars.get(level.name) else 0 }
+// This stands still while the mail is in the air, so that the stars don't tell how it ends.
+var shown_best = Best {}
+
+pub fn best_stars(level: Level) -> Int { @shown_best.stars.get(level.name) else 0 }
 
 task open_page {
   begin(linked_landscape() else @saved.value.journals.last() else Journal {})
@@ -61,8 +64,16 @@ fn catch_up() {
   if @saved.value.find(@journal) is some(kept) and kept != @last_seen { begin(kept) }
 }
 
+task show_stars {
+  run while game.phase != :mail_in_flight
+  restart on @best.value
+
+  @shown_best = @best.value
+}
+
 task save_stars {
-  run while game.phase == :over
+  run while game.round.outcome == :delivered
+  restart on @journal
 
   name = game.briefing.level.name
   earned = stars(game.round).count()
