@@ -76,6 +76,14 @@ test "the right button flies nothing" {
   expect instruments(tab) == untouched
 }
 
+test "a double click on a dialog's button flies nothing on the map behind it" {
+  tab = open_game()
+  draw(tab, [(504, 554)])
+  tab.click("New landscape")
+  tab.double_click("Stay")
+  expect instruments(tab)[1..] == ["126 m", "9 of 10"]
+}
+
 test "the page fits a phone, where the map stands on end and still takes a leg" {
   tab = open_game()
   tab.resize(360, 740, pixel_ratio: 3.0)
