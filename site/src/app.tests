@@ -1,4 +1,4 @@
-import test_tabs { css, wait }
+import test_tabs { BrowserTab, css, wait }
 import ./playing {
   color_at, cross_the_column, draw, hold, instruments, is_lift_red, is_sink_blue, launch, open_game,
   pixel, sketch, true_column,
@@ -82,6 +82,47 @@ test "a double click on a dialog's button flies nothing on the map behind it" {
   tab.click("New landscape")
   tab.double_click("Stay")
   expect instruments(tab)[1..] == ["126 m", "9 of 10"]
+}
+
+// Presses and lets go at a place in the window, which has to be over the target.
+fn press_at(tab: BrowserTab, target: Str, x: F64, y: F64, is_finger: Bool) {
+  box = tab.bounding_box(target)
+  if is_finger {
+    tab.finger_down(target, x - box.x, y - box.y)
+    tab.finger_up()
+  } else {
+    tab.point_at(target, x - box.x, y - box.y)
+    tab.pointer_down()
+    tab.pointer_up()
+  }
+}
+
+test "the map takes no second half of a double click or tap, but does take a later press there" {
+  set_time_limit(2m)
+
+  is_finger = each(false, true)
+  (opener, button, legs) = each(
+    ("New landscape", "Stay", 9),
+    ("New landscape", "Leave it", 10),
+    ("Give up", "Keep looking", 9),
+    ("How to play", "Got it", 9),
+  )
+
+  tab = open_game()
+  tab.resize(1440, 1200)
+  wait(200ms)
+  draw(tab, [(504, 554)])
+  tab.click(opener)
+  box = tab.bounding_box(button)
+  (x, y) = (box.x + box.width / 2.0, box.y + box.height / 2.0)
+  press_at(tab, button, x, y, is_finger)
+  wait(200ms)
+  press_at(tab, css("#map"), x + 3.0, y, is_finger)
+  expect instruments(tab)[2] == "{legs} of 10"
+
+  wait(400ms)
+  press_at(tab, css("#map"), x, y, is_finger)
+  expect instruments(tab)[2] == "{legs - 1} of 10"
 }
 
 test "the page fits a phone, where the map stands on end and still takes a leg" {
