@@ -4,6 +4,7 @@ import widgets/dialog
 import ./state/beeper
 import ./state/commands
 import ./state/game
+import ./state/pointers
 import ./views/debrief { Debrief }
 import ./views/help { Help }
 import ./views/instruments { Instruments }
@@ -16,7 +17,11 @@ import ./views/sketch { SketchPanel }
 import ./views/toolbar { Toolbar }
 
 view Page() {
-  <div class="page dark" on.keydown={commands.press_key(event)}>
+  <div
+    class="page dark"
+    on.keydown={commands.press_key(event)}
+    on.pointerdown={pointers.press_elsewhere(event)}
+  >
     <header>
       <h1><Icon name={icons.wind}/>"Map the Rising Air"</h1>
       <LevelPicker/>

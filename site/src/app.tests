@@ -125,6 +125,18 @@ test "the map takes no second half of a double click or tap, but does take a lat
   expect instruments(tab)[2] == "{legs - 1} of 10"
 }
 
+test "a double click beside the help closes it, and flies nothing" {
+  tab = open_game()
+  tab.click("How to play")
+  tab.point_at(css("dialog"), -200.0, 200.0)
+  for _ in 0..2 {
+    tab.pointer_down()
+    tab.pointer_up()
+  }
+
+  expect tab.count(css("dialog")) == 0 and instruments(tab) == untouched
+}
+
 test "the page fits a phone, where the map stands on end and still takes a leg" {
   tab = open_game()
   tab.resize(360, 740, pixel_ratio: 3.0)

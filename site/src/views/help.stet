@@ -6,10 +6,12 @@ import ../rules/leg { longest_leg }
 import ../rules/round { most_launches }
 import ../state/commands
 import ../state/game
+import ../state/pointers
 import ./words { climb_text }
 
 pub view Help(on.close) {
-  <dialog.Dialog aria-label="How to play" on.close={on.close()}>
+  // A press on a Dialog, or on its backdrop, doesn't reach the page's own handler.
+  <dialog.Dialog aria-label="How to play" on.close={on.close()} on.pointerdown={pointers.press_elsewhere(event)}>
     <div class="help">
       <h2>"How to play"</h2>
       <p>
