@@ -43,3 +43,16 @@ test "a pinch zooms in, and flies nothing" {
   tab.finger_up(finger: 2)
   expect tab.is_enabled("Zoom out") and instruments(tab)[2] == "10 of 10"
 }
+
+test "a zoomed map follows the crosshair" {
+  tab = open_game()
+  for _ in 0..2 { tab.click("Zoom in") }
+  for _ in 0..25 { tab.press_in(css("#map"), "right") }
+
+  // The crosshair is 500 m off, so if it's in view, a click at that edge flies at least as far.
+  box = tab.bounding_box(css("#map"))
+  tab.point_at(css("#map"), box.width - 2.0, box.height / 2.0)
+  tab.pointer_down()
+  tab.pointer_up()
+  expect instruments(tab)[1].cut(' ').0.to_int() is some(78..=90)
+}
