@@ -44,15 +44,44 @@ test "a pinch zooms in, and flies nothing" {
   expect tab.is_enabled("Zoom out") and instruments(tab)[2] == "10 of 10"
 }
 
-test "a zoomed map follows the crosshair" {
-  tab = open_game()
-  for _ in 0..2 { tab.click("Zoom in") }
-  for _ in 0..25 { tab.press_in(css("#map"), "right") }
+test "a zoomed map follows the crosshair each way, lying flat or standing on end" {
+  set_time_limit(2m)
 
-  // The crosshair is 500 m off, so if it's in view, a click at that edge flies at least as far.
+  (width, height) = each((1440, 900), (360, 740))
+  (arrow, across, down) =
+    each(("right", 0.99, 0.5), ("left", 0.01, 0.5), ("up", 0.5, 0.01), ("down", 0.5, 0.99))
+
+  tab = open_game()
+  tab.resize(width, height)
+  wait(200ms)
+  for _ in 0..2 { tab.click("Zoom in") }
+  tab.focus(css("#map"))
+  for _ in 0..25 { tab.press(arrow) }
+
+  // The crosshair is 500 m off, so if it's in view, a click at that edge flies a little farther.
   box = tab.bounding_box(css("#map"))
-  tab.point_at(css("#map"), box.width - 2.0, box.height / 2.0)
+  tab.point_at(css("#map"), box.width * across, box.height * down)
   tab.pointer_down()
   tab.pointer_up()
-  expect instruments(tab)[1].cut(' ').0.to_int() is some(78..=90)
+  expect instruments(tab)[1] is "90 m" | "88 m" | "85 m"
+}
+
+test "Shift and an arrow pan a zoomed 3D view" {
+  tab = open_game()
+  for _ in 0..2 { tab.click("Zoom in") }
+  tab.focus(css("#map"))
+  for name in ["d", "shift+right", "shift+right", "shift+right", "shift+right", "f"] {
+    tab.press(name)
+  }
+
+  // The scout was in the middle, and is now 100 pixels from it, which is three ticks' flight.
+  tab.click(css("#map"))
+  expect instruments(tab)[1] == "143 m"
+}
+
+test "the crosshair still shows on the map once the round is over" {
+  tab = open_game()
+  for label in ["Give up", "Show the air", "Map"] { tab.click(label) }
+  for _ in 0..10 { tab.press_in(css("#map"), "up") }
+  expect color_at(tab, 528, 564).g < 80
 }
