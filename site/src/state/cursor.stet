@@ -10,7 +10,7 @@ const step = 20 * meter
 const fine_step = 4 * meter
 
 // How many pixels of dragging an arrow key stands for in the 3D view.
-const swing_pixels = 25.0
+const drag_pixels = 25.0
 
 // Where the crosshair is, while the keys are in use.
 pub var place: Point? = none
@@ -27,7 +27,12 @@ pub fn press_key(event: KeyEvent) {
   if event.ctrl or event.alt or event.meta { return }
 
   if direction_of(event.key) is some(direction) {
-    nudge(direction, if event.shift { fine_step } else { step })
+    match (hand.tool, event.shift) {
+      (:look, false) => viewpoint.swing(direction.x * drag_pixels, direction.y * drag_pixels)
+      (:look, true) => viewpoint.pan(direction * drag_pixels)
+      (_, false) => nudge(direction, step)
+      (_, true) => nudge(direction, fine_step)
+    }
   } else if event.key is " " | "Enter" {
     if not event.repeat { press_or_release(is_click: event.key == "Enter") }
   } else {
@@ -40,16 +45,12 @@ pub fn press_key(event: KeyEvent) {
 pub fn hide() { @place = none }
 
 fn nudge(direction: Spot, length: Int) {
-  if hand.tool == :look {
-    viewpoint.swing(direction.x * swing_pixels, direction.y * swing_pixels)
-    return
-  }
-
   camera = viewpoint.camera
   from = camera.spot_of(@place else game.round.scout().place)
   to = camera.place_at(from + direction * (camera.scale * F64(length / meter)))
   @place = to
   hand.move_to(to)
+  viewpoint.bring_into_view(to)
 }
 
 fn press_or_release(is_click: Bool = false) {

@@ -3,6 +3,7 @@ import math { tau }
 import extra/gestures { Motion, Placement }
 import ../picture/camera { Camera, Pose, Spot }
 import ../rules/flight { Fix }
+import ../rules/point { Point }
 import ./playback
 
 const tilted = Pose { turn: -0.2, tilt: 1.08 }
@@ -13,6 +14,9 @@ const tilted_on_end = Pose { turn: 0.5, tilt: 0.85 }
 const glide_milliseconds = 800.0
 const radians_a_pixel = 0.006
 const closest_zoom = 4.0
+
+// A place that's brought into view is put this many pixels inside the canvas's edge.
+const elbow_room = 40.0
 
 // The canvas's size, in pixels.
 pub var size = Spot {}
@@ -41,6 +45,18 @@ pub fn zoom_on(fix: Fix, factor: F64) {
   middle = @size / 2.0
   slide = middle - @camera.spot_of(fix.place, height: fix.height)
   follow(Motion { x: middle.x, y: middle.y, dx: slide.x, dy: slide.y, scale: factor })
+}
+
+// Looks this many pixels further right and down.
+pub fn pan(pixels: Spot) { follow(Motion { x: 0.0, y: 0.0, dx: -pixels.x, dy: -pixels.y }) }
+
+pub fn bring_into_view(place: Point) {
+  spot = @camera.spot_of(place)
+  pan(Spot { x: overhang(spot.x, @size.x), y: overhang(spot.y, @size.y) })
+}
+
+fn overhang(pixel: F64, length: F64) -> F64 {
+  min(pixel - elbow_room, 0.0) + max(pixel + elbow_room - length, 0.0)
 }
 
 pub fn show_all() { @placement = Placement {} }

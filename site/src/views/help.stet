@@ -38,7 +38,7 @@ pub view Help(on.close) {
       <details>
         <summary>"Keys and zooming"</summary>
         <p class="hint">
-          "Scroll or pinch to zoom, and drag with the right button or two fingers to pan. On the map, the arrow keys move a crosshair, more finely with Shift. Enter clicks, Space holds and lets go, and Escape drops what's held."
+          "Scroll or pinch to zoom, and drag with the right button or two fingers to pan. On the map, the arrow keys move a crosshair, more finely with Shift. Enter clicks, Space holds and lets go, and Escape drops what's held. In 3D, the arrows turn the land, or pan it with Shift."
         </p>
         <shortcuts.Sheet commands={commands.all}/>
       </details>

@@ -30,7 +30,7 @@ live scene = Scene {
   aircraft: aircraft_on(game.glider, game.current_trail.fixes, playback.share_of_tick),
   scout_place: game.round.scout().place,
   intended_leg: hand.intended_leg,
-  crosshair: if hand.tool is :fly | :sketch { cursor.place } else { none },
+  crosshair: if hand.tool == :look { none } else { cursor.place },
 }
 
 pub view LandMap() {

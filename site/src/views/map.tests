@@ -1,5 +1,8 @@
-import test_tabs { css, wait }
+import json
+import test_tabs { BrowserTab, css, wait }
 import ../playing { color_at, draw, instruments, is_sink_blue, open_game, pixel }
+import ../rules/point { Point, at_meters, meter }
+import ../rules/recent { Recent }
 
 with test_tabs
 
@@ -44,6 +47,12 @@ test "a pinch zooms in, and flies nothing" {
   expect tab.is_enabled("Zoom out") and instruments(tab)[2] == "10 of 10"
 }
 
+fn first_leg_end(tab: BrowserTab) -> Point {
+  saved = json.decode<Recent>(tab.stored(:local, "rounds") else panic("nothing was saved"))
+  :leg(line) = saved.journals[0].moves[0] else panic("no leg was flown")
+  line[line.size - 1]
+}
+
 test "a zoomed map follows the crosshair each way, lying flat or standing on end" {
   set_time_limit(2m)
 
@@ -58,12 +67,12 @@ test "a zoomed map follows the crosshair each way, lying flat or standing on end
   tab.focus(css("#map"))
   for _ in 0..25 { tab.press(arrow) }
 
-  // The crosshair is 500 m off, so if it's in view, a click at that edge flies a little farther.
+  // The crosshair is 500 m off, so if it's in view, a click at that edge is a little farther.
   box = tab.bounding_box(css("#map"))
   tab.point_at(css("#map"), box.width * across, box.height * down)
   tab.pointer_down()
   tab.pointer_up()
-  expect instruments(tab)[1] is "90 m" | "88 m" | "85 m"
+  expect 500 * meter < first_leg_end(tab).distance(at_meters(504, 764)) < 560 * meter
 }
 
 test "Shift and an arrow pan a zoomed 3D view" {
