@@ -1,5 +1,7 @@
 import test_tabs { BrowserTab, css }
-import ../playing { draw, hold, instruments, launch, open_game, sketch, true_column, wrong_column }
+import ../playing {
+  draw, hold, instruments, launch, open_game, point_at, sketch, true_column, wrong_column,
+}
 
 with test_tabs
 
@@ -73,4 +75,21 @@ test "the keys leave the sketch and the shift alone until a miss is being revise
   for name in ["ctrl+z", "]"] { tab.press(name) }
   tab.click("Revise the sketch")
   expect tab.is_visible("Leans 0°") and tab.texts(css("#shift")) == ["0 s"]
+}
+
+test "a nudge of the mouse doesn't move what the keys are holding" {
+  tab = open_game()
+  tab.focus(css("#map"))
+  for name in ["up", "space"] { tab.press(name) }
+  press_times(tab, "up", 9)
+  point_at(tab, 100, 100)
+  tab.press("space")
+  expect instruments(tab)[1..] == ["126 m", "9 of 10"]
+}
+
+test "Space in 3D doesn't lock the other keys" {
+  tab = open_game()
+  tab.focus(css("#map"))
+  for name in ["right", "d", "space", "]"] { tab.press(name) }
+  expect tab.texts(css("#shift")) == ["1 s"]
 }
