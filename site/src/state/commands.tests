@@ -93,3 +93,24 @@ test "Space in 3D doesn't lock the other keys" {
   for name in ["right", "d", "space", "]"] { tab.press(name) }
   expect tab.texts(css("#shift")) == ["1 s"]
 }
+
+test "with any tool, the keys do the same whether or not the mouse wanders over the map" {
+  set_time_limit(2m)
+
+  tool = each("f", "s", "d")
+  var outcomes = List<Text>()
+  for is_wandering in [false, true] {
+    tab = open_game()
+    tab.focus(css("#map"))
+    for name in ["up", tool, "space", "up", "up", "up", "up", "right", "right", "space", "]"] {
+      tab.press(name)
+      if is_wandering { point_at(tab, 100, 100) }
+    }
+
+    outcomes.push(tab.screen())
+    tab.store(:local, "rounds", none)
+    tab.close()
+  }
+
+  expect outcomes[0] == outcomes[1] and outcomes[0].contains("1 s")
+}
