@@ -54,6 +54,9 @@ fn nudge(direction: Spot, length: Int) {
 }
 
 fn press_or_release(is_click: Bool = false) {
+  // In 3D there's nothing to hold, since the arrows turn the land by themselves.
+  if hand.tool == :look { return }
+
   at = @place else return
   if hand.is_holding {
     hand.release()

@@ -49,11 +49,12 @@ pub fn press(event: PointerEvent) {
 
 pub fn move(event: PointerEvent) {
   motion = @pointers.move(event)
+  is_held_by_keys = hand.is_holding and @pointers.count() == 0
   if @is_moving_map {
     viewpoint.follow(motion else return)
   } else if hand.is_swinging {
     if motion is some(drag) { viewpoint.swing(drag.dx, drag.dy) }
-  } else {
+  } else if not is_held_by_keys {
     hand.move_to(place_under(event))
   }
 }
