@@ -29,3 +29,8 @@ test "a new column runs from the press to the pointer" {
   sketch = new_grip(pair, at_meters(1500, 500)).dragged(pair, at_meters(1700, 500))
   expect sketch == [pair[0], pair[1], column(1500, 1700)]
 }
+
+test "a column that's dragged by its line stops at the map's edge, with its lean" {
+  grip = grip_at(pair, at_meters(250, 500), 30 * meter) else panic("the line was missed")
+  expect grip.dragged(pair, at_meters(20, 500)) == [column(0, 300), pair[1]]
+}
