@@ -48,7 +48,9 @@ pub fn zoom_on(fix: Fix, factor: F64) {
 }
 
 // Looks this many pixels further right and down.
-pub fn pan(pixels: Spot) { follow(Motion { x: 0.0, y: 0.0, dx: -pixels.x, dy: -pixels.y }) }
+pub fn pan(pixels: Spot) {
+  follow(Motion { x: 0.0, y: 0.0, dx: -pixels.x, dy: -pixels.y })
+}
 
 pub fn bring_into_view(place: Point) {
   spot = @camera.spot_of(place)

@@ -11,7 +11,11 @@ import ./words { climb_text }
 
 pub view Help(on.close) {
   // A press on a Dialog, or on its backdrop, doesn't reach the page's own handler.
-  <dialog.Dialog aria-label="How to play" on.close={on.close()} on.pointerdown={pointers.press_elsewhere(event)}>
+  <dialog.Dialog
+    aria-label="How to play"
+    on.close={on.close()}
+    on.pointerdown={pointers.press_elsewhere(event)}
+  >
     <div class="help">
       <h2>"How to play"</h2>
       <p>
