@@ -31,6 +31,12 @@ pub fn new_grip(columns: [Column], place: Point) -> Grip {
 
 // The sketch with the held part dragged to a place.
 pub fn Grip.dragged(self, columns: [Column], to: Point) -> List<Column> {
+  // A drag changes no other column, and one by the line never changes the lean.
+  spec held = min(@index, columns.size)
+  claim result.size == max(columns.size, held + 1)
+  claim every i in 0..columns.size { i == held or result[i] == columns[i] }
+  claim if @part == :whole { lean_of(result[held]) == lean_of(@column) }
+
   moved = @column.moved(to.x - @from.x, to.y - @from.y)
   column = match @part {
     :foot => Column { ..@column, foot: moved.foot }
@@ -41,6 +47,10 @@ pub fn Grip.dragged(self, columns: [Column], to: Point) -> List<Column> {
   var sketch = columns.list()
   if @index < sketch.size { sketch[@index] = column } else { sketch.push(column) }
   sketch
+}
+
+spec fn lean_of(column: Column) -> (Int, Int) {
+  (column.top.x - column.foot.x, column.top.y - column.foot.y)
 }
 
 fn distance_to_line(column: Column, place: Point) -> Int {
