@@ -1,6 +1,6 @@
 // Taking hold of a sketched column, and dragging it.
 import ./air { Column, cloud_base }
-import ./point { Point, meter }
+import ./point { Point, map_depth, map_width, meter }
 
 pub type Part = foot | top | whole
 
@@ -37,16 +37,25 @@ pub fn Grip.dragged(self, columns: [Column], to: Point) -> List<Column> {
   claim every i in 0..columns.size { i == held or result[i] == columns[i] }
   claim if @part == :whole { lean_of(result[held]) == lean_of(@column) }
 
-  moved = @column.moved(to.x - @from.x, to.y - @from.y)
+  (east, south) = (to.x - @from.x, to.y - @from.y)
   column = match @part {
-    :foot => Column { ..@column, foot: moved.foot }
-    :top => Column { ..@column, top: moved.top }
-    :whole => moved
+    :foot => Column { ..@column, foot: @column.foot.moved(east, south) }
+    :top => Column { ..@column, top: @column.top.moved(east, south) }
+    :whole => slid(@column, east, south)
   }
 
   var sketch = columns.list()
   if @index < sketch.size { sketch[@index] = column } else { sketch.push(column) }
   sketch
+}
+
+// Both ends stop when either meets the map's edge.
+fn slid(column: Column, east: Int, south: Int) -> Column {
+  (foot, top) = (column.foot, column.top)
+  column.moved(
+    east.clamp(-min(foot.x, top.x), map_width - max(foot.x, top.x)),
+    south.clamp(-min(foot.y, top.y), map_depth - max(foot.y, top.y)),
+  )
 }
 
 spec fn lean_of(column: Column) -> (Int, Int) {
