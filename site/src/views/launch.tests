@@ -62,3 +62,22 @@ test "the third miss ends the round" {
   launch(tab)
   expect tab.is_visible("No mail today") and not tab.is_visible("Revise the sketch")
 }
+
+test "a mail glider that touches down on the goal's edge is told why it missed" {
+  tab = open_game()
+  sketch(tab, [(896, 970), (1235, 946)])
+  launch(tab)
+  expect tab.has_text(
+    css("#verdict"),
+    "The mail landed on the goal's edge, but has to arrive in the air.",
+  )
+}
+
+test "a forecast of touching down on the goal's edge says why that would miss" {
+  tab = open_game()
+  sketch(tab, [(896, 909), (1087, 885)])
+  expect tab.has_text(
+    css("#forecast"),
+    "it lands on the goal's edge, but has to arrive in the air.",
+  )
+}
