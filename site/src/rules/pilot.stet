@@ -3,7 +3,7 @@
 // the gauge, whatever the true air does.
 import ./air { Air, Column, cloud_base }
 import ./flight { Flight, Lag }
-import ./point { Point, has_no_jumps, meter }
+import ./point { Point, has_no_jumps, in_meters, meter }
 
 pub const goal_radius = 50 * meter
 const circle_radius = 50 * meter
@@ -21,8 +21,13 @@ pub fn Course.is_at_goal(self, place: Point) -> Bool {
   place.squared_distance(@goal) <= goal_radius * goal_radius
 }
 
-// How far a place is from the edge of the goal.
-pub fn Course.shortfall(self, place: Point) -> Int { max(0, place.distance(@goal) - goal_radius) }
+// How many meters a place is from the edge of the goal.
+pub fn Course.shortfall(self, place: Point) -> Int {
+  // Nobody is told that they missed by nothing.
+  claim result > 0
+
+  in_meters(max(0, place.distance(@goal) - goal_radius))
+}
 
 // Whether the flight ends over the goal, and still in the air.
 pub fn Course.is_completed_by(self, flight: Flight) -> Bool {

@@ -24,7 +24,7 @@ pub view LaunchPanel() {
         if @course.is_completed_by(flight) {
           "If your sketch is right, it reaches the goal with {in_meters(end.height)} m of height to spare."
         } else {
-          "Even if your sketch is right, it lands {in_meters(@course.shortfall(end.place))} m short of the goal."
+          "Even if your sketch is right, it lands {@course.shortfall(end.place)} m short of the goal."
         }
       } else {
         "It's heavy, and circles wherever your sketch says. Sketch every column before you launch it."

@@ -1,6 +1,5 @@
 // The mail glider on its way, and after it has fallen short.
 import icons { Icon }
-import ../rules/point { in_meters }
 import ../rules/round { most_launches }
 import ../state/game
 import ../state/hand
@@ -8,7 +7,7 @@ import ../state/playback
 import ../state/viewpoint
 import ./launch { GiveUpButton }
 
-live shortfall = in_meters(game.briefing.course.shortfall(game.current_fix.place))
+live shortfall = game.briefing.course.shortfall(game.current_fix.place)
 
 fn skip() {
   playback.skip_to_end()
