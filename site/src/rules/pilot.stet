@@ -21,12 +21,13 @@ pub fn Course.is_at_goal(self, place: Point) -> Bool {
   place.squared_distance(@goal) <= goal_radius * goal_radius
 }
 
-// How many meters a place is from the edge of the goal.
-pub fn Course.shortfall(self, place: Point) -> Int {
+// How many meters a place is from the edge of the goal. It's none on the edge, or inside it.
+pub fn Course.shortfall(self, place: Point) -> Int? {
   // Nobody is told that they missed by nothing.
-  claim result > 0
+  claim if result is some(meters) { meters > 0 } else { place.distance(@goal) < 51 * meter }
 
-  in_meters(max(0, place.distance(@goal) - goal_radius))
+  gap = in_meters(place.distance(@goal) - goal_radius)
+  if gap > 0 { gap } else { none }
 }
 
 // Whether the flight ends over the goal, and still in the air.

@@ -7,6 +7,7 @@ import ../state/game
 import ../state/hand
 import ../state/plan
 import ../state/viewpoint
+import ./words { at_the_edge }
 
 pub view LaunchPanel() {
   live course = game.briefing.course
@@ -23,8 +24,10 @@ pub view LaunchPanel() {
         end = flight.latest()
         if @course.is_completed_by(flight) {
           "If your sketch is right, it reaches the goal with {in_meters(end.height)} m of height to spare."
+        } else if @course.shortfall(end.place) is some(meters) {
+          "Even if your sketch is right, it lands {meters} m short of the goal."
         } else {
-          "Even if your sketch is right, it lands {@course.shortfall(end.place)} m short of the goal."
+          "Even if your sketch is right, it lands {at_the_edge}."
         }
       } else {
         "It's heavy, and circles wherever your sketch says. Sketch every column before you launch it."

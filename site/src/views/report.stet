@@ -6,8 +6,10 @@ import ../state/hand
 import ../state/playback
 import ../state/viewpoint
 import ./launch { GiveUpButton }
+import ./words { at_the_edge }
 
 live shortfall = game.briefing.course.shortfall(game.current_fix.place)
+live landing = @shortfall.map(meters => "{meters} m short") else at_the_edge
 
 fn skip() {
   playback.skip_to_end()
@@ -35,7 +37,7 @@ pub view MailDown() {
   <section class="stack report">
     <h2>"Down in a field"</h2>
     <p id="verdict">
-      "The mail landed {@shortfall} m short. You have {@launches_left.with_noun("launch", "launches")} left."
+      "The mail landed {@landing}. You have {@launches_left.with_noun("launch", "launches")} left."
     </p>
     <p class="hint">
       "In its log, look for where the bars fall short of the violet line. That's where the sketch was wrong."

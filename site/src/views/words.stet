@@ -7,6 +7,9 @@ const compass = [
   "east", "southeast", "south", "southwest", "west", "northwest", "north", "northeast",
 ]
 
+// Where a mail glider lands if it misses with no shortfall.
+pub const at_the_edge = "on the goal's edge, but has to arrive in the air"
+
 // A climb in centimeters a tick, as meters a second with its sign.
 pub fn climb_text(climb: Int) -> Text {
   tenths = (climb.abs() + 5) / 10
