@@ -1,5 +1,5 @@
 import test_tabs { css, wait }
-import ../playing { draw, instruments, launch, open_game, sketch, true_column, wrong_column }
+import ../playing { draw, instruments, launch, open_game, pixel, sketch, true_column, wrong_column }
 
 with test_tabs
 
@@ -80,4 +80,17 @@ test "a forecast of touching down on the goal's edge says why that would miss" {
     css("#forecast"),
     "it lands on the goal's edge, but has to arrive in the air.",
   )
+}
+
+test "a launch while a finger holds a column flies the sketch as it was before the hold" {
+  tab = open_game()
+  sketch(tab, true_column)
+  tab.focus("Launch the mail")
+  (top, away) = (pixel(tab, 1235, 885), pixel(tab, 300, 200))
+  tab.finger_down(css("#map"), top.x, top.y)
+  tab.finger_move(css("#map"), away.x, away.y)
+  expect not tab.is_visible("Leans 60° east")
+  tab.press("enter")
+  tab.finger_up()
+  expect tab.count(css("aside .earned")) == 3
 }
