@@ -24,7 +24,8 @@ pub fn Course.is_at_goal(self, place: Point) -> Bool {
 // How many meters a place is from the edge of the goal. It's none on the edge, or inside it.
 pub fn Course.shortfall(self, place: Point) -> Int? {
   // Nobody is told that they missed by nothing.
-  claim if result is some(meters) { meters > 0 } else { place.distance(@goal) < 51 * meter }
+  claim result != 0
+  claim ((result else 0) * meter - max(0, place.distance(@goal) - 50 * meter)).abs() <= meter / 2
 
   gap = in_meters(place.distance(@goal) - goal_radius)
   if gap > 0 { gap } else { none }
