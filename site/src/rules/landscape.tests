@@ -15,6 +15,16 @@ test "a landscape is what its level promises" (level: Level, number: Number) {
   expect not arrives(landscape.briefing.course, landscape.air, landscape.lag, [])
 }
 
+test "every column leans within 60° of the wind that's shown" (level: Level, number: Number) {
+  landscape = deal(level, number)
+  wind = landscape.briefing.wind
+  downwind = F64(wind.south).atan2(F64(wind.east))
+  for column in landscape.air.columns {
+    lean = F64(column.top.y - column.foot.y).atan2(F64(column.top.x - column.foot.x))
+    expect column.top != column.foot and (lean - downwind).abs().to_degrees() < 60.0
+  }
+}
+
 test "the lag differs from one landscape to another" {
   lags = List.filled_by(40, i => deal(:breeze, i + 1).lag)
   expect Set.of(lags) == Set.of([2, 3, 4, 5, 6, 7])
