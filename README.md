@@ -12,6 +12,24 @@ been tried in Chromium.
     stet test --thorough --scripts    # runs the tests, and needs Chromium
     stet release                      # writes the site to site/dist
 
+## Open questions for the owner
+
+Mending any of the first three would change landscapes that links already name, so they're as they
+were released. The figures are for every landscape, level by level.
+
+1. **Should the lean be needed to win?** It often isn't. The dealer only tries an upright sketch through
+   each column's center at 100 m. One through its center at some other height, from 80 to 150 m, delivers
+   the mail on at least 78%, 60%, 47% and 33% of landscapes. On over 90% of the later levels', one of
+   the columns can be left upright if the rest are true. The dealer could refuse those too.
+2. **Should decoys lie everywhere that columns do?** They're never in the two westmost or eastmost
+   strips of fields, so a brown field there is a true one. That gives away a column on 0%, 6%, 32% and
+   26% of landscapes. Moving only the decoys would leave every column and saved flight as it is.
+3. **Should 15 m be forgiven in any direction?** The dealer tries four. A sketch that's 15 m off along
+   one of the diagonals misses on 0.03%, 8%, 13% and 17% of landscapes.
+4. **Should the player be able to choose whose log is shown?** A missed launch's log can't be seen
+   again after revising or a reload. A finished round shows only the mail's, if it ended on a launch or
+   has been reloaded since one. A switch between the two gliders would mend both.
+
 ## How to play
 
 1. **Fly.** Click the map, or draw a line from the scout. Its trail is blue where the gauge reads sink,
@@ -26,7 +44,8 @@ been tried in Chromium.
 
 "3D" tilts the land, and the wheel or a pinch zooms. It can all be played by keyboard, and "How to
 play" lists the keys. There are four levels with 9,999 landscapes each, and the address names the one
-that's showing, so it can be shared. The last six rounds and your best stars stay in the browser.
+that's showing, so it can be shared. The last six rounds that you've done anything in, and your best
+stars, stay in the browser. Two tabs on the same landscape share one round.
 
 ## Where the brief left it open
 
@@ -36,8 +55,8 @@ that's showing, so it can be shared. The last six rounds and your best stars sta
   where it lies, which uses an extra leg if there's one to spare.
 - The lag is from 2 to 7 ticks, and only the first level tells it. It runs on from one leg into the
   next. For the first few ticks after a release, the gauge shows still air.
-- To trust the sketch is to fix the whole route before the launch. To reach the goal is to be within
-  50 m of it and still in the air.
+- To trust the sketch is to fix the whole route before the launch. To reach the goal is to end that
+  route within 50 m of it, and still in the air.
 
 ## The rules, and what's proved
 
@@ -59,9 +78,9 @@ These are proved for every input, by claims in site/src/rules:
   for one more leg if there's one to spare.
 - **A landscape is dealt only after a trial flight that knows the columns has reached the goal.** So a
   launch on exactly the true columns, listed in their order, always wins.
-- **Every landscape is a fair puzzle.** A sketch that leaves out any column fails, and so does an
-  upright one through the columns' middles. One that's 15 m off to the north, south, east or west still
-  arrives. These, like the trial, are checked on every deal, and a landscape that fails is thrown away.
+- The true sketch fails if any column is left out, or if they're all stood upright through their
+  middles. It still arrives if it's all moved 15 m to the north, south, east or west. These, like the
+  trial, are checked on every deal, and a landscape that fails is thrown away.
 - Every column stands on a bare field, and the bare fields are listed as they lie on the map, so their
   order doesn't tell the true ones from the decoys.
 - **The mail glider trusts the sketch completely.** It flies the route that's worked out from the
@@ -74,12 +93,18 @@ These are proved for every input, by claims in site/src/rules:
 - With the right lag, each reading goes back to the tick that it measured, and a true sketch predicts
   it exactly.
 - Any leg and any launch comes to an end without a panic, whatever was drawn.
+- **A save doesn't overwrite work.** It's refused if, and only if, it would take back a saved move on
+  its landscape, or the round that's saved there isn't the copy that the tab says it last saw. Work on
+  another landscape is only dropped for six newer rounds with work in them.
+- Dragging a sketched column changes no other, and dragging it by its line never changes its lean.
+- The distance by which a glider falls short is right to the nearest meter, and is never given as 0.
 
 **Where the proofs stop.** They say nothing of whether dealing ends, or of what the page passes to the
 rules and shows of their answers. Those about a landscape or a round take it for granted that the
 dealer's trial flights can be worked out, as they are on every deal. The claims share the tables of
-sinks and levels with the code, and a few small helpers, such as those that move a column and find its
-field. These are only tested:
+sinks and levels with the code, and the figures for a glider's speed, its release and a leg's length.
+They share a few small helpers too, such as those that move a column, find its field, find a saved round
+and tell whether it has work in it. These are only tested:
 
 - **A link or a saved round keeps its meaning.** rules/catalog.tests deals all 39,996 landscapes, plays
   a tenth of them and some wild legs and sketches, and compares fingerprints with the first release's.
@@ -87,10 +112,14 @@ field. These are only tested:
   JavaScript. Page tests resume a round of each level from the first release's saved text.
 - The saved moves replay to the round that's in play. That's checked after every event of every page
   test.
-- Just how lift falls off toward a column's edge and under the clouds, and that the pilot's route is a
-  sensible one, in whichever order the columns were sketched.
+- That the columns lean with the wind, and just how lift falls off toward their edges and under the
+  clouds.
+- That the pilot's route goes to the sketched columns and circles up them, in whichever order they were
+  sketched.
+- That a tab takes up what another has saved, and that stars are kept. A tab that missed such a save, as
+  a frozen one may, loses its next action in catching up.
 - That a leg keeps a steady speed, and goes round its line's corners.
-- The fit, saving, the gestures, and all that the page draws and says, including that it shows no true
+- The fit, the gestures, and all that the page draws and says, including that it shows no true
   air too soon. Page tests read the figures back, and check chosen pixels of the canvases.
 
 Nothing checks whether a person can find the columns in the legs allowed, and no test listens to the
@@ -100,7 +129,7 @@ gauge's beep.
 
 | In site/src | |
 |-|-|
-| rules/ | The air, flights, the pilot, dealing and the round, in whole numbers, with no vars or views |
+| rules/ | The air, flights, the pilot, dealing, the round and what's saved, in whole numbers, with no vars or views |
 | state/ | The page's vars: the round in play, the player's guesses and gestures, the camera, saving |
 | picture/ | What's drawn on the two canvases |
 | views/ | The markup, each file with its own style sheet |

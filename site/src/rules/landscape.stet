@@ -60,6 +60,7 @@ spec fn needs_each_column(course: Course, truth: Air, lag: Lag) -> Bool {
   }
 }
 
+// This is about one upright sketch, and not all of them.
 spec fn needs_the_lean(course: Course, truth: Air, lag: Lag) -> Bool {
   upright = truth.columns.map(column => Column { foot: column.middle(), top: column.middle() })
   not wins(course, truth, lag, upright)
@@ -96,7 +97,8 @@ pub fn deal(level: Level, number: Number) -> Landscape {
   }
 }
 
-// A good puzzle needs every column and its lean, and doesn't need a perfect hand.
+// A good puzzle needs every column, and doesn't need a perfect hand. Only one upright sketch is
+// tried, through the columns' middles, and another may still win.
 fn is_good_puzzle(course: Course, truth: Air, lag: Lag) -> Bool {
   claim if result { is_spaced(truth.columns) }
   claim if result { needs_each_column(course, truth, lag) }
