@@ -1,3 +1,4 @@
+import random
 import test_tabs { BrowserTab, css, wait }
 import ../playing {
   cross_the_column, draw, instruments, launch, open_game, sketch, true_column, wrong_column,
@@ -99,6 +100,28 @@ test "a second tab on the same round doesn't wipe out what the first has done" {
   for tab in [first, second] {
     expect instruments(tab)[2] == "7 of 10" and tab.is_visible("Leans 60° east")
     expect tab.texts(css("#shift")) == ["1 s"]
+  }
+}
+
+test "two tabs that play one round at random always show the same" {
+  set_time_limit(2m)
+
+  var rng = random.new(each(1, 2, 3))
+  tabs = [open_game(), open_game()]
+  figures = css("#legs, #shift, #launches, #fit, .sketched span, .findings li")
+  for _ in 0..45 {
+    tab = tabs[rng.below(2)]
+    match rng.below(12) {
+      0 => tab.reload()
+      1 => if tab.is_visible("Launch the mail") and tab.is_enabled("Launch the mail") {
+        launch(tab)
+        tab.press("s")
+      }
+      2..=7 => tab.press(["f", "s", "[", "]", "ctrl+z"][rng.below(5)])
+      else => draw(tab, List.filled_by(2, _ => (rng.between(300, 1900), rng.between(200, 1100))))
+    }
+
+    expect tabs[0].texts(figures) == tabs[1].texts(figures)
   }
 }
 
