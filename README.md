@@ -12,24 +12,6 @@ been tried in Chromium.
     stet test --thorough --scripts    # runs the tests, and needs Chromium
     stet release                      # writes the site to site/dist
 
-## Open questions for the owner
-
-Mending any of the first three would change landscapes that links already name, so they're as they
-were released. The figures are for every landscape, level by level.
-
-1. **Should the lean be needed to win?** It often isn't. The dealer only tries an upright sketch through
-   each column's center at 100 m. One through its center at some other height, from 80 to 150 m, delivers
-   the mail on at least 78%, 60%, 47% and 33% of landscapes. On over 90% of the later levels', one of
-   the columns can be left upright if the rest are true. The dealer could refuse those too.
-2. **Should decoys lie everywhere that columns do?** They're never in the two westmost or eastmost
-   strips of fields, so a brown field there is a true one. That gives away a column on 0%, 6%, 32% and
-   26% of landscapes. Moving only the decoys would leave every column and saved flight as it is.
-3. **Should 15 m be forgiven in any direction?** The dealer tries four. A sketch that's 15 m off along
-   one of the diagonals misses on 0.03%, 8%, 13% and 17% of landscapes.
-4. **Should the player be able to choose whose log is shown?** A missed launch's log can't be seen
-   again after revising or a reload. A finished round shows only the mail's, if it ended on a launch or
-   has been reloaded since one. A switch between the two gliders would mend both.
-
 ## How to play
 
 1. **Fly.** Click the map, or draw a line from the scout. Its trail is blue where the gauge reads sink,
@@ -46,6 +28,54 @@ were released. The figures are for every landscape, level by level.
 play" lists the keys. There are four levels with 9,999 landscapes each, and the address names the one
 that's showing, so it can be shared. The last six rounds that you've done anything in, and your best
 stars, stay in the browser. Two tabs on the same landscape share one round.
+
+## Reading back
+
+Every flight is kept, to be read against the map.
+
+- **Choosing a log.** The tabs over the chart offer Scout and each launch so far. The chart shows the
+  chosen log, with the slider's shift and the present sketch's prediction for that glider. Its trail is
+  drawn in full, and the others are thinner and fainter. Flying a leg chooses Scout, and launching
+  chooses that launch. Choosing changes neither the tool nor the instruments.
+- **Marking a second.** A click on the chart marks the nearest second. Left and Right on the chart, or
+  the two buttons under it, step through the log and stop at its ends. With no mark, either takes the
+  first second. In 3D and on a finished round's map, a click within 12 pixels of the chosen trail marks
+  its nearest second, or the earliest on a tie.
+- **The mark** shows on the chart and on the trail. A long chart scrolls to it, a zoomed map pans to it,
+  and the zoom buttons close in on it. Each sketched column's dashed ring moves to its height. The text
+  under the chart gives the second, counted from 1 after each release, the height at its end, the reading
+  that the slider assigns to it, and what the sketch predicts. A reading never comes from another flight.
+- The mark stays through changes of slider, sketch and tool, and on giving up. Escape with nothing held,
+  its button, another log or a new flight clears it. While a flight is playing, nothing can be chosen or
+  marked.
+- Neither the choice nor the mark is saved. A reload, another landscape or another tab's change to this
+  round starts with no mark, on Scout, or on the last launch if the round is over and had one.
+- **The fit** counts the scout's flights and every missed launch together, whichever log is chosen. Every
+  second with a reading counts alike, allowing for its own glider's sink.
+- No trail covers the words Start or Goal. Once the round is over, the map numbers the true columns and
+  letters the sketched ones, as the debrief does. On an upright phone, the map, the tabs, the chart and
+  the mark's text fit one screen.
+
+These must always hold:
+
+- Reading back tells only what has been watched. Its figures, the ring and the fit come from the logs
+  shown so far, the slider and the sketch, and never from the true air or the true lag.
+- Choosing and marking never change the round, the sketch, the stars or the saves.
+- With the right lag and the true columns, every reading of either glider equals its prediction, and the
+  fit is 100% once lift has been felt.
+
+## Limits
+
+Links and saved rounds have to keep their meaning, so the landscapes, their decoys and the leg budgets
+stay as they were released. The figures are for every landscape, level by level.
+
+- **An upright sketch sometimes delivers.** The dealer only rules out one through each column's center
+  at 100 m. One through its center at some other height, from 80 to 150 m, delivers the mail on at least
+  78%, 60%, 47% and 33% of landscapes.
+- **The outer strips have no decoys,** so a brown field in the two westmost or eastmost strips is a true
+  one. That gives away a column on 0%, 6%, 32% and 26% of landscapes.
+- **15 m is only sure to be forgiven in four directions:** north, south, east and west. A sketch that's
+  15 m off along one of the diagonals misses on 0.03%, 8%, 13% and 17% of landscapes.
 
 ## Where the brief left it open
 
