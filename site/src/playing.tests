@@ -67,6 +67,9 @@ pub fn chart_color(tab: BrowserTab, tick: F64, share_up: F64) -> TestColor {
 
 pub const true_column = [(896, 909), (1235, 885)]
 
+// This fits the crossing well, but the mail glider misses on it.
+pub const near_fit = [(840, 720), (1280, 1010)]
+
 // This is due east of the start, and too far off for the mail glider to reach.
 pub const wrong_column = [(2300, 764)]
 
@@ -78,3 +81,11 @@ pub fn sketch(tab: BrowserTab, column: [(Int, Int)]) {
 }
 
 pub fn launch(tab: BrowserTab) { tab.click("Launch the mail") }
+
+pub fn slide_to(tab: BrowserTab, shift: Int) { tab.type("Seconds of lag to undo", "{shift}") }
+
+// Launches on a sketch that misses, and goes back to it.
+pub fn miss_and_revise(tab: BrowserTab) {
+  launch(tab)
+  tab.click("Revise the sketch")
+}

@@ -57,7 +57,7 @@ fn Fingerprint.add_play(edit self, landscape: Landscape) {
   for trail in round.scout_trails() { @add_fixes(trail.fixes) }
   for error in [60 * meter, 30 * meter, 0] {
     _ = round.launch(columns.map(column => column.moved(0, error)))
-    @add_fixes(round.mail_trail()?.fixes else [])
+    @add_fixes(round.mail_trails().last()?.fixes else [])
     @add([round.launch_count(), if round.outcome == :delivered { 1 } else { 0 }])
   }
 }

@@ -1,7 +1,7 @@
-// What the player makes of the scout's log. Nothing here sees the true air or the true lag.
+// What the player makes of the logs. Nothing here sees the true air or the true lag.
 import ./air { Air }
 import ./flight { Fix, Flight, Glider, longest_lag }
-import ./round { Trail }
+import ./logbook { Log }
 
 // How many ticks late the player thinks the gauge is. Zero takes it at its word.
 pub type Shift = Int where 0 <= it <= longest_lag
@@ -31,16 +31,18 @@ pub proof fn true_guesses_match(flight: Flight, tick: Size) {
 
 // How much of the lift that was felt overlaps the lift that the sketch predicts, as a percentage of
 // the two together. It's none until some lift has been felt.
-pub fn agreement(trails: [Trail], shift: Shift, sketch: Air) -> Int? {
+pub fn agreement(logs: [Log], shift: Shift, sketch: Air) -> Int? {
   var felt_in_all = 0, shared = 0, either = 0
-  for trail in trails {
-    for tick in 1..trail.fixes.size {
-      reading = reading_for(trail.fixes, tick, shift) else break
-      felt = reading + Glider.scout.sink
-      predicted = predicted_climb(trail.fixes, tick, sketch, :scout) + Glider.scout.sink
-      felt_in_all += felt
-      shared += min(felt, predicted)
-      either += max(felt, predicted)
+  for log in logs {
+    for trail in log.trails {
+      for tick in 1..trail.fixes.size {
+        reading = reading_for(trail.fixes, tick, shift) else break
+        felt = reading + log.glider.sink
+        predicted = predicted_climb(trail.fixes, tick, sketch, log.glider) + log.glider.sink
+        felt_in_all += felt
+        shared += min(felt, predicted)
+        either += max(felt, predicted)
+      }
     }
   }
 

@@ -92,10 +92,11 @@ pub fn Round.launch_count(self) -> Size {
   @launches.size
 }
 
-pub fn Round.mail_trail(self) -> Trail? {
-  claim result?.fixes == @launches.last()?.fixes
+pub fn Round.mail_trails(self) -> List<Trail> {
+  claim result.size == @launches.size
+  claim every i in 0..result.size { result[i].fixes == @launches[i].fixes }
 
-  Trail { fixes: (try @launches.last()).fixes }
+  @launches.map(flight => Trail { fixes: flight.fixes })
 }
 
 // The lag, on a level that gives it away.

@@ -2,6 +2,7 @@
 import ../rules/air { Column }
 import ../rules/flight { Glider }
 import ../rules/journal { Journal, Move }
+import ../rules/logbook { latest_log, watched_logs }
 import ../rules/point { Point }
 import ../rules/round { Trail }
 import ./playback
@@ -25,17 +26,9 @@ pub var glider = Glider.scout
 pub live briefing = @round.briefing()
 pub live phase = phase_of(@glider, playback.is_playing, @round.outcome == :open)
 
-pub live trails = {
-  var shown = if @glider == :mail and @round.mail_trail() is some(mail) {
-    [mail]
-  } else {
-    @round.scout_trails()
-  }
-
-  shown[shown.size - 1] = playback.so_far(shown[shown.size - 1])
-  shown
-}
-
+pub live current_log = latest_log(@round, @glider)
+pub live logs = watched_logs(@round, @current_log, playback.ticks_shown)
+pub live trails = @logs[@current_log].trails
 pub live current_trail = @trails[@trails.size - 1]
 pub live current_fix = @current_trail.fixes[@current_trail.fixes.size - 1]
 
@@ -69,7 +62,7 @@ pub fn launch(columns: [Column]) -> Bool {
   if @phase != :scouting or not @round.launch(columns) { return false }
   @moves.push(:launch(columns.list()))
   @glider = :mail
-  playback.play(0, ticks_in(@round.mail_trail()), mail_ticks_a_second)
+  playback.play(0, ticks_in(@round.mail_trails().last()), mail_ticks_a_second)
   true
 }
 

@@ -1,5 +1,4 @@
 // A flight is worked out all at once, and then played back so that it can be watched.
-import ../rules/round { Trail }
 
 // How many ticks of the newest flight have been shown, while it's being played.
 var playhead: F64? = none
@@ -9,13 +8,7 @@ pub live is_playing = @playhead is not none
 // How much of the latest tick that's shown has been flown, from 0 to 1.
 pub live share_of_tick = if @playhead is some(ticks) { 1.0 + ticks - ticks.ceil() } else { 1.0 }
 
-live ticks_shown = @playhead.map(ticks => ticks.ceil().to_int_clamped())
-
-// As much of the newest flight as has been shown.
-pub fn so_far(trail: Trail) -> Trail {
-  ticks = @ticks_shown else return trail
-  Trail { fixes: trail.fixes[..min(ticks + 1, trail.fixes.size)].list() }
-}
+pub live ticks_shown: Size? = @playhead.map(ticks => ticks.ceil().to_int_clamped())
 
 pub fn prefers_stillness() -> Bool { Window.matches_media("(prefers-reduced-motion: reduce)") }
 

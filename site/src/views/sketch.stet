@@ -7,7 +7,8 @@ import ../state/guesses
 import ../state/hand
 import ./words { lean_text }
 
-live fit = agreement(game.trails, guesses.shift, hand.sketch)
+// The fit only shows between the launches of an open round, when every one of them has missed.
+live fit = agreement(game.logs, guesses.shift, hand.sketch)
 
 pub view SketchPanel() {
   <section class="stack">
@@ -21,7 +22,9 @@ pub view SketchPanel() {
       for index in 0..game.briefing.level.columns { <SketchedColumn index={index}/> }
     </ul>
     <div class="heading">
-      <label for="fit-meter">"Fit to the log"</label>
+      <label for="fit-meter">
+        if game.logs.size == 1 { "Fit to the log" } else { "Fit to all the logs" }
+      </label>
       <output id="fit">
         if @fit is some(percent) { "{percent}%" } else { "No lift yet" }
       </output>

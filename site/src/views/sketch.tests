@@ -1,5 +1,8 @@
 import test_tabs { BrowserTab, TestColor, css }
-import ../playing { chart_color, color_at, cross_the_column, draw, hold, instruments, open_game }
+import ../playing {
+  chart_color, color_at, cross_the_column, draw, hold, instruments, miss_and_revise, near_fit,
+  open_game, sketch, slide_to, true_column,
+}
 
 with test_tabs
 
@@ -69,4 +72,26 @@ test "the chart shows the climb that the sketch predicts" {
   expect chart_color(tab, 36.5, 0.964).b < 200
   draw(tab, [(896, 909), (1235, 885)])
   expect chart_color(tab, 36.5, 0.964).b == 255
+}
+
+test "a missed launch counts toward the fit, beside the scout's flights" {
+  tab = open_game()
+  slide_to(tab, 4)
+  cross_the_column(tab)
+  sketch(tab, near_fit)
+  expect tab.texts(css("#fit")) == ["97%"] and tab.is_visible("Fit to the log")
+  miss_and_revise(tab)
+  expect tab.texts(css("#fit")) == ["68%"] and tab.is_visible("Fit to all the logs")
+  sketch(tab, true_column)
+  expect tab.texts(css("#fit")) == ["100%"]
+}
+
+test "a missed launch gives a fit with no leg flown, and still does after a reload" {
+  tab = open_game()
+  slide_to(tab, 4)
+  sketch(tab, near_fit)
+  miss_and_revise(tab)
+  expect tab.texts(css("#fit")) == ["41%"]
+  tab.reload()
+  expect tab.texts(css("#fit")) == ["41%"]
 }

@@ -1,0 +1,33 @@
+import ./air { Column }
+import ./landscape { deal }
+import ./point { at_meters }
+
+// The scout flies 63 ticks and lands, and then 30 more. Two launches miss, after 34 and 32 ticks.
+fn played_round() -> Round {
+  var round = Round(deal(:first, 1))
+  for (x, y) in [(504, 154), (1114, 164), (1724, 164), (1724, 774)] {
+    expect round.fly_leg([at_meters(x, y)])
+  }
+
+  for place in [at_meters(2300, 764), at_meters(0, 0)] {
+    expect round.launch([Column { foot: place, top: place }])
+  }
+
+  round
+}
+
+fn lengths(logs: [Log]) -> List<List<Int>> {
+  logs.map(log => log.trails.map(trail => trail.fixes.size - 1))
+}
+
+test "the scout's flights share a log, and each launch has its own" {
+  logs = watched_logs(played_round(), 2, none)
+  expect logs.map(log => log.glider) == [:scout, :mail, :mail]
+  expect lengths(logs) == [[63, 30], [34], [32]]
+}
+
+test "only the flight that's being played is cut off" {
+  round = played_round()
+  expect lengths(watched_logs(round, latest_log(round, :scout), 5)) == [[63, 5], [34], [32]]
+  expect lengths(watched_logs(round, latest_log(round, :mail), 0)) == [[63, 30], [34], [0]]
+}
