@@ -2,7 +2,7 @@
 //
 // Landscape 1 of the first level starts at (504, 764), and has its goal at (1896, 491). Its one
 // column runs from (896, 909) on the ground to (1235, 885) at the clouds, and its lag is 4.
-import test_tabs { BrowserTab, TestColor, css, open_blank_tab, wait }
+import test_tabs { BrowserTab, TestColor, css, open_blank_tab, role, wait }
 import ./picture/camera { Camera, Pose, Spot }
 import ./rules/point { at_meters }
 
@@ -88,4 +88,16 @@ pub fn slide_to(tab: BrowserTab, shift: Int) { tab.type("Seconds of lag to undo"
 pub fn miss_and_revise(tab: BrowserTab) {
   launch(tab)
   tab.click("Revise the sketch")
+}
+
+pub fn logs_offered(tab: BrowserTab) -> List<Text> { tab.texts(role(:tab)) }
+
+pub fn chosen_log(tab: BrowserTab) -> Text { tab.texts(css("[role=tab][aria-selected=true]"))[0] }
+
+// The ticket's usual start: the crossing is flown, and the slider is right.
+pub fn open_crossed_game() -> BrowserTab {
+  tab = open_game()
+  slide_to(tab, 4)
+  cross_the_column(tab)
+  tab
 }

@@ -3,7 +3,8 @@
 import browser
 import ../rules/air { Air, cloud_base }
 import ../rules/evidence { Shift, predicted_climb, reading_for }
-import ../rules/flight { Fix, Glider }
+import ../rules/flight { Fix }
+import ../rules/logbook { Log }
 import ../rules/round { Trail }
 import ./camera { Spot }
 import ./colors { color_of }
@@ -21,7 +22,7 @@ const fewest_ticks = 120
 const faint = "rgb(163 182 204 / 0.18)"
 const muted = "#a3b6cc"
 
-pub data Chart { trails: List<Trail>, shift: Shift, sketch: Air, glider: Glider }
+pub data Chart { log: Log, shift: Shift, sketch: Air }
 
 // Where ticks, heights and climbs fall on the canvas.
 type Axes { size: Spot, ticks: Int }
@@ -48,14 +49,14 @@ pub fn narrowest_chart(trails: [Trail]) -> Int {
 }
 
 pub fn draw_chart(pen: Pen, size: Spot, chart: Chart) {
-  axes = Axes(size, chart.trails)
+  axes = Axes(size, chart.log.trails)
   draw_scales(pen, axes)
-  if chart.trails.all(trail => trail.fixes.size == 1) {
+  if chart.log.trails.all(trail => trail.fixes.size == 1) {
     write(pen, Spot { x: size.x / 2.0, y: size.y * 0.3 }, "Fly a leg to start the log.", muted)
   }
 
   var start = 0
-  for trail in chart.trails {
+  for trail in chart.log.trails {
     draw_bars(pen, axes, start, trail.fixes, chart.shift)
     draw_heights(pen, axes, start, trail.fixes)
     if not chart.sketch.columns.is_empty() { draw_prediction(pen, axes, start, trail.fixes, chart) }
@@ -102,7 +103,7 @@ fn draw_heights(pen: Pen, axes: Axes, start: Int, fixes: [Fix]) {
 fn draw_prediction(pen: Pen, axes: Axes, start: Int, fixes: [Fix], chart: Chart) {
   spots = List.filled_by(fixes.size - 1, before => Spot {
     x: axes.x_of(start + before) + axes.tick_width() / 2.0,
-    y: axes.y_of_climb(predicted_climb(fixes, before + 1, chart.sketch, chart.glider)),
+    y: axes.y_of_climb(predicted_climb(fixes, before + 1, chart.sketch, chart.log.glider)),
   })
 
   line(pen, spots, ink, 4.0)

@@ -4,8 +4,8 @@ import ../rules/air { Air }
 import ../rules/evidence { Shift }
 import ../rules/flight { Fix }
 import ../rules/landscape { Briefing }
+import ../rules/logbook { Log, scout_log }
 import ../rules/point { Point }
-import ../rules/round { Trail }
 import ./aircraft { Aircraft, draw_aircraft }
 import ./camera { Camera, Spot }
 import ./columns { axis, draw_sketch_axes, draw_sketch_bodies, draw_sketch_handles }
@@ -13,12 +13,18 @@ import ./ground { draw_ground }
 import ./landmarks { draw_course, draw_crosshair, draw_field_hints, draw_wind }
 import ./pen { Pen }
 import ./rising_air { TrueAir, draw_clouds, draw_rising_air }
-import ./trails { draw_intended_leg, draw_peaks, draw_route, draw_trail, draw_trail_shadow }
+import ./trails {
+  draw_intended_leg, draw_peaks, draw_route, draw_thin_trail, draw_trail, draw_trail_shadow,
+}
+
+// How strongly the logs that aren't chosen are drawn.
+const faint_opacity = 0.7
 
 pub data Scene {
   briefing: Briefing,
   wind_corner: Spot,
-  trails: List<Trail>,
+  logs: List<Log>,
+  chosen_log: Size,
   shift: Shift,
   sketch: Air,
   has_handles: Bool,
@@ -33,8 +39,9 @@ pub data Scene {
 }
 
 pub fn draw_scene(pen: Pen, camera: Camera, ground: HTMLCanvasElement, scene: Scene) {
+  chosen = scene.logs[scene.chosen_log]
   draw_ground(pen, camera, ground)
-  for trail in scene.trails { draw_trail_shadow(pen, camera, trail.fixes) }
+  for trail in chosen.trails { draw_trail_shadow(pen, camera, trail.fixes) }
   draw_course(pen, camera, scene.briefing.course)
   if scene.has_hints { draw_field_hints(pen, camera, scene.briefing.bare_fields) }
   if scene.truth is some(truth) {
@@ -45,15 +52,10 @@ pub fn draw_scene(pen: Pen, camera: Camera, ground: HTMLCanvasElement, scene: Sc
     draw_route(pen, camera, scene.route)
   }
 
-  for trail in scene.trails { draw_trail(pen, camera, trail.fixes, scene.shift) }
+  draw_other_logs(pen, camera, scene)
+  for trail in chosen.trails { draw_trail(pen, camera, trail.fixes, scene.shift) }
   draw_sketch_axes(pen, camera, scene.sketch)
-  handles = if scene.has_handles {
-    scene.sketch.columns.flat_map(column => axis(camera, column))
-  } else {
-    []
-  }
-
-  if scene.aircraft.glider == :scout { draw_peaks(pen, camera, scene.trails, scene.shift, handles) }
+  if chosen.glider == :scout { draw_scout_peaks(pen, camera, scene) }
   if scene.has_handles {
     draw_sketch_handles(pen, camera, scene.sketch, scene.touched_column)
   }
@@ -62,4 +64,29 @@ pub fn draw_scene(pen: Pen, camera: Camera, ground: HTMLCanvasElement, scene: Sc
   draw_aircraft(pen, camera, scene.aircraft)
   if scene.crosshair is some(place) { draw_crosshair(pen, camera.spot_of(place)) }
   draw_wind(pen, camera, scene.briefing.wind, scene.wind_corner)
+}
+
+fn draw_other_logs(pen: Pen, camera: Camera, scene: Scene) {
+  pen.global_alpha = faint_opacity
+  for number, log in scene.logs {
+    if number == scene.chosen_log { continue }
+    for trail in log.trails { draw_thin_trail(pen, camera, trail.fixes, scene.shift) }
+
+    // The scout's peaks still help with the sketch while a miss is being read.
+    if number == scout_log and scene.aircraft.glider == :scout {
+      draw_scout_peaks(pen, camera, scene)
+    }
+  }
+
+  pen.global_alpha = 1
+}
+
+fn draw_scout_peaks(pen: Pen, camera: Camera, scene: Scene) {
+  handles = if scene.has_handles {
+    scene.sketch.columns.flat_map(column => axis(camera, column))
+  } else {
+    []
+  }
+
+  draw_peaks(pen, camera, scene.logs[scout_log].trails, scene.shift, handles)
 }

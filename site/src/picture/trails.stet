@@ -33,9 +33,22 @@ pub fn draw_trail_shadow(pen: Pen, camera: Camera, fixes: [Fix]) {
 }
 
 pub fn draw_trail(pen: Pen, camera: Camera, fixes: [Fix], shift: Shift) {
+  width = trail_width(camera)
+  line(pen, fixes.map(fix => aloft(camera, fix)), "rgb(22 38 58 / 0.75)", width + 2.5)
+  draw_readings(pen, camera, fixes, shift, width)
+}
+
+pub fn draw_thin_trail(pen: Pen, camera: Camera, fixes: [Fix], shift: Shift) {
+  // In a faint trail, round ends would overlap and show as darker beads.
+  pen.line_cap = :butt
+  draw_readings(pen, camera, fixes, shift, trail_width(camera) / 2.0)
+  pen.line_cap = :round
+}
+
+fn trail_width(camera: Camera) -> F64 { (camera.scale * 13.0).clamp(3.5, 7.0) }
+
+fn draw_readings(pen: Pen, camera: Camera, fixes: [Fix], shift: Shift, width: F64) {
   spots = fixes.map(fix => aloft(camera, fix))
-  width = (camera.scale * 13.0).clamp(3.5, 7.0)
-  line(pen, spots, "rgb(22 38 58 / 0.75)", width + 2.5)
   for tick in 1..fixes.size {
     // Each color is centered on the place where that tick's air was met.
     next = spots[min(tick + 1, spots.size - 1)]

@@ -20,7 +20,7 @@ pub var moves = List<Move>()
 tested claim @round
   == Journal { level: @briefing.level, number: @briefing.number, moves: @moves }.replay()
 
-// The glider whose flights are on the map, the chart and the instruments.
+// The glider that's on the map and the instruments, whichever log is being read back.
 pub var glider = Glider.scout
 
 pub live briefing = @round.briefing()
@@ -46,11 +46,13 @@ pub fn start(journal: Journal) {
   @glider = if @round.outcome != :open and @round.launch_count() > 0 { :mail } else { :scout }
 }
 
-pub fn fly_leg(line: [Point]) {
+// Returns false if the line is too short, or no leg is left.
+pub fn fly_leg(line: [Point]) -> Bool {
   first_tick = if @round.scout().height == 0 { 0 } else { scout_ticks() }
-  if not @round.fly_leg(line) { return }
+  if not @round.fly_leg(line) { return false }
   @moves.push(:leg(line.list()))
   playback.play(first_tick, scout_ticks(), scout_ticks_a_second)
+  true
 }
 
 fn scout_ticks() -> Int { ticks_in(@round.scout_trails().last()) }

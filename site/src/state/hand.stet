@@ -6,6 +6,7 @@ import ../rules/point { Point, meter }
 import ./game
 import ./guesses
 import ./playback
+import ./readback
 import ./viewpoint
 
 // A line that starts this near the scout is taken to start at the scout.
@@ -101,7 +102,7 @@ pub fn move_to(place: Point) {
 
 pub fn release() {
   match @gesture.take() {
-    some(:drawing_leg(line)) => game.fly_leg(line)
+    some(:drawing_leg(line)) => if game.fly_leg(line) { readback.start() }
     some(:shaping(grip, to)) => guesses.set_columns(grip.dragged(guesses.columns, to))
     some(:swinging) | none => {}
   }

@@ -1,6 +1,7 @@
 // What the mail glider's pilot expects, going by the sketch.
 import ./game
 import ./hand
+import ./readback
 import ./viewpoint
 
 // The flight as it would go if the sketch were the true air. It's none until the sketch is whole.
@@ -13,6 +14,7 @@ pub live expected_flight = if hand.sketch.columns.size == game.briefing.level.co
 pub fn launch() {
   hand.cancel()
   if not game.launch(hand.sketch.columns) { return }
+  readback.start()
   viewpoint.show_all()
   hand.choose(:look)
   viewpoint.focus_map()

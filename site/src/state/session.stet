@@ -12,6 +12,7 @@ import ../rules/score { stars }
 import ./game
 import ./guesses
 import ./hand
+import ./readback
 import ./viewpoint
 
 // The most stars that have been earned on each level, by its name.
@@ -91,6 +92,7 @@ fn begin(wanted: Journal) {
   from = @last_seen else wanted
   game.start(from)
   guesses.start(from)
+  readback.start()
   viewpoint.show_all()
   hand.choose(if game.phase == :over { :look } else { :fly })
   router.replace("?level={from.level.name}&landscape={from.number}")

@@ -1,6 +1,8 @@
 .log { grid-area: chart; padding: 10px 0; border-radius: 14px; background: var(--card) }
-header { display: flex; flex-wrap: wrap; align-items: baseline; gap: 2px 18px; padding: 0 16px 4px }
-header h2 { margin-right: auto }
+header { display: flex; flex-wrap: wrap; align-items: center; justify-content: space-between; gap: 2px 18px; padding: 0 16px 4px }
+.log :global([role="tablist"]) { margin: 0 }
+.log :global([role="tabpanel"]) { margin: 0; padding: 0 }
+.keys { display: flex; flex-wrap: wrap; gap: 2px 18px }
 #chart-window { overflow-x: auto }
 canvas { display: block; width: 100%; height: clamp(90px, 14vh, 170px) }
 .key { color: var(--muted-foreground); font-size: 0.85rem }

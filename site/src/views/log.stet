@@ -1,23 +1,22 @@
 // The flight log, and the slider that takes the lag out of it.
 import browser
+import widgets/tabs
 import ../picture/camera { Spot }
 import ../picture/chart { Chart, draw_chart, narrowest_chart }
 import ../picture/pen { fresh_pen, size_of }
 import ../rules/flight { longest_lag }
+import ../rules/logbook { scout_log }
 import ../state/game
 import ../state/guesses
 import ../state/hand
+import ../state/playback
+import ../state/readback
 
-live chart = Chart {
-  trails: game.trails,
-  shift: guesses.shift,
-  sketch: hand.sketch,
-  glider: game.glider,
-}
+live chart = Chart { log: readback.log, shift: guesses.shift, sketch: hand.sketch }
 
 pub view FlightLog() {
   var size = Spot {}
-  live least_width = narrowest_chart(game.trails)
+  live least_width = narrowest_chart(readback.log.trails)
 
   task follow_the_glider {
     restart on @least_width
@@ -34,25 +33,44 @@ pub view FlightLog() {
     draw_chart(pen, @size, @chart)
   }
 
-  <section class="log">
+  <section class="log" aria-label="Flight logs">
     <header>
-      <h2>
-        if game.glider == :mail { "Mail glider's log" } else { "Scout's log" }
-      </h2>
-      <span class="key height">"Height, on time"</span>
-      <span class="key gauge">"Gauge, late"</span>
-      <span class="key sketch">"What your sketch predicts"</span>
+      <LogChoice/>
+      <div class="keys">
+        <span class="key height">"Height, on time"</span>
+        <span class="key gauge">"Gauge, late"</span>
+        <span class="key sketch">"What your sketch predicts"</span>
+      </div>
     </header>
-    <div id="chart-window">
-      <canvas
-        id="chart"
-        role="img"
-        aria-label="A chart of the height and the gauge at each second"
-        style.min-width="{@least_width}px"
-        on.mount={ResizeObserver(_ => @size = size_of(element)).observe(element)}
-      ></canvas>
-    </div>
+    <tabs.Panel id="logs">
+      <div id="chart-window">
+        <canvas
+          id="chart"
+          role="img"
+          aria-label="A chart of the height and the gauge at each second"
+          style.min-width="{@least_width}px"
+          on.mount={ResizeObserver(_ => @size = size_of(element)).observe(element)}
+        ></canvas>
+      </div>
+    </tabs.Panel>
   </section>
+}
+
+view LogChoice() {
+  live numbers: List<Size> = List.filled_by(game.logs.size, number => number)
+
+  <tabs.Tabs
+    id="logs"
+    aria-label="Log"
+    items={@numbers}
+    selected={readback.chosen}
+    disabled={@numbers.filter(number => playback.is_playing and number != readback.chosen)}
+    on.select={readback.choose(value)}
+  >
+    view label(number) {
+      if number == scout_log { "Scout" } else { "Launch {number}" }
+    }
+  </tabs.Tabs>
 }
 
 pub view LagSlider() {

@@ -13,13 +13,15 @@ import ../state/hand
 import ../state/plan
 import ../state/playback
 import ../state/pointers
+import ../state/readback
 import ../state/truth
 import ../state/viewpoint
 
 live scene = Scene {
   briefing: game.briefing,
   wind_corner: wind_corner(viewpoint.size, game.briefing.course),
-  trails: game.trails,
+  logs: game.logs,
+  chosen_log: readback.chosen,
   shift: guesses.shift,
   sketch: hand.sketch,
   has_handles: hand.tool == :sketch,
