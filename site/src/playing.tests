@@ -101,3 +101,32 @@ pub fn open_crossed_game() -> BrowserTab {
   cross_the_column(tab)
   tab
 }
+
+// Clicks the middle of a bar, in a log of under 120 ticks. Each earlier flight adds one to its count.
+pub fn mark_bar(tab: BrowserTab, bar: Int) {
+  box = tab.bounding_box(css("#chart"))
+  tab.point_at(css("#chart"), 62.0 + (box.width - 124.0) * (F64(bar) - 0.5) / 120.0, 40.0)
+  tab.pointer_down()
+  tab.pointer_up()
+}
+
+pub fn mark_text(tab: BrowserTab) -> Text { tab.texts(css("#mark")).join("") }
+
+pub fn has_mark(tab: BrowserTab) -> Bool { tab.count(css("#mark b")) > 0 }
+
+pub fn is_mark_color(color: TestColor) -> Bool { color.r < 100 and color.g > 200 and color.b > 190 }
+
+pub fn revising_the_near_fit() -> BrowserTab {
+  tab = open_crossed_game()
+  sketch(tab, near_fit)
+  miss_and_revise(tab)
+  tab
+}
+
+pub fn won_on_the_third_launch() -> BrowserTab {
+  tab = revising_the_near_fit()
+  miss_and_revise(tab)
+  sketch(tab, true_column)
+  launch(tab)
+  tab
+}

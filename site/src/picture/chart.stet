@@ -4,11 +4,11 @@ import browser
 import ../rules/air { Air, cloud_base }
 import ../rules/evidence { Shift, predicted_climb, reading_for }
 import ../rules/flight { Fix }
-import ../rules/logbook { Log }
+import ../rules/logbook { Log, Second }
 import ../rules/round { Trail }
 import ./camera { Spot }
-import ./colors { color_of }
-import ./pen { Pen, ink, line, write }
+import ./colors { color_of, mark_color }
+import ./pen { Pen, disc, ink, line, write }
 
 const side_margin = 62.0
 const end_margin = 9.0
@@ -22,7 +22,7 @@ const fewest_ticks = 120
 const faint = "rgb(163 182 204 / 0.18)"
 const muted = "#a3b6cc"
 
-pub data Chart { log: Log, shift: Shift, sketch: Air }
+pub data Chart { log: Log, shift: Shift, sketch: Air, mark: Second? }
 
 // Where ticks, heights and climbs fall on the canvas.
 type Axes { size: Spot, ticks: Int }
@@ -35,6 +35,12 @@ fn Axes.tick_width(self) -> F64 { (@size.x - 2.0 * side_margin) / F64(@ticks) }
 
 fn Axes.x_of(self, tick: Int) -> F64 { side_margin + F64(tick) * @tick_width() }
 
+// The middle of a second's bar.
+fn Axes.x_of_second(self, trails: [Trail], second: Second) -> F64 {
+  start = trails[..second.flight].sum(trail => trail.fixes.size)
+  @x_of(start + second.tick) - @tick_width() / 2.0
+}
+
 fn Axes.y_of_height(self, height: Int) -> F64 {
   @size.y - end_margin - (@size.y - 2.0 * end_margin) * F64(height) / F64(cloud_base)
 }
@@ -46,6 +52,16 @@ fn Axes.y_of_climb(self, climb: Int) -> F64 {
 // The width that gives each tick two pixels. A log that needs more room than it has is scrolled.
 pub fn narrowest_chart(trails: [Trail]) -> Int {
   2 * (trails.sum(trail => trail.fixes.size) + side_margin.to_int_clamped())
+}
+
+// How far a second's bar is from the canvas's left edge.
+pub fn bar_position(size: Spot, log: Log, second: Second) -> F64 {
+  Axes(size, log.trails).x_of_second(log.trails, second)
+}
+
+// The second whose bar is nearest to a position.
+pub fn second_at(size: Spot, log: Log, x: F64) -> Second? {
+  log.seconds().min_by(second => (bar_position(size, log, second) - x).abs())
 }
 
 pub fn draw_chart(pen: Pen, size: Spot, chart: Chart) {
@@ -63,6 +79,20 @@ pub fn draw_chart(pen: Pen, size: Spot, chart: Chart) {
 
     start += trail.fixes.size
   }
+
+  if chart.mark is some(second) { draw_mark(pen, axes, chart.log.trails, second) }
+}
+
+// A line through the second's bar, and a dot on the height at its end.
+fn draw_mark(pen: Pen, axes: Axes, trails: [Trail], second: Second) {
+  x = axes.x_of_second(trails, second)
+  ends = [Spot { x, y: 2.0 }, Spot { x, y: axes.size.y - 2.0 }]
+  line(pen, ends, ink, 3.5)
+  line(pen, ends, mark_color, 2.0)
+  height = trails[second.flight].fixes[second.tick].height
+  dot = Spot { x: x + axes.tick_width() / 2.0, y: axes.y_of_height(height) }
+  disc(pen, dot, 5.5, ink)
+  disc(pen, dot, 4.0, mark_color)
 }
 
 fn draw_scales(pen: Pen, axes: Axes) {

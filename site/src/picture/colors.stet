@@ -1,5 +1,8 @@
 // The color that stands for a reading of the gauge, on the map, the dial and the chart alike.
 
+// No reading has the mark's color.
+pub const mark_color = "#3df5e0"
+
 pub data Color { red: Int, green: Int, blue: Int }
 
 data Stop { climb: Int, color: Color }

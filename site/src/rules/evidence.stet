@@ -1,7 +1,8 @@
 // What the player makes of the logs. Nothing here sees the true air or the true lag.
-import ./air { Air }
+import ./air { Air, Height }
 import ./flight { Fix, Flight, Glider, longest_lag }
-import ./logbook { Log }
+import ./logbook { Log, Second }
+import ./point { Point }
 
 // How many ticks late the player thinks the gauge is. Zero takes it at its word.
 pub type Shift = Int where 0 <= it <= longest_lag
@@ -17,6 +18,26 @@ pub fn predicted_climb(fixes: [Fix], tick: Size, sketch: Air, glider: Glider) ->
   require 1 <= tick < fixes.size
 
   sketch.lift_at(fixes[tick].place, fixes[tick - 1].height) - glider.sink
+}
+
+// What a log says of one second. The place and the height are those at its end.
+pub data Readout { second: Second, place: Point, height: Height, reading: Int?, prediction: Int? }
+
+pub fn read_back(log: Log, second: Second, shift: Shift, sketch: Air) -> Readout {
+  require log.has(second)
+
+  fixes = log.trails[second.flight].fixes
+  Readout {
+    second,
+    place: fixes[second.tick].place,
+    height: fixes[second.tick].height,
+    reading: reading_for(fixes, second.tick, shift),
+    prediction: if sketch.columns.is_empty() {
+      none
+    } else {
+      predicted_climb(fixes, second.tick, sketch, log.glider)
+    },
+  }
 }
 
 // With the right shift, each reading goes back to the tick that it measured, and a true sketch

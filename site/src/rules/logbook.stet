@@ -6,6 +6,12 @@ import ./round { Round, Trail }
 // The scout's log has a trail for each time that it was released. A launch's has just one.
 pub data Log { glider: Glider, trails: List<Trail> }
 
+// A second of a log. Flights count from 0, and ticks from 1 after each release.
+pub data Second { flight: Size, tick: Size }
+pub Second is Ordered
+
+pub type Way = earlier | later
+
 // A log's number is 0 for the scout's, and otherwise that of its launch.
 pub const scout_log = 0
 
@@ -29,4 +35,29 @@ pub fn watched_logs(round: Round, playing: Size, ticks_shown: Size?) -> List<Log
   }
 
   logs
+}
+
+pub fn Log.has(self, second: Second) -> Bool {
+  second.flight < @trails.size and 1 <= second.tick < @trails[second.flight].fixes.size
+}
+
+// Every second, in the order that it was flown.
+pub fn Log.seconds(self) -> List<Second> {
+  var seconds = List<Second>()
+  for flight, trail in @trails {
+    for tick in 1..trail.fixes.size { seconds.push(Second { flight, tick }) }
+  }
+
+  seconds
+}
+
+// Where a step takes the mark. It stops at the log's ends, and with no mark it takes the first
+// second.
+pub fn Log.step(self, mark: Second?, way: Way) -> Second? {
+  seconds = @seconds()
+  from = mark else return seconds.first()
+  match way {
+    :earlier => seconds.last_where(second => second < from) else from
+    :later => seconds.first_where(second => second > from) else from
+  }
 }

@@ -31,3 +31,18 @@ test "only the flight that's being played is cut off" {
   expect lengths(watched_logs(round, latest_log(round, :scout), 5)) == [[63, 5], [34], [32]]
   expect lengths(watched_logs(round, latest_log(round, :mail), 0)) == [[63, 30], [34], [0]]
 }
+
+test "steps reach every second of every flight in order, and stop at the ends" {
+  log = watched_logs(played_round(), 0, none)[0]
+  flown = List.filled_by(63, i => Second { flight: 0, tick: i + 1 })
+    + List.filled_by(30, i => Second { flight: 1, tick: i + 1 })
+  expect log.step(none, :earlier) == flown[0] and log.step(none, :later) == flown[0]
+  for i, second in flown {
+    expect log.step(second, :earlier) == flown[max(i - 1, 0)]
+    expect log.step(second, :later) == flown[min(i + 1, 92)]
+  }
+}
+
+test "there's nowhere to step before the first leg" (way: Way) {
+  expect watched_logs(Round(deal(:first, 1)), 0, none)[0].step(none, way) is none
+}

@@ -3,6 +3,7 @@ import widgets/shortcuts { Command }
 import ./game
 import ./guesses
 import ./hand
+import ./readback
 
 pub type Action = fly | sketch | look | less_shift | more_shift | undo | redo | help
 
@@ -24,7 +25,10 @@ pub var shows_help = false
 live can_revise = game.phase == :scouting and not hand.is_holding
 
 pub fn press_key(event: KeyEvent) {
-  if event.key == "Escape" { hand.cancel() }
+  if event.key == "Escape" and not event.repeat {
+    if hand.is_holding { hand.cancel() } else { readback.clear_mark() }
+  }
+
   run(@listener.press(event, all) else return)
 }
 

@@ -1,17 +1,39 @@
-// Which log is being read back. It isn't saved, and nothing here changes the round or the sketch.
-import ../rules/logbook { scout_log }
+// Which log is being read back, and which of its seconds is marked. Neither is saved, and nothing
+// here changes the round or the sketch.
+import ../rules/evidence { read_back }
+import ../rules/logbook { Second, Way, scout_log }
 import ./game
+import ./guesses
+import ./hand
 import ./playback
 
 pub var chosen: Size = scout_log
+pub var mark: Second? = none
 
 pub live log = game.logs[@chosen]
+pub live readout = @mark.map(second => read_back(@log, second, guesses.shift, hand.sketch))
+pub live can_mark = not playback.is_playing and not @log.seconds().is_empty()
 
-tested claim if playback.is_playing { @chosen == game.current_log }
+tested claim if playback.is_playing { @chosen == game.current_log and @mark is none }
+tested claim if @mark is some(second) { @log.has(second) }
 
 // Turns to the log of the glider that's on the instruments.
-pub fn start() { @chosen = game.current_log }
+pub fn start() {
+  @chosen = game.current_log
+  clear_mark()
+}
 
 pub fn choose(number: Size) {
-  if not playback.is_playing { @chosen = number }
+  if playback.is_playing or number == @chosen { return }
+  @chosen = number
+  clear_mark()
 }
+
+// A click that finds no second leaves the mark where it is.
+pub fn move_mark(to: Second?) {
+  if @can_mark and to is not none { @mark = to }
+}
+
+pub fn step(way: Way) { move_mark(@log.step(@mark, way)) }
+
+pub fn clear_mark() { @mark = none }

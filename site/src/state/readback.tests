@@ -1,25 +1,11 @@
-import test_tabs { BrowserTab, css, wait }
+import test_tabs { css, wait }
 import ../playing {
   chart_color, chosen_log, color_at, draw, instruments, is_sink_blue, launch, logs_offered,
-  miss_and_revise, near_fit, open_crossed_game, open_game, sketch, true_column,
+  miss_and_revise, near_fit, open_crossed_game, revising_the_near_fit, sketch,
+  won_on_the_third_launch,
 }
 
 with test_tabs
-
-fn revising_the_near_fit() -> BrowserTab {
-  tab = open_crossed_game()
-  sketch(tab, near_fit)
-  miss_and_revise(tab)
-  tab
-}
-
-fn won_on_the_third_launch() -> BrowserTab {
-  tab = revising_the_near_fit()
-  miss_and_revise(tab)
-  sketch(tab, true_column)
-  launch(tab)
-  tab
-}
 
 test "a launch chooses its log, which stays chosen until a leg is flown" {
   tab = open_crossed_game()

@@ -4,7 +4,8 @@ header { display: flex; flex-wrap: wrap; align-items: center; justify-content: s
 .log :global([role="tabpanel"]) { margin: 0; padding: 0 }
 .keys { display: flex; flex-wrap: wrap; gap: 2px 18px }
 #chart-window { overflow-x: auto }
-canvas { display: block; width: 100%; height: clamp(90px, 14vh, 170px) }
+canvas { display: block; width: 100%; height: clamp(90px, 14vh, 170px); outline: none; cursor: crosshair }
+#chart-window:has(:focus-visible) { border-radius: 6px; outline: 2px solid var(--primary); outline-offset: -2px }
 .key { color: var(--muted-foreground); font-size: 0.85rem }
 .key::before { content: ""; display: inline-block; width: 16px; margin-right: 6px; vertical-align: middle }
 .key.height::before { border-top: 2.5px solid #fff }

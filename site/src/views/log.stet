@@ -2,7 +2,7 @@
 import browser
 import widgets/tabs
 import ../picture/camera { Spot }
-import ../picture/chart { Chart, draw_chart, narrowest_chart }
+import ../picture/chart { Chart, draw_chart, narrowest_chart, second_at }
 import ../picture/pen { fresh_pen, size_of }
 import ../rules/flight { longest_lag }
 import ../rules/logbook { scout_log }
@@ -11,8 +11,21 @@ import ../state/guesses
 import ../state/hand
 import ../state/playback
 import ../state/readback
+import ./mark { MarkBar }
 
-live chart = Chart { log: readback.log, shift: guesses.shift, sketch: hand.sketch }
+live chart = Chart { log: readback.log, shift: guesses.shift, sketch: hand.sketch, mark: readback.mark }
+
+fn press_key(event: KeyEvent) {
+  if event.ctrl or event.alt or event.meta { return }
+
+  match event.key {
+    "ArrowLeft" => readback.step(:earlier)
+    "ArrowRight" => readback.step(:later)
+    else => return
+  }
+
+  event.prevent_default()
+}
 
 pub view FlightLog() {
   var size = Spot {}
@@ -46,12 +59,16 @@ pub view FlightLog() {
       <div id="chart-window">
         <canvas
           id="chart"
-          role="img"
-          aria-label="A chart of the height and the gauge at each second"
+          role="application"
+          tabindex="0"
+          aria-label="A chart of the height and the gauge at each second. Left and Right step through them."
           style.min-width="{@least_width}px"
           on.mount={ResizeObserver(_ => @size = size_of(element)).observe(element)}
+          on.click={readback.move_mark(second_at(@size, readback.log, event.x))}
+          on.keydown={press_key(event)}
         ></canvas>
       </div>
+      <MarkBar/>
     </tabs.Panel>
   </section>
 }
