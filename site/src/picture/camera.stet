@@ -38,6 +38,14 @@ pub fn Spot.angle(self) -> F64 { @y.atan2(@x) }
 pub fn between(from: Spot, to: Spot, share: F64) -> Spot { from + (to - from) * share }
 pub fn toward(angle: F64) -> Spot { Spot { x: angle.cos(), y: angle.sin() } }
 
+// The distance to the nearest spot on the line between two others.
+pub fn Spot.distance_to_line(self, from: Spot, to: Spot) -> F64 {
+  (along, offset) = (to - from, self - from)
+  if along.length() == 0.0 { return offset.length() }
+  share = (offset.x * along.x + offset.y * along.y) / along.length().powi(2)
+  (self - between(from, to, share.clamp(0.0, 1.0))).length()
+}
+
 pub fn meters(length: Int) -> F64 { F64(length) / F64(meter) }
 pub fn on_land(place: Point) -> Spot { Spot { x: meters(place.x), y: meters(place.y) } }
 

@@ -80,17 +80,16 @@ pub fn draw_chart(pen: Pen, size: Spot, chart: Chart) {
     start += trail.fixes.size
   }
 
-  if chart.mark is some(second) { draw_mark(pen, axes, chart.log.trails, second) }
+  if chart.mark is some(second) { draw_mark(pen, axes, chart.log, second) }
 }
 
 // A line through the second's bar, and a dot on the height at its end.
-fn draw_mark(pen: Pen, axes: Axes, trails: [Trail], second: Second) {
-  x = axes.x_of_second(trails, second)
+fn draw_mark(pen: Pen, axes: Axes, log: Log, second: Second) {
+  x = axes.x_of_second(log.trails, second)
   ends = [Spot { x, y: 2.0 }, Spot { x, y: axes.size.y - 2.0 }]
   line(pen, ends, ink, 3.5)
   line(pen, ends, mark_color, 2.0)
-  height = trails[second.flight].fixes[second.tick].height
-  dot = Spot { x: x + axes.tick_width() / 2.0, y: axes.y_of_height(height) }
+  dot = Spot { x: x + axes.tick_width() / 2.0, y: axes.y_of_height(log.fix_at(second).height) }
   disc(pen, dot, 5.5, ink)
   disc(pen, dot, 4.0, mark_color)
 }

@@ -35,8 +35,7 @@ pub fn center_at(column: Column, height: F64) -> Spot {
   between(on_land(column.foot), on_land(column.top), height / sky_height)
 }
 
-// The dashed ring is where the column would be met by a glider at this height.
-pub fn draw_sketch_bodies(pen: Pen, camera: Camera, sketch: Air, glider_height: F64) {
+pub fn draw_sketch_bodies(pen: Pen, camera: Camera, sketch: Air) {
   radius = meters(sketch.radius)
   for column in sketch.columns {
     fill_body(pen, camera, column, radius, sketch_wash)
@@ -45,8 +44,13 @@ pub fn draw_sketch_bodies(pen: Pen, camera: Camera, sketch: Air, glider_height: 
       ring_at(pen, camera, column, sky_height * F64(i) / F64(rings), radius)
       stroke(pen, "rgb(106 53 214 / 0.4)", 1.2)
     }
+  }
+}
 
-    ring_at(pen, camera, column, glider_height, radius)
+// A dashed ring is where a column would be met by a glider at this height.
+pub fn draw_dashed_rings(pen: Pen, camera: Camera, sketch: Air, height: F64) {
+  for column in sketch.columns {
+    ring_at(pen, camera, column, height, meters(sketch.radius))
     stroke(pen, sketch_color, 1.6, dashes: [5.0, 6.0])
   }
 }

@@ -7,14 +7,17 @@ import ../rules/landscape { Briefing }
 import ../rules/logbook { Log, scout_log }
 import ../rules/point { Point }
 import ./aircraft { Aircraft, draw_aircraft }
-import ./camera { Camera, Spot }
-import ./columns { axis, draw_sketch_axes, draw_sketch_bodies, draw_sketch_handles }
+import ./camera { Camera, Spot, meters }
+import ./columns {
+  axis, draw_dashed_rings, draw_sketch_axes, draw_sketch_bodies, draw_sketch_handles,
+}
 import ./ground { draw_ground }
 import ./landmarks { draw_course, draw_crosshair, draw_field_hints, draw_wind }
 import ./pen { Pen }
 import ./rising_air { TrueAir, draw_clouds, draw_rising_air }
 import ./trails {
-  draw_intended_leg, draw_peaks, draw_route, draw_thin_trail, draw_trail, draw_trail_shadow,
+  draw_intended_leg, draw_mark, draw_peaks, draw_route, draw_thin_trail, draw_trail,
+  draw_trail_shadow,
 }
 
 // How strongly the logs that aren't chosen are drawn.
@@ -25,6 +28,7 @@ pub data Scene {
   wind_corner: Spot,
   logs: List<Log>,
   chosen_log: Size,
+  mark: Fix?,
   shift: Shift,
   sketch: Air,
   has_handles: Bool,
@@ -40,6 +44,7 @@ pub data Scene {
 
 pub fn draw_scene(pen: Pen, camera: Camera, ground: HTMLCanvasElement, scene: Scene) {
   chosen = scene.logs[scene.chosen_log]
+  ring_height = scene.mark.map(fix => meters(fix.height)) else scene.aircraft.height
   draw_ground(pen, camera, ground)
   for trail in chosen.trails { draw_trail_shadow(pen, camera, trail.fixes) }
   draw_course(pen, camera, scene.briefing.course)
@@ -47,8 +52,10 @@ pub fn draw_scene(pen: Pen, camera: Camera, ground: HTMLCanvasElement, scene: Sc
   if scene.truth is some(truth) {
     draw_rising_air(pen, camera, truth)
     draw_clouds(pen, camera, truth)
+    if scene.mark is not none { draw_dashed_rings(pen, camera, scene.sketch, ring_height) }
   } else {
-    draw_sketch_bodies(pen, camera, scene.sketch, scene.aircraft.height)
+    draw_sketch_bodies(pen, camera, scene.sketch)
+    draw_dashed_rings(pen, camera, scene.sketch, ring_height)
     draw_route(pen, camera, scene.route)
   }
 
@@ -64,6 +71,7 @@ pub fn draw_scene(pen: Pen, camera: Camera, ground: HTMLCanvasElement, scene: Sc
   draw_aircraft(pen, camera, scene.aircraft)
   if scene.crosshair is some(place) { draw_crosshair(pen, camera.spot_of(place)) }
   draw_wind(pen, camera, scene.briefing.wind, scene.wind_corner)
+  if scene.mark is some(fix) { draw_mark(pen, camera, fix) }
 }
 
 fn draw_other_logs(pen: Pen, camera: Camera, scene: Scene) {

@@ -1,6 +1,9 @@
 // These read the drawings back from the canvas, pixel by pixel.
 import test_tabs { BrowserTab, TestColor, css, wait }
-import ../playing { color_at, draw, launch, open_game, point_at, sketch, true_column }
+import ../playing {
+  color_at, draw, has_mark, hold, instruments, is_mark_color, launch, mark_bar, mark_text,
+  open_crossed_game, open_game, pixel, point_at, sketch, true_column, won_on_the_third_launch,
+}
 import ../rules/point { at_meters, meter }
 import ./camera { Pose, Spot, toward }
 
@@ -14,11 +17,15 @@ fn color_of_pixel(tab: BrowserTab, spot: Spot) -> TestColor {
   tab.color_at(css("#map"), spot.x, spot.y)
 }
 
-// The color at a place and a height, as the 3D view first shows it.
-fn color_aloft(tab: BrowserTab, x: Int, y: Int, height: Int) -> TestColor {
+// The pixel for a place and a height, as the 3D view first shows it.
+fn pixel_aloft(tab: BrowserTab, x: Int, y: Int, height: Int) -> Spot {
   box = tab.bounding_box(css("#map"))
   camera = Camera(Spot { x: box.width, y: box.height }, Pose { turn: -0.2, tilt: 1.08 })
-  color_of_pixel(tab, camera.spot_of(at_meters(x, y), height: height * meter))
+  camera.spot_of(at_meters(x, y), height: height * meter)
+}
+
+fn color_aloft(tab: BrowserTab, x: Int, y: Int, height: Int) -> TestColor {
+  color_of_pixel(tab, pixel_aloft(tab, x, y, height))
 }
 
 test "the column's field and the decoy are brown, and the next field isn't" {
@@ -85,4 +92,125 @@ test "the true column's cloud doesn't show until the mail has arrived" {
   expect not is_white(color_aloft(tab, 1235, 700, 200))
   wait(5s)
   expect is_white(color_aloft(tab, 1235, 700, 200))
+}
+
+fn is_marked(tab: BrowserTab, center: Spot) -> Bool {
+  [Spot { x: -9.0 }, Spot { x: 9.0 }, Spot { y: -9.0 }].all(
+    offset => is_mark_color(color_of_pixel(tab, center + offset))
+  )
+}
+
+// Whether dashes cross the north and south ends of a ring of 170 m, and the east one too.
+fn has_dashed_ring(tab: BrowserTab, x: Int, y: Int) -> Bool {
+  along = List.filled_by(9, i => 4 * i - 16)
+  [y - 170, y + 170].all(end => along.any(slide => is_deep_violet(color_at(tab, x + slide, end))))
+    and along.any(slide => is_deep_violet(color_at(tab, x + 169, y + slide)))
+}
+
+fn click_pixel(tab: BrowserTab, spot: Spot) {
+  tab.point_at(css("#map"), spot.x, spot.y)
+  tab.pointer_down()
+  tab.pointer_up()
+}
+
+test "the mark is on the trail, flat or tilted" {
+  tab = open_crossed_game()
+  expect not is_marked(tab, pixel(tab, 1064, 904))
+  mark_bar(tab, 35)
+  expect is_marked(tab, pixel(tab, 1064, 904))
+  tab.click("3D")
+  expect is_marked(tab, pixel_aloft(tab, 1064, 904, 120))
+}
+
+test "the dashed ring moves to the marked height, also while its column is dragged" {
+  tab = open_crossed_game()
+  sketch(tab, true_column)
+  expect not has_dashed_ring(tab, 1099, 895)
+  mark_bar(tab, 35)
+  expect has_dashed_ring(tab, 1099, 895)
+  hold(tab, [(1235, 885), (1535, 385)])
+  expect has_dashed_ring(tab, 1279, 595) and not has_dashed_ring(tab, 1099, 895)
+}
+
+test "a finished round's map has a dashed ring while there's a mark" {
+  tab = won_on_the_third_launch()
+  for label in ["Map", "Scout"] { tab.click(label) }
+  expect not has_dashed_ring(tab, 1099, 895)
+  mark_bar(tab, 35)
+  expect has_dashed_ring(tab, 1099, 895)
+}
+
+test "zooming closes in on the mark, and a zoomed map follows it" {
+  tab = open_crossed_game()
+  mark_bar(tab, 35)
+  for _ in 0..2 { tab.click("Zoom in") }
+  box = tab.bounding_box(css("#map"))
+  expect is_marked(tab, Spot { x: box.width, y: box.height } / 2.0)
+
+  // Second 7 is 560 m due west, which is far off the canvas.
+  mark_bar(tab, 7)
+  expect is_marked(tab, Spot { x: 40.0, y: box.height / 2.0 })
+}
+
+test "in 3D, a click or a tap on the chosen trail marks it, but no drag or other button does" {
+  tab = open_crossed_game()
+  tab.click("3D")
+  (early, late) = (pixel_aloft(tab, 704, 904, 109), pixel_aloft(tab, 1064, 904, 120))
+  tab.point_at(css("#map"), late.x, late.y)
+  tab.right_click(css("#map"))
+  click_pixel(tab, pixel_aloft(tab, 1064, 904, 0))
+  tab.pointer_down()
+  tab.point_at(css("#map"), late.x, late.y)
+  tab.point_at(css("#map"), late.x, late.y + 1.0)
+  tab.pointer_up()
+  expect not has_mark(tab)
+
+  for label in ["Fly", "3D"] { tab.click(label) }
+  click_pixel(tab, late)
+  expect mark_text(tab).starts_with("Second 35:")
+  tab.finger_down(css("#map"), early.x, early.y)
+  tab.finger_up()
+  expect mark_text(tab).starts_with("Second 17:")
+}
+
+test "with Fly and Sketch, a click on the trail keeps its meaning" {
+  tab = open_crossed_game()
+  sketch(tab, [(1064, 904)])
+  expect tab.is_visible("Leans 0°") and not has_mark(tab)
+  tab.click("Fly")
+  draw(tab, [(1064, 904)])
+  expect instruments(tab)[2] == "6 of 10" and not has_mark(tab)
+}
+
+test "a click in 3D marks nothing while a flight is playing" {
+  tab = open_crossed_game()
+  tab.set_reduced_motion(false)
+  draw(tab, [(1394, 304)])
+  tab.set_reduced_motion(true)
+  tab.click("3D")
+  click_pixel(tab, pixel_aloft(tab, 1064, 904, 120))
+  wait(3s)
+  expect not has_mark(tab)
+  click_pixel(tab, pixel_aloft(tab, 1064, 904, 120))
+  expect has_mark(tab)
+}
+
+test "a click on a finished round's map marks only the chosen trail, and saves nothing" {
+  tab = won_on_the_third_launch()
+  saves = (tab.stored(:local, "rounds"), tab.stored(:local, "best"))
+  tab.click("Map")
+  draw(tab, [(604, 904)])
+  expect not has_mark(tab)
+
+  tab.click("Scout")
+  for place in [(1064, 904), (300, 200)] {
+    draw(tab, [place])
+    expect mark_text(tab).starts_with("Second 35:")
+  }
+
+  // The crosshair starts on the scout, at second 51.
+  for name in ["left", "left", "enter"] { tab.press(name) }
+  expect mark_text(tab).starts_with("Second 49:")
+  expect tab.texts(css("#verdict")) == ["It reached the goal with 24 m of height to spare."]
+  expect (tab.stored(:local, "rounds"), tab.stored(:local, "best")) == saves
 }

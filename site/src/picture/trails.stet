@@ -1,13 +1,20 @@
 // The trails that gliders leave, colored by their gauges.
 import browser
+import math { tau }
 import ../rules/evidence { Shift, peaks, reading_for }
 import ../rules/flight { Fix }
+import ../rules/logbook { Log, Second }
 import ../rules/point { Point, in_meters }
 import ../rules/round { Trail }
 import ./camera { Camera, Spot }
-import ./colors { color_of }
+import ./colors { color_of, mark_color }
 import ./columns { sketch_color }
 import ./pen { Pen, disc, ink, line, stroke, tag }
+
+// How many pixels from a trail a click can be, and still mark it.
+const click_reach = 12.0
+
+const mark_radius = 9.0
 
 // A weaker climb than this is too far from a core, or too near the clouds, to be worth a label.
 const weakest_peak = 150
@@ -59,6 +66,29 @@ fn draw_readings(pen: Pen, camera: Camera, fixes: [Fix], shift: Shift, width: F6
       disc(pen, spots[tick], 1.5, "#fff")
     }
   }
+}
+
+// An open ring, which leaves the second's color showing. In the tilted view, it has a plumb line.
+pub fn draw_mark(pen: Pen, camera: Camera, fix: Fix) {
+  (spot, ground) = (aloft(camera, fix), camera.spot_of(fix.place))
+  pen.begin_path()
+  pen.arc(spot.x, spot.y, mark_radius, tau / 4.0, tau * 1.25)
+  if ground.y - spot.y > mark_radius { pen.line_to(ground.x, ground.y) }
+  stroke(pen, ink, 5.5)
+  stroke(pen, mark_color, 3.0)
+}
+
+// The second that a click marks, if it's within reach of the trail. The earliest wins a tie.
+pub fn second_near(camera: Camera, log: Log, click: Spot) -> Second? {
+  // When the map is zoomed, a click can be on the trail and yet out of reach of any second's end.
+  is_on_trail = log.seconds().any(second => {
+    fixes = log.trails[second.flight].fixes
+    (from, to) = (aloft(camera, fixes[second.tick - 1]), aloft(camera, fixes[second.tick]))
+    click.distance_to_line(from, to) <= click_reach
+  })
+
+  if not is_on_trail { return none }
+  log.seconds().min_by(second => (aloft(camera, log.fix_at(second)) - click).length())
 }
 
 // Marks the best of each stretch of lift with the height at which it was met. A label goes wherever

@@ -2,7 +2,6 @@
 import ./air { Air, Height }
 import ./flight { Fix, Flight, Glider, longest_lag }
 import ./logbook { Log, Second }
-import ./point { Point }
 
 // How many ticks late the player thinks the gauge is. Zero takes it at its word.
 pub type Shift = Int where 0 <= it <= longest_lag
@@ -20,8 +19,8 @@ pub fn predicted_climb(fixes: [Fix], tick: Size, sketch: Air, glider: Glider) ->
   sketch.lift_at(fixes[tick].place, fixes[tick - 1].height) - glider.sink
 }
 
-// What a log says of one second. The place and the height are those at its end.
-pub data Readout { second: Second, place: Point, height: Height, reading: Int?, prediction: Int? }
+// What a log says of one second. The height is that at its end.
+pub data Readout { second: Second, height: Height, reading: Int?, prediction: Int? }
 
 pub fn read_back(log: Log, second: Second, shift: Shift, sketch: Air) -> Readout {
   require log.has(second)
@@ -29,7 +28,6 @@ pub fn read_back(log: Log, second: Second, shift: Shift, sketch: Air) -> Readout
   fixes = log.trails[second.flight].fixes
   Readout {
     second,
-    place: fixes[second.tick].place,
     height: fixes[second.tick].height,
     reading: reading_for(fixes, second.tick, shift),
     prediction: if sketch.columns.is_empty() {

@@ -1,6 +1,6 @@
 // The logs that the player can read back. They hold only what a glider's instruments showed, and
 // only as much of that as has been watched.
-import ./flight { Glider }
+import ./flight { Fix, Glider }
 import ./round { Round, Trail }
 
 // The scout's log has a trail for each time that it was released. A launch's has just one.
@@ -39,6 +39,13 @@ pub fn watched_logs(round: Round, playing: Size, ticks_shown: Size?) -> List<Log
 
 pub fn Log.has(self, second: Second) -> Bool {
   second.flight < @trails.size and 1 <= second.tick < @trails[second.flight].fixes.size
+}
+
+// What was logged at the end of a second.
+pub fn Log.fix_at(self, second: Second) -> Fix {
+  require @has(second)
+
+  @trails[second.flight].fixes[second.tick]
 }
 
 // Every second, in the order that it was flown.

@@ -4,6 +4,7 @@ import ../picture/camera { Spot }
 import ../rules/point { Point, meter }
 import ./game
 import ./hand
+import ./readback
 import ./viewpoint
 
 const step = 20 * meter
@@ -58,7 +59,9 @@ fn press_or_release(is_click: Bool = false) {
   if hand.tool == :look { return }
 
   at = @place else return
-  if hand.is_holding {
+  if hand.tool == :survey {
+    if is_click { readback.click_map(viewpoint.camera.spot_of(at)) }
+  } else if hand.is_holding {
     hand.release()
   } else {
     hand.press(at)

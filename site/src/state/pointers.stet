@@ -5,6 +5,7 @@ import ../picture/camera { Spot }
 import ../rules/point { Point }
 import ./cursor
 import ./hand
+import ./readback
 import ./viewpoint
 
 // Two presses that are this close are one double click.
@@ -60,7 +61,11 @@ pub fn move(event: PointerEvent) {
 }
 
 pub fn lift(event: PointerEvent) {
-  @pointers.lift(event)
+  is_click = @pointers.lift(event) and not @is_moving_map
+  if is_click and (hand.is_swinging or hand.tool == :survey) {
+    readback.click_map(Spot { x: event.x, y: event.y })
+  }
+
   hand.release()
   if @pointers.count() == 0 { @is_moving_map = false }
 }

@@ -40,7 +40,7 @@ pub fn follow(motion: Motion) {
   keep_land_in_view()
 }
 
-// Zooms by a factor, and brings a glider as near to the middle as the land's edges allow.
+// Zooms by a factor, and brings a glider or the mark as near to the middle as the land's edges allow.
 pub fn zoom_on(fix: Fix, factor: F64) {
   middle = @size / 2.0
   slide = middle - @camera.spot_of(fix.place, height: fix.height)
@@ -52,8 +52,8 @@ pub fn pan(pixels: Spot) {
   follow(Motion { x: 0.0, y: 0.0, dx: -pixels.x, dy: -pixels.y })
 }
 
-pub fn bring_into_view(place: Point) {
-  spot = @camera.spot_of(place)
+pub fn bring_into_view(place: Point, height: Int = 0) {
+  spot = @camera.spot_of(place, height: height)
   pan(Spot { x: overhang(spot.x, @size.x), y: overhang(spot.y, @size.y) })
 }
 

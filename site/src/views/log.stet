@@ -64,7 +64,7 @@ pub view FlightLog() {
           aria-label="A chart of the height and the gauge at each second. Left and Right step through them."
           style.min-width="{@least_width}px"
           on.mount={ResizeObserver(_ => @size = size_of(element)).observe(element)}
-          on.click={readback.move_mark(second_at(@size, readback.log, event.x))}
+          on.click={readback.go_to(second_at(@size, readback.log, event.x))}
           on.keydown={press_key(event)}
         ></canvas>
       </div>

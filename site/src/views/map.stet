@@ -22,6 +22,7 @@ live scene = Scene {
   wind_corner: wind_corner(viewpoint.size, game.briefing.course),
   logs: game.logs,
   chosen_log: readback.chosen,
+  mark: readback.marked_fix,
   shift: guesses.shift,
   sketch: hand.sketch,
   has_handles: hand.tool == :sketch,
@@ -76,7 +77,7 @@ pub view LandMap() {
     <buttons.Buttons
       can_zoom_in={viewpoint.can_zoom_in}
       can_zoom_out={viewpoint.can_zoom_out}
-      on.zoom={viewpoint.zoom_on(game.current_fix, value)}
+      on.zoom={viewpoint.zoom_on(readback.marked_fix else game.current_fix, value)}
     />
   </div>
 }
