@@ -117,11 +117,23 @@ aside .report { --gap: 12px }
   aside > section:first-child { order: -1; padding-block: 8px }
 }
 
-/* On a phone, the map stands on end, and leaves room on the screen for the log. */
 @media (max-width: 640px) {
-  .stage { height: max(540px, 100dvh - 190px) }
+  .stage { height: 540px }
 
   .page > header { gap: 6px 0 }
 
   h1 { font-size: 1.2rem }
+}
+
+/* On an upright phone, the map stands on end, and shares one screen with the log. The tools join
+   them there if that leaves the map enough room. */
+@media (max-width: 640px) and (orientation: portrait) {
+  main {
+    --log-height: 14.75rem;
+    --toolbar-height: 114px;
+    --above-log: calc(100dvh - var(--log-height) - 14px);
+    --map-height: max(var(--above-log) - var(--toolbar-height), min(426px, var(--above-log)));
+  }
+
+  .stage { height: auto; grid-template-rows: auto var(--map-height) }
 }

@@ -102,7 +102,8 @@ pub fn open_crossed_game() -> BrowserTab {
   tab
 }
 
-// Clicks the middle of a bar, in a log of under 120 ticks. Each earlier flight adds one to its count.
+// Clicks the middle of a bar, in a log of under 120 ticks. Each earlier flight adds one to its
+// count.
 pub fn mark_bar(tab: BrowserTab, bar: Int) {
   box = tab.bounding_box(css("#chart"))
   tab.point_at(css("#chart"), 62.0 + (box.width - 124.0) * (F64(bar) - 0.5) / 120.0, 40.0)

@@ -40,7 +40,8 @@ pub fn follow(motion: Motion) {
   keep_land_in_view()
 }
 
-// Zooms by a factor, and brings a glider or the mark as near to the middle as the land's edges allow.
+// Zooms by a factor, and brings a glider or the mark as near to the middle as the land's edges
+// allow.
 pub fn zoom_on(fix: Fix, factor: F64) {
   middle = @size / 2.0
   slide = middle - @camera.spot_of(fix.place, height: fix.height)

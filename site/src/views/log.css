@@ -12,3 +12,16 @@ canvas { display: block; width: 100%; height: clamp(90px, 14vh, 170px); outline:
 .key.sketch::before { border-top: 2.5px solid #b79bff }
 .key.gauge::before { height: 10px; background: linear-gradient(90deg, #4285e0, #f0f4f0, #ffd64a, #de1840) }
 input { width: 100%; max-width: none }
+
+/* On an upright phone, the log has a fixed share of the screen, and the map has the rest. */
+@media (max-width: 640px) and (orientation: portrait) {
+  .log { display: grid; grid-template: auto minmax(0, 1fr) / minmax(0, 1fr); height: var(--log-height); padding: 0 0 4px }
+  .log :global([role="tabpanel"]) { display: grid; grid-template: minmax(0, 1fr) auto / minmax(0, 1fr) }
+  .log :global([role="tablist"]) { gap: 14px }
+  .log :global([role="tab"]) { font-size: 0.87rem }
+  header { display: grid; justify-content: stretch; gap: 4px; padding: 0 10px 2px }
+  canvas { height: 100% }
+  .keys { justify-content: space-between; gap: 0 6px }
+  .key { font-size: 0.7rem }
+  .key::before { width: 10px; margin-right: 4px }
+}

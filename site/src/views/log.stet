@@ -2,7 +2,7 @@
 import browser
 import widgets/tabs
 import ../picture/camera { Spot }
-import ../picture/chart { Chart, draw_chart, narrowest_chart, second_at }
+import ../picture/chart { Chart, bar_position, draw_chart, narrowest_chart, second_at }
 import ../picture/pen { fresh_pen, size_of }
 import ../rules/flight { longest_lag }
 import ../rules/logbook { scout_log }
@@ -12,8 +12,17 @@ import ../state/hand
 import ../state/playback
 import ../state/readback
 import ./mark { MarkBar }
+import ./words { second_text }
 
-live chart = Chart { log: readback.log, shift: guesses.shift, sketch: hand.sketch, mark: readback.mark }
+// The chart scrolls before the mark comes within this many pixels of its window's edge.
+const elbow_room = 40.0
+
+live chart = Chart {
+  log: readback.log,
+  shift: guesses.shift,
+  sketch: hand.sketch,
+  mark: readback.mark,
+}
 
 fn press_key(event: KeyEvent) {
   if event.ctrl or event.alt or event.meta { return }
@@ -29,6 +38,8 @@ fn press_key(event: KeyEvent) {
 
 pub view FlightLog() {
   var size = Spot {}
+  var window_width = 0.0
+  live seconds = readback.log.seconds()
   live least_width = narrowest_chart(readback.log.trails)
 
   task follow_the_glider {
@@ -36,6 +47,16 @@ pub view FlightLog() {
 
     await next_draw()
     Window.scroll("chart-window", @least_width, 0)
+  }
+
+  task follow_the_mark {
+    restart on readback.mark, @size, @window_width
+
+    await next_draw()
+    x = bar_position(@size, readback.log, readback.mark else return)
+    left = document.element("div#chart-window").scroll_left
+    wanted = max(min(left, x - elbow_room), x + elbow_room - @window_width)
+    Window.scroll("chart-window", wanted.round().to_int_clamped(), 0)
   }
 
   task paint {
@@ -56,12 +77,18 @@ pub view FlightLog() {
       </div>
     </header>
     <tabs.Panel id="logs">
-      <div id="chart-window">
+      <div
+        id="chart-window"
+        on.mount={ResizeObserver(_ => @window_width = F64(element.client_width)).observe(element)}
+      >
         <canvas
           id="chart"
-          role="application"
+          role="slider"
           tabindex="0"
           aria-label="A chart of the height and the gauge at each second. Left and Right step through them."
+          aria-valuemax={@seconds.size}
+          aria-valuenow={@seconds.count(second => readback.mark is some(mark) and second <= mark)}
+          aria-valuetext={readback.mark.map(second => second_text(readback.log, second)) else "No mark"}
           style.min-width="{@least_width}px"
           on.mount={ResizeObserver(_ => @size = size_of(element)).observe(element)}
           on.click={readback.go_to(second_at(@size, readback.log, event.x))}

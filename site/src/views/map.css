@@ -13,3 +13,8 @@ canvas {
 .grabbable { cursor: grab }
 
 canvas:focus-visible { outline-offset: -3px }
+
+/* Bringing the map into view brings the log too, and as much of the toolbar as there's room for. */
+@media (max-width: 640px) and (orientation: portrait) {
+  canvas { scroll-margin-block: calc(var(--above-log) - var(--map-height) + 1px) calc(var(--log-height) + 12px) }
+}

@@ -5,3 +5,8 @@ b { color: #3df5e0 }
 b, span:not(.muted) { white-space: nowrap }
 .predicted { color: #cdb9ff }
 button { flex: none; touch-action: manipulation }
+
+@media (max-width: 640px) {
+  .mark-bar { height: 3.2rem; padding: 2px 6px 0 10px }
+  p { font-size: 0.8rem }
+}

@@ -3,7 +3,7 @@ import icons { Icon }
 import ../rules/evidence { Readout }
 import ../rules/point { in_meters }
 import ../state/readback
-import ./words { climb_text }
+import ./words { climb_text, second_text }
 
 pub view MarkBar() {
   <div class="mark-bar">
@@ -48,15 +48,7 @@ pub view MarkBar() {
 }
 
 view Figures(readout: Readout) {
-  live second = readout.second
-
-  <b>
-    if readback.log.trails.size > 1 {
-      "Flight {@second.flight + 1}, second {@second.tick}:"
-    } else {
-      "Second {@second.tick}:"
-    }
-  </b>
+  <b>"{second_text(readback.log, readout.second)}:"</b>
   " "
   <span>"{in_meters(readout.height)} m high."</span>
   " "

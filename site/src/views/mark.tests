@@ -1,9 +1,12 @@
-import test_tabs { css, wait }
+import test_tabs { BrowserTab, css, open_blank_tab, wait }
 import ../playing {
   chart_color, chosen_log, draw, has_mark, hold, instruments, is_mark_color, launch, mark_bar,
   mark_text, miss_and_revise, near_fit, open_crossed_game, open_game, revising_the_near_fit, sketch,
   slide_to, true_column,
 }
+import ../rules/landscape { deal }
+import ../rules/point { at_meters, meter }
+import ../rules/round { Round }
 
 with test_tabs
 
@@ -156,4 +159,80 @@ test "a mark stays in its own tab, until another tab changes the round" {
   expect has_mark(second)
   draw(first, [(1394, 704)])
   expect instruments(second)[2] == "6 of 10" and not has_mark(second)
+}
+
+fn open_phone(address: Str, width: Int, height: Int) -> BrowserTab {
+  tab = open_blank_tab()
+  tab.add_touch_screen()
+  tab.resize(width, height)
+  tab.set_reduced_motion(true)
+  tab.set_frame_rate(10)
+  tab.visit(address)
+  wait(200ms)
+  tab
+}
+
+test "an upright phone shows the map, every log's tab, the chart and the mark's text at once" {
+  set_time_limit(2m)
+
+  (width, height) = each((390, 800), (360, 740), (375, 667), (320, 568))
+  tab = open_phone("/", width, height)
+  for end in [(504, 154), (1114, 164), (1724, 164), (1724, 774)] { draw(tab, [end]) }
+  sketch(tab, near_fit)
+  for _ in 0..2 { miss_and_revise(tab) }
+  launch(tab)
+  tab.tap("Scout")
+  bar_width = (tab.bounding_box(css("#chart")).width - 124.0) / 120.0
+  tab.finger_down(css("#chart"), 62.0 + 58.5 * bar_width, 40.0)
+  tab.finger_up()
+  expect mark_text(tab).starts_with("Flight 1, second 59:")
+
+  for box in tab.bounding_boxes(css("#map, [role=tab], #chart-window, #mark, .mark-bar button")) {
+    expect 0.0 <= box.x and box.x + box.width <= F64(width)
+    expect 0.0 <= box.y and box.y + box.height <= F64(height)
+  }
+
+  (map, chart) = (tab.bounding_box(css("#map")), tab.bounding_box(css("#chart")))
+  expect map.height > map.width and chart.height >= 90.0
+  expect not chart.overlaps(tab.bounding_box(css("#mark")))
+  expect not tab.overflows_horizontally(css("html, [role=tablist], #mark"))
+}
+
+// Whether the mark is drawn at this bar, counting one for each release, and isn't scrolled away.
+fn is_mark_in_view(tab: BrowserTab, bar: Int, bars: Int) -> Bool {
+  boxes = tab.bounding_boxes(css("#chart-window, #chart"))
+  (frame, chart) = (boxes[0], boxes[1])
+  x = 62.0 + (chart.width - 124.0) * (F64(bar) - 0.5) / F64(bars)
+  frame.x + 6.0 < chart.x + x < frame.x + frame.width - 6.0
+    and is_mark_color(tab.color_at(css("#chart"), x, 3.0))
+}
+
+test "Right reaches every second of a long log in order, and the chart keeps the mark in view" {
+  set_time_limit(5m)
+
+  tab = open_phone("/?level=cross_country&landscape=1", 390, 800)
+  var round = Round(deal(:cross_country, 1))
+  while round.can_scout() {
+    (x, y) = if round.scout().place.x < 1200 * meter { (2300, 50) } else { (100, 50) }
+    expect round.fly_leg([at_meters(x, y)])
+    draw(tab, [(x, y)])
+  }
+
+  expect instruments(tab)[2] == "0 of 22" and tab.overflows_horizontally(css("#chart-window"))
+  bars = round.scout_trails().sum(trail => trail.fixes.size)
+  var start = 0
+  tab.focus(css("#chart"))
+  for flight, trail in round.scout_trails() {
+    for tick in 1..trail.fixes.size {
+      tab.press("right")
+      expect mark_text(tab).starts_with("Flight {flight + 1}, second {tick}:")
+      expect is_mark_in_view(tab, start + tick, bars)
+    }
+
+    start += trail.fixes.size
+  }
+
+  tab.resize(320, 568)
+  wait(200ms)
+  expect is_mark_in_view(tab, bars - 1, bars)
 }

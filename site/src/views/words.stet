@@ -1,5 +1,6 @@
 // Numbers as the page words them.
 import ../rules/air { Column, cloud_base }
+import ../rules/logbook { Log, Second }
 import ../rules/point { at_meters }
 
 // Clockwise from the east, as angles run on the map.
@@ -15,6 +16,12 @@ pub fn climb_text(climb: Int) -> Text {
   tenths = (climb.abs() + 5) / 10
   sign = if tenths == 0 { "" } else if climb > 0 { "+" } else { "−" }
   "{sign}{tenths / 10}.{tenths % 10}"
+}
+
+// The flight is only named if the log has several.
+pub fn second_text(log: Log, second: Second) -> Text {
+  if log.trails.size == 1 { return "Second {second.tick}" }
+  "Flight {second.flight + 1}, second {second.tick}"
 }
 
 // A column's angle from upright, and the way that it leans.
