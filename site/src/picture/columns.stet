@@ -67,14 +67,19 @@ pub fn draw_sketch_axes(pen: Pen, camera: Camera, sketch: Air) {
 pub fn draw_sketch_handles(pen: Pen, camera: Camera, sketch: Air, touched: Size?) {
   for index, column in sketch.columns {
     if touched == index { draw_height_marks(pen, camera, column) }
-    ends = axis(camera, column)
-    for end in ends {
-      disc(pen, end, 10.5, "#fff")
-      disc(pen, end, 8.5, sketch_color)
-    }
-
-    write(pen, ends[1], column_name(index), "#fff")
+    draw_knob(pen, camera.spot_of(column.foot), sketch_color, "")
+    draw_letter(pen, camera, column, index)
   }
+}
+
+pub fn draw_letter(pen: Pen, camera: Camera, column: Column, index: Size) {
+  draw_knob(pen, axis(camera, column)[1], sketch_color, column_name(index))
+}
+
+pub fn draw_knob(pen: Pen, center: Spot, color: Str, name: Str) {
+  disc(pen, center, 10.5, "#fff")
+  disc(pen, center, 8.5, color)
+  write(pen, center, name, "#fff")
 }
 
 pub fn column_name(index: Size) -> Text { "{Char(u8('A') + u8(index))}" }

@@ -20,7 +20,6 @@ pub fn draw_course(pen: Pen, camera: Camera, course: Course) {
   ring(pen, camera, on_land(course.start), 0.0, 24.0)
   fill(pen, "rgb(255 255 255 / 0.45)")
   stroke(pen, "#fff", 2.0)
-  tag(pen, label_spot(camera, course.start), "Start")
 
   ring(pen, camera, on_land(course.goal), 0.0, meters(goal_radius))
   fill(pen, "rgb(255 255 255 / 0.55)")
@@ -29,11 +28,15 @@ pub fn draw_course(pen: Pen, camera: Camera, course: Course) {
   top = foot - Spot { y: 30.0 }
   polygon(pen, [top, top + Spot { x: 19.0, y: 6.5 }, top + Spot { y: 13.0 }], "#d7263d")
   line(pen, [foot, top], ink, 2.0)
+}
+
+pub fn draw_course_labels(pen: Pen, camera: Camera, course: Course) {
+  tag(pen, label_spot(camera, course.start), "Start")
   tag(pen, label_spot(camera, course.goal), "Goal")
 }
 
 // A label goes below its place, unless that's near the land's lower edge.
-fn label_spot(camera: Camera, place: Point) -> Spot {
+pub fn label_spot(camera: Camera, place: Point) -> Spot {
   spot = camera.spot_of(place)
   lowest = land_corners().map(corner => camera.project(corner, 0.0).y).max() else spot.y
   spot + Spot { y: if lowest - spot.y < 70.0 { -44.0 } else { 34.0 } }

@@ -3,7 +3,7 @@ import browser
 import math { pi, tau }
 import ../rules/air { Air, Column }
 import ./camera { Camera, Spot, meters, on_land, sky_height, toward }
-import ./columns { axis, center_at, fill_body, ring_at }
+import ./columns { axis, center_at, draw_knob, fill_body, ring_at }
 import ./pen { Pen, disc, line, stroke }
 
 const ring_count = 6
@@ -42,6 +42,19 @@ pub fn draw_rising_air(pen: Pen, camera: Camera, truth: TrueAir) {
   }
 
   pen.global_alpha = 1
+}
+
+// The columns' numbers, as the debrief gives them.
+pub fn draw_column_numbers(pen: Pen, camera: Camera, truth: TrueAir) {
+  for index, column in truth.air.columns {
+    draw_knob(pen, number_spot(camera, column), "#c2410c", "{index + 1}")
+  }
+}
+
+// A number goes just past the foot, clear of the letter of a column that's sketched upright there.
+pub fn number_spot(camera: Camera, column: Column) -> Spot {
+  ends = axis(camera, column)
+  ends[0] + toward((ends[0] - ends[1]).angle()) * 20.0
 }
 
 // Specks that spiral up the column, to show the air moving.

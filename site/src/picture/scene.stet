@@ -9,12 +9,14 @@ import ../rules/point { Point }
 import ./aircraft { Aircraft, draw_aircraft }
 import ./camera { Camera, Spot, meters }
 import ./columns {
-  axis, draw_dashed_rings, draw_sketch_axes, draw_sketch_bodies, draw_sketch_handles,
+  axis, draw_dashed_rings, draw_letter, draw_sketch_axes, draw_sketch_bodies, draw_sketch_handles,
 }
 import ./ground { draw_ground }
-import ./landmarks { draw_course, draw_crosshair, draw_field_hints, draw_wind }
+import ./landmarks {
+  draw_course, draw_course_labels, draw_crosshair, draw_field_hints, draw_wind, label_spot,
+}
 import ./pen { Pen }
-import ./rising_air { TrueAir, draw_clouds, draw_rising_air }
+import ./rising_air { TrueAir, draw_clouds, draw_column_numbers, draw_rising_air, number_spot }
 import ./trails {
   draw_intended_leg, draw_mark, draw_peaks, draw_route, draw_thin_trail, draw_trail,
   draw_trail_shadow,
@@ -62,13 +64,19 @@ pub fn draw_scene(pen: Pen, camera: Camera, ground: HTMLCanvasElement, scene: Sc
   draw_other_logs(pen, camera, scene)
   for trail in chosen.trails { draw_trail(pen, camera, trail.fixes, scene.shift) }
   draw_sketch_axes(pen, camera, scene.sketch)
-  if chosen.glider == :scout { draw_scout_peaks(pen, camera, scene) }
+  draw_scout_peaks(pen, camera, scene)
+  draw_course_labels(pen, camera, scene.briefing.course)
   if scene.has_handles {
     draw_sketch_handles(pen, camera, scene.sketch, scene.touched_column)
   }
 
   draw_intended_leg(pen, camera, scene.scout_place, scene.intended_leg)
   draw_aircraft(pen, camera, scene.aircraft)
+  if scene.truth is some(truth) {
+    for index, column in scene.sketch.columns { draw_letter(pen, camera, column, index) }
+    draw_column_numbers(pen, camera, truth)
+  }
+
   if scene.crosshair is some(place) { draw_crosshair(pen, camera.spot_of(place)) }
   draw_wind(pen, camera, scene.briefing.wind, scene.wind_corner)
   if scene.mark is some(fix) { draw_mark(pen, camera, fix) }
@@ -79,22 +87,32 @@ fn draw_other_logs(pen: Pen, camera: Camera, scene: Scene) {
   for number, log in scene.logs {
     if number == scene.chosen_log { continue }
     for trail in log.trails { draw_thin_trail(pen, camera, trail.fixes, scene.shift) }
-
-    // The scout's peaks still help with the sketch while a miss is being read.
-    if number == scout_log and scene.aircraft.glider == :scout {
-      draw_scout_peaks(pen, camera, scene)
-    }
   }
 
   pen.global_alpha = 1
 }
 
+// The peaks still help with the sketch while a miss is being read, so then they only fade, and keep
+// their labels off its trail.
 fn draw_scout_peaks(pen: Pen, camera: Camera, scene: Scene) {
-  handles = if scene.has_handles {
-    scene.sketch.columns.flat_map(column => axis(camera, column))
-  } else {
-    []
+  chosen = scene.logs[scene.chosen_log]
+  if chosen.glider == :mail and scene.aircraft.glider == :mail { return }
+
+  course = scene.briefing.course
+  var taken: List<Spot> = [label_spot(camera, course.start), label_spot(camera, course.goal)]
+  if scene.has_handles or scene.truth is not none {
+    taken += scene.sketch.columns.flat_map(column => axis(camera, column))
   }
 
-  draw_peaks(pen, camera, scene.logs[scout_log].trails, scene.shift, handles)
+  if scene.truth is some(truth) {
+    taken += truth.air.columns.map(column => number_spot(camera, column))
+  }
+
+  if chosen.glider == :mail {
+    taken += chosen.trails[0].fixes.map(fix => camera.spot_of(fix.place, height: fix.height))
+    pen.global_alpha = faint_opacity
+  }
+
+  draw_peaks(pen, camera, scene.logs[scout_log].trails, scene.shift, taken)
+  pen.global_alpha = 1
 }

@@ -1,8 +1,9 @@
 // These read the drawings back from the canvas, pixel by pixel.
 import test_tabs { BrowserTab, TestColor, css, wait }
 import ../playing {
-  color_at, draw, has_mark, hold, instruments, is_mark_color, launch, mark_bar, mark_text,
-  open_crossed_game, open_game, pixel, point_at, sketch, true_column, won_on_the_third_launch,
+  color_at, draw, has_mark, hold, instruments, is_mark_color, is_sink_blue, launch, mark_bar,
+  mark_text, miss_and_revise, near_fit, open_crossed_game, open_game, pixel, point_at, sketch,
+  true_column, won_on_the_third_launch,
 }
 import ../rules/point { at_meters, meter }
 import ./camera { Pose, Spot, toward }
@@ -213,4 +214,19 @@ test "a click on a finished round's map marks only the chosen trail, and saves n
   expect mark_text(tab).starts_with("Second 49:")
   expect tab.texts(css("#verdict")) == ["It reached the goal with 24 m of height to spare."]
   expect (tab.stored(:local, "rounds"), tab.stored(:local, "best")) == saves
+}
+
+test "no trail covers the words Start or Goal" {
+  tab = open_game()
+  (start, goal) = (pixel(tab, 504, 764), pixel(tab, 1896, 491))
+  spots =
+    [start, goal].flat_map(end => List.filled_by(7, i => end + Spot { x: F64(i - 3), y: 34.0 }))
+  before = spots.map(spot => color_of_pixel(tab, spot))
+  for end in [(504, 914), (1064, 904), (1664, 904), (1896, 800), (1896, 300)] { draw(tab, [end]) }
+  expect is_sink_blue(color_at(tab, 1894, 390))
+  expect spots.map(spot => color_of_pixel(tab, spot)) == before
+
+  sketch(tab, near_fit)
+  miss_and_revise(tab)
+  expect spots.map(spot => color_of_pixel(tab, spot)) == before
 }

@@ -46,9 +46,12 @@ pub fn draw_trail(pen: Pen, camera: Camera, fixes: [Fix], shift: Shift) {
 }
 
 pub fn draw_thin_trail(pen: Pen, camera: Camera, fixes: [Fix], shift: Shift) {
+  width = trail_width(camera) / 2.0
+  line(pen, fixes.map(fix => aloft(camera, fix)), "rgb(22 38 58 / 0.45)", width + 1.2)
+
   // In a faint trail, round ends would overlap and show as darker beads.
   pen.line_cap = :butt
-  draw_readings(pen, camera, fixes, shift, trail_width(camera) / 2.0)
+  draw_readings(pen, camera, fixes, shift, width)
   pen.line_cap = :round
 }
 
@@ -92,10 +95,10 @@ pub fn second_near(camera: Camera, log: Log, click: Spot) -> Second? {
 }
 
 // Marks the best of each stretch of lift with the height at which it was met. A label goes wherever
-// it's clear of the other labels and of the sketch's handles, or else it's left out.
-pub fn draw_peaks(pen: Pen, camera: Camera, trails: [Trail], shift: Shift, handles: [Spot]) {
+// it's clear of the other labels and of the spots to avoid, or else it's left out.
+pub fn draw_peaks(pen: Pen, camera: Camera, trails: [Trail], shift: Shift, to_avoid: [Spot]) {
   fixes = trails.flat_map(trail => strong_peaks(trail.fixes, shift))
-  var taken = handles.list()
+  var taken = to_avoid.list()
   for fix in fixes {
     spot = aloft(camera, fix)
     choices = label_offsets.map(offset => spot + offset)

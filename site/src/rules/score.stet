@@ -9,8 +9,8 @@ pub const accurate_within = 25
 // A sketch is judged at the heights where the gliders fly.
 const judged_heights = [50 * meter, 100 * meter, 150 * meter]
 
-// A true column, and the sketched one that's nearest to it. The miss is in meters.
-pub data Match { truth: Column, sketched: Column, miss: Int }
+// A true column, and the sketched one that's nearest to it, with its index. The miss is in meters.
+pub data Match { truth: Column, sketched: Column, index: Size, miss: Int }
 
 pub data Stars { is_delivered: Bool, is_first_launch: Bool, is_accurate: Bool }
 
@@ -28,7 +28,7 @@ fn miss(truth: Column, sketched: Column) -> Int {
 
 pub fn nearest_match(truth: Column, sketch: [Column]) -> Match? {
   sketched = try sketch.min_by(column => miss(truth, column))
-  Match { truth, sketched, miss: miss(truth, sketched) }
+  Match { truth, sketched, index: try sketch.find(sketched), miss: miss(truth, sketched) }
 }
 
 // Whether the centers are 25 m apart or less, to the nearest meter, on average over three heights.

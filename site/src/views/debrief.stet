@@ -1,5 +1,6 @@
 // The end of a round: the stars, and the truth beside the sketch.
 import icons { Icon }
+import ../picture/columns { column_name }
 import ../rules/point { in_meters }
 import ../rules/round { Secret }
 import ../rules/score { accurate_within, nearest_match, stars }
@@ -56,7 +57,7 @@ view Findings(secret: Secret) {
         "Column {i + 1} leans {lean_text(column)}. "
         <small>
           if nearest_match(column, @sketch) is some(found) {
-            "Your nearest leans {lean_text(found.sketched)}, {found.miss} m off."
+            "Your nearest, {column_name(found.index)}, leans {lean_text(found.sketched)}, {found.miss} m off."
           } else {
             "You didn't sketch it."
           }

@@ -1,5 +1,6 @@
 import test_tabs { BrowserTab, css, wait }
-import ../playing { color_at, launch, open_game, sketch, true_column, wrong_column }
+import ../picture/camera { Spot, toward }
+import ../playing { color_at, draw, launch, open_game, pixel, sketch, true_column, wrong_column }
 
 with test_tabs
 
@@ -23,7 +24,7 @@ test "a late, rough success earns one star, and is set beside the truth" {
   launch(tab)
   expect earned(tab) == ["Earned: Reach the goal"]
   expect tab.texts(css(".findings li")) == [
-    "Column 1 leans 60° east. Your nearest leans 62° east, 30 m off.",
+    "Column 1 leans 60° east. Your nearest, A, leans 62° east, 30 m off.",
     "The gauge was 4 s late. You undid 2 s.",
   ]
 }
@@ -51,7 +52,7 @@ test "giving up sets the newest sketch beside the truth, and not one that was la
   sketch(tab, [(906, 909), (1285, 885)])
   tab.click("Give up")
   tab.click("Show the air")
-  expect tab.has_text(css(".findings"), "Your nearest leans 62° east, 30 m off.")
+  expect tab.has_text(css(".findings"), "Your nearest, A, leans 62° east, 30 m off.")
   expect earned(tab).is_empty()
 }
 
@@ -65,4 +66,32 @@ test "it's the sketch that was launched that's marked, whatever the page holds a
   tab.visit("/")
   expect earned(tab).size == count and tab.count(css("nav .earned")) == count
   expect tab.has_text(css(".findings"), off)
+}
+
+// This looks to each side of a knob's figure.
+fn is_knob(tab: BrowserTab, center: Spot, color: (Int, Int, Int)) -> Bool {
+  [-6.5, 6.5].all(across => {
+    found = tab.color_at(css("#map"), center.x + across, center.y)
+    (found.r, found.g, found.b) == color
+  })
+}
+
+test "the debrief's numbers and letters are on the map, and only once the round is over" {
+  tab = open_game(address: "/?level=breeze&landscape=1")
+  (west, east) = ([(557, 843), (826, 944)], [(1235, 565), (1546, 633)])
+  numbers = [west, east].map(ends => {
+    (foot, top) = (pixel(tab, ends[0].0, ends[0].1), pixel(tab, ends[1].0, ends[1].1))
+    foot + toward((foot - top).angle()) * 20.0
+  })
+
+  sketch(tab, east)
+  draw(tab, west)
+  expect not numbers.any(spot => is_knob(tab, spot, (194, 65, 12)))
+  launch(tab)
+  tab.click("Map")
+  findings = tab.texts(css(".findings li"))
+  expect findings[0].starts_with("Column 1") and findings[0].contains("Your nearest, B,")
+  expect findings[1].starts_with("Column 2") and findings[1].contains("Your nearest, A,")
+  expect numbers.all(spot => is_knob(tab, spot, (194, 65, 12)))
+  expect [west[1], east[1]].all(((x, y)) => is_knob(tab, pixel(tab, x, y), (106, 53, 214)))
 }

@@ -88,7 +88,9 @@ pub view FlightLog() {
           aria-label="A chart of the height and the gauge at each second. Left and Right step through them."
           aria-valuemax={@seconds.size}
           aria-valuenow={@seconds.count(second => readback.mark is some(mark) and second <= mark)}
-          aria-valuetext={readback.mark.map(second => second_text(readback.log, second)) else "No mark"}
+          aria-valuetext={
+            readback.mark.map(second => second_text(readback.log, second)) else "No mark"
+          }
           style.min-width="{@least_width}px"
           on.mount={ResizeObserver(_ => @size = size_of(element)).observe(element)}
           on.click={readback.go_to(second_at(@size, readback.log, event.x))}
