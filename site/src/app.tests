@@ -109,7 +109,7 @@ test "the map takes no second half of a double click or tap, but does take a lat
   )
 
   tab = open_game()
-  tab.resize(1440, 1200)
+  tab.resize(1440, 1400)
   wait(200ms)
   draw(tab, [(504, 554)])
   tab.click(opener)

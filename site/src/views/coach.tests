@@ -39,6 +39,14 @@ test "the help opens and closes" {
   tab = open_game()
   tab.click("How to play")
   expect tab.has_text(css("dialog"), "This is landscape 1 of First lift")
+  expect tab.has_text(css("dialog"), "Read back any flight")
   tab.click("Got it")
   expect tab.count(css("dialog")) == 0
+}
+
+test "on a phone, the help opens at its top" {
+  tab = open_game()
+  tab.resize(360, 740)
+  tab.click("How to play")
+  expect tab.bounding_box(css("dialog h2")).y > 0.0 and tab.is_focused("Got it")
 }

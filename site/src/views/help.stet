@@ -38,11 +38,15 @@ pub view Help(on.close) {
           <b>"Launch the mail. "</b>
           "It sinks twice as fast, and trusts your sketch completely. You have {most_launches} launches."
         </li>
+        <li>
+          <b>"Read back any flight. "</b>
+          "Choose Scout or a launch above the chart, and click the chart to mark a second. The mark shows on the trail, the dashed ring moves to its height, and its reading is set beside your sketch's prediction. In 3D, or once the round is over, you can click the trail too. Missed launches count toward the fit."
+        </li>
       </ol>
       <details>
         <summary>"Keys and zooming"</summary>
         <p class="hint">
-          "Scroll or pinch to zoom, and drag with the right button or two fingers to pan. On the map, the arrow keys move a crosshair, more finely with Shift. Enter clicks, Space holds and lets go, and Escape drops what's held. In 3D, the arrows turn the land, or pan it with Shift."
+          "Scroll or pinch to zoom, and drag with the right button or two fingers to pan. On the map, the arrow keys move a crosshair, more finely with Shift. Enter clicks, Space holds and lets go, and Escape drops what's held. In 3D, the arrows turn the land, or pan it with Shift. On the chart, Left and Right step through the log. With nothing held, Escape clears the mark."
         </p>
         <shortcuts.Sheet commands={commands.all}/>
       </details>
