@@ -25,6 +25,16 @@ pub data Readout { second: Second, height: Height, reading: Int?, prediction: In
 pub fn read_back(log: Log, second: Second, shift: Shift, sketch: Air) -> Readout {
   require log.has(second)
 
+  spec own = log.trails[second.flight].fixes
+  claim result.second == second and result.height == own[second.tick].height
+
+  // The reading is what its own flight's gauge showed that many seconds later, if it flew so long.
+  claim result.reading == own.get(second.tick + shift)?.gauge
+  claim (result.prediction is none) == sketch.columns.is_empty()
+  claim if result.prediction is some(climb) {
+    climb == sketch.lift_at(own[second.tick].place, own[second.tick - 1].height) - log.glider.sink
+  }
+
   fixes = log.trails[second.flight].fixes
   Readout {
     second,
@@ -48,13 +58,69 @@ pub proof fn true_guesses_match(flight: Flight, tick: Size) {
   claim reading == predicted_climb(flight.fixes, tick, flight.air, flight.glider)
 }
 
+// Whether every reading in these logs equals its prediction.
+pub spec fn explains(logs: [Log], shift: Shift, sketch: Air) -> Bool {
+  every log in logs {
+    every trail in log.trails { explains_trail(trail.fixes, shift, sketch, log.glider) }
+  }
+}
+
+pub spec fn explains_trail(fixes: [Fix], shift: Shift, sketch: Air, glider: Glider) -> Bool {
+  every tick in 1..fixes.size - shift {
+    reading_for(fixes, tick, shift) == predicted_climb(fixes, tick, sketch, glider)
+  }
+}
+
+// Whether some second has a reading that's better than its glider's sink.
+pub spec fn shows_lift(logs: [Log], shift: Shift) -> Bool {
+  any log in logs {
+    any trail in log.trails { has_lift(trail.fixes, shift, log.glider) }
+  }
+}
+
+spec fn has_lift(fixes: [Fix], shift: Shift, glider: Glider) -> Bool {
+  any tick in 1 + shift..fixes.size { fixes[tick].gauge > -glider.sink }
+}
+
 // How much of the lift that was felt overlaps the lift that the sketch predicts, as a percentage of
 // the two together. It's none until some lift has been felt.
 pub fn agreement(logs: [Log], shift: Shift, sketch: Air) -> Int? {
+  claim if explains(logs, shift, sketch) {
+    result == if shows_lift(logs, shift) { some(100) } else { none }
+  }
+
+  spec is_explained = explains(logs, shift, sketch)
   var felt_in_all = 0, shared = 0, either = 0
-  for log in logs {
-    for trail in log.trails {
+  for i, log in logs {
+    invariant if is_explained {
+      0 <= felt_in_all
+        and felt_in_all == shared
+        and shared == either
+        and (felt_in_all > 0) == shows_lift(logs[..i], shift)
+    }
+
+    spec before_log = felt_in_all
+    for j, trail in log.trails {
+      invariant if is_explained {
+        before_log <= felt_in_all
+          and felt_in_all == shared
+          and shared == either
+          and (felt_in_all > before_log)
+            == any k in 0..j { has_lift(log.trails[k].fixes, shift, log.glider) }
+      }
+
+      spec before_trail = felt_in_all
       for tick in 1..trail.fixes.size {
+        invariant if is_explained {
+          before_trail <= felt_in_all
+            and felt_in_all == shared
+            and shared == either
+            and (felt_in_all > before_trail)
+              == any k in 1 + shift..min(tick + shift, trail.fixes.size) {
+                trail.fixes[k].gauge > -log.glider.sink
+              }
+        }
+
         reading = reading_for(trail.fixes, tick, shift) else break
         felt = reading + log.glider.sink
         predicted = predicted_climb(trail.fixes, tick, sketch, log.glider) + log.glider.sink

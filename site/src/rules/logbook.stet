@@ -27,6 +27,30 @@ pub fn latest_log(round: Round, glider: Glider) -> Size {
 pub fn watched_logs(round: Round, playing: Size, ticks_shown: Size?) -> List<Log> {
   require playing <= round.launch_count()
 
+  // There's a log for the scout and one for each launch, and each has all of its glider's flights.
+  claim result.size == 1 + round.launch_count()
+  claim result[0].glider == :scout and result[0].trails.size == round.scout_trails().size
+  claim every number in 1..result.size {
+    result[number].glider == :mail and result[number].trails.size == 1
+  }
+
+  // Each flight is just as it was flown, and the one that's playing has no second that's to come.
+  claim every number, log in result {
+    every flight, trail in log.trails {
+      flown = if number == 0 {
+        round.scout_trails()[flight]
+      } else {
+        round.mail_trails()[number - 1]
+      }
+
+      if ticks_shown is some(shown) and number == playing and flight == log.trails.size - 1 {
+        trail.fixes == flown.fixes[..min(shown + 1, flown.fixes.size)]
+      } else {
+        trail.fixes == flown.fixes
+      }
+    }
+  }
+
   var logs = [Log { glider: :scout, trails: round.scout_trails() }]
     + round.mail_trails().map(trail => Log { glider: :mail, trails: [trail] })
   if ticks_shown is some(ticks) {
@@ -50,9 +74,24 @@ pub fn Log.fix_at(self, second: Second) -> Fix {
 
 // Every second, in the order that it was flown.
 pub fn Log.seconds(self) -> List<Second> {
+  claim every second: Second { result.has(second) == @has(second) }
+  claim every j in 0..result.size {
+    every i in 0..j { result[i] < result[j] }
+  }
+
   var seconds = List<Second>()
   for flight, trail in @trails {
-    for tick in 1..trail.fixes.size { seconds.push(Second { flight, tick }) }
+    invariant every second: Second {
+      seconds.has(second) == (@has(second) and second.flight < flight)
+    }
+
+    for tick in 1..trail.fixes.size {
+      invariant every second: Second {
+        seconds.has(second) == (@has(second) and second < Second { flight, tick })
+      }
+
+      seconds.push(Second { flight, tick })
+    }
   }
 
   seconds
@@ -61,6 +100,24 @@ pub fn Log.seconds(self) -> List<Second> {
 // Where a step takes the mark. It stops at the log's ends, and with no mark it takes the first
 // second.
 pub fn Log.step(self, mark: Second?, way: Way) -> Second? {
+  require if mark is some(from) { @has(from) }
+  claim if result is some(to) {
+    @has(to)
+  } else {
+    every second: Second { not @has(second) }
+  }
+
+  // It goes the right way, skips no second, and only stays put if there's none beyond.
+  claim every second: Second {
+    if @has(second) and result is some(to) {
+      match (mark, way) {
+        (none, _) => to <= second
+        (some(from), :later) => from <= to and if from < second { from < to <= second }
+        (some(from), :earlier) => to <= from and if second < from { second <= to < from }
+      }
+    }
+  }
+
   seconds = @seconds()
   from = mark else return seconds.first()
   match way {

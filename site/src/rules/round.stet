@@ -6,6 +6,8 @@ import ./landscape { Briefing, Landscape }
 import ./leg { longest_leg, path_along, shortest_leg }
 import ./point { Point }
 
+part round_proofs
+
 pub const most_launches = 3
 
 pub type Outcome = open | delivered | lost

@@ -1,0 +1,31 @@
+// What reading back promises about a whole round. It's here because it needs the true air and lag.
+part of round
+
+import ./evidence { agreement, explains, explains_trail, shows_lift }
+import ./logbook { watched_logs }
+
+// With the right lag and the true columns, every reading of either glider equals its prediction,
+// and the fit is 100% once lift has been felt, even partway through a flight.
+pub proof fn the_truth_fits(round: Round, playing: Size, ticks_shown: Size?) {
+  require playing <= round.launch_count()
+
+  spec logs = watched_logs(round, playing, ticks_shown)
+  spec lag = round.landscape.lag
+  spec sketch = round.imagine(round.landscape.air.columns)
+  claim explains(logs, lag, sketch)
+  claim if shows_lift(logs, lag) { agreement(logs, lag, sketch) == 100 }
+
+  prove every number, log in logs {
+    every i, trail in log.trails { explains_trail(trail.fixes, lag, sketch, log.glider) }
+  } by {
+    flight = if number == 0 { round.scouting[i] } else { round.launches[number - 1] }
+    any_start_is_explained(flight, trail.fixes, sketch)
+  }
+}
+
+proof fn any_start_is_explained(flight: Flight, fixes: [Fix], sketch: Air) {
+  require fixes.size <= flight.fixes.size
+    and fixes == flight.fixes[..fixes.size]
+    and sketch == flight.air
+  claim explains_trail(fixes, flight.lag, sketch, flight.glider)
+}
