@@ -93,32 +93,26 @@ pub fn agreement(logs: [Log], shift: Shift, sketch: Air) -> Int? {
   var felt_in_all = 0, shared = 0, either = 0
   for i, log in logs {
     invariant if is_explained {
-      0 <= felt_in_all
-        and felt_in_all == shared
-        and shared == either
-        and (felt_in_all > 0) == shows_lift(logs[..i], shift)
+      0 <= felt_in_all and shared == felt_in_all and either == shared
     }
+
+    invariant if is_explained { (felt_in_all > 0) == shows_lift(logs[..i], shift) }
 
     spec before_log = felt_in_all
     for j, trail in log.trails {
+      invariant if is_explained { before_log <= felt_in_all }
       invariant if is_explained {
-        before_log <= felt_in_all
-          and felt_in_all == shared
-          and shared == either
-          and (felt_in_all > before_log)
-            == any k in 0..j { has_lift(log.trails[k].fixes, shift, log.glider) }
+        (felt_in_all > before_log)
+          == any k in 0..j { has_lift(log.trails[k].fixes, shift, log.glider) }
       }
 
       spec before_trail = felt_in_all
       for tick in 1..trail.fixes.size {
+        invariant if is_explained { before_trail <= felt_in_all }
+        invariant if is_explained { shared == felt_in_all and either == shared }
         invariant if is_explained {
-          before_trail <= felt_in_all
-            and felt_in_all == shared
-            and shared == either
-            and (felt_in_all > before_trail)
-              == any k in 1 + shift..min(tick + shift, trail.fixes.size) {
-                trail.fixes[k].gauge > -log.glider.sink
-              }
+          (felt_in_all > before_trail)
+            == has_lift(trail.fixes[..min(tick + shift, trail.fixes.size)], shift, log.glider)
         }
 
         reading = reading_for(trail.fixes, tick, shift) else break

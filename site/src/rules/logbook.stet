@@ -81,10 +81,6 @@ pub fn Log.seconds(self) -> List<Second> {
 
   var seconds = List<Second>()
   for flight, trail in @trails {
-    invariant every second: Second {
-      seconds.has(second) == (@has(second) and second.flight < flight)
-    }
-
     for tick in 1..trail.fixes.size {
       invariant every second: Second {
         seconds.has(second) == (@has(second) and second < Second { flight, tick })
