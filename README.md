@@ -23,6 +23,8 @@ been tried in Chromium.
 4. **Launch.** The mail glider circles up each sketched column, from west to east, and makes for the
    goal. There's a star for arriving, one for doing so on the first of three launches, and one for
    arriving on a sketch with every column within 25 m, averaged over the heights 50, 100 and 150 m.
+5. **Read back.** Choose Scout or a launch, and click the chart to see where and how high a second was
+   flown. A miss shows where the sketch was wrong.
 
 "3D" tilts the land, and the wheel or a pinch zooms. It can all be played by keyboard, and "How to
 play" lists the keys. There are four levels with 9,999 landscapes each, and the address names the one
@@ -40,9 +42,10 @@ Every flight is kept, to be read against the map.
 - **Marking a second.** A click on the chart marks the nearest second. Left and Right on the chart, or
   the two buttons under it, step through the log and stop at its ends. With no mark, either takes the
   first second. In 3D and on a finished round's map, a click within 12 pixels of the chosen trail marks
-  its nearest second, or the earliest on a tie.
+  its nearest second, or the earliest on a tie. On that map, Enter clicks at the crosshair.
 - **The mark** shows on the chart and on the trail. A long chart scrolls to it, a zoomed map pans to it,
-  and the zoom buttons close in on it. Each sketched column's dashed ring moves to its height. The text
+  and the zoom buttons close in on it. Each sketched column's dashed ring moves to its height, and
+  a finished round has those rings only while there's a mark. The text
   under the chart gives the second, counted from 1 after each release, the height at its end, the reading
   that the slider assigns to it, and what the sketch predicts. A reading never comes from another flight.
 - The mark stays through changes of slider, sketch and tool, and on giving up. Escape with nothing held,
@@ -117,11 +120,18 @@ These are proved for every input, by claims in site/src/rules:
   sketch alone, and the true air can only cut that short by bringing it down.
 - A round is won if, and only if, a mail glider has ended its flight in the air, within 50 m of the
   goal. Giving up or a third miss loses it. Once it's over, no move changes it, and only then does
-  `Round.secret` give out the true air.
+  `Round.secret` give out the true air. package.stet keeps that to the stars, the map and the debrief.
 - **The stars come from the round alone.** The one for accuracy is earned if, and only if, the mail
   arrived and the sketch that it flew has a column within 25 m of each true one, to the nearest meter.
 - With the right lag, each reading goes back to the tick that it measured, and a true sketch predicts
-  it exactly.
+  it exactly, for either glider. **The fit is then 100% once lift has been felt,** even partway through a
+  flight.
+- **The logs hold every flight just as it was flown,** and the one that's playing only as far as the
+  second that the page says it has shown.
+- A marked second's height is that at its end. Its reading is what its own flight's gauge showed as many
+  seconds later as the slider says, or none if the flight wasn't that long. Its prediction is the sketch's
+  lift there less its own glider's sink, or none if nothing is sketched.
+- A step through a log skips no second, and only stays put at an end. With no mark, it takes the first.
 - Any leg and any launch comes to an end without a panic, whatever was drawn.
 - **A save doesn't overwrite work.** It's refused if, and only if, it would take back a saved move on
   its landscape, or the round that's saved there isn't the copy that the tab says it last saw. Work on
@@ -149,8 +159,11 @@ and tell whether it has work in it. These are only tested:
 - That a tab takes up what another has saved, and that stars are kept. A tab that missed such a save, as
   a frozen one may, loses its next action in catching up.
 - That a leg keeps a steady speed, and goes round its line's corners.
-- The fit, the gestures, and all that the page draws and says, including that it shows no true
-  air too soon. Page tests read the figures back, and check chosen pixels of the canvases.
+- That choosing and marking change nothing else, when the mark is cleared, and which second a click
+  finds. That nothing is marked or chosen during a flight is checked after every event of every page test.
+- The fit of a sketch or a lag that's wrong, the gestures, and all that the page draws and says,
+  including that it shows no true air and no later second too soon. Page tests read the figures back,
+  and check chosen pixels of the canvases.
 
 Nothing checks whether a person can find the columns in the legs allowed, and no test listens to the
 gauge's beep.
@@ -159,16 +172,17 @@ gauge's beep.
 
 | In site/src | |
 |-|-|
-| rules/ | The air, flights, the pilot, dealing, the round and what's saved, in whole numbers, with no vars or views |
-| state/ | The page's vars: the round in play, the player's guesses and gestures, the camera, saving |
+| rules/ | The air, flights, the pilot, dealing, the round, its logs and what's saved, in whole numbers, with no vars or views |
+| state/ | The page's vars: the round in play, the player's guesses and gestures, the chosen log and its mark, the camera, saving |
 | picture/ | What's drawn on the two canvases |
 | views/ | The markup, each file with its own style sheet |
 
-It uses Stet's look, icons, dialog, shortcuts, extra/undo, extra/gestures and extra/zoomable's buttons.
-It leaves these parts:
+It uses Stet's look, icons, dialog, shortcuts, tabs, extra/undo, extra/gestures and extra/zoomable's
+buttons. It leaves these parts:
 
 - extra/zoomable's `Zoomable` enlarges a finished picture and pans on a drag. Here a drag draws, and
   the canvas is redrawn at each zoom so that lines and labels keep their size.
-- widgets/tabs switches between panels, but the tools all act on one map, so they're the look's
+- widgets/tabs chooses the log, but not the tool. The tools all act on one map, so they're the look's
   segmented buttons.
+- widgets/list_keys steps back from nothing to the last item, and here either step takes the first second.
 - extra/data_table, since there's no table. The results are a few sentences.

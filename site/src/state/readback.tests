@@ -1,8 +1,9 @@
+import random
 import test_tabs { css, wait }
 import ../playing {
-  chart_color, chosen_log, color_at, draw, instruments, is_sink_blue, launch, logs_offered,
-  miss_and_revise, near_fit, open_crossed_game, revising_the_near_fit, sketch,
-  won_on_the_third_launch,
+  chart_color, chosen_log, color_at, draw, has_mark, instruments, is_sink_blue, launch,
+  logs_offered, mark_bar, mark_text, miss_and_revise, near_fit, open_crossed_game,
+  revising_the_near_fit, sketch, won_on_the_third_launch,
 }
 
 with test_tabs
@@ -102,4 +103,37 @@ test "a finished round offers every log, before and after a reload, and its resu
 
     tab.reload()
   }
+}
+
+test "the mark and the choice outlast giving up" {
+  tab = revising_the_near_fit()
+  mark_bar(tab, 25)
+  text = mark_text(tab)
+  for label in ["Give up", "Show the air"] { tab.click(label) }
+  expect chosen_log(tab) == "Launch 1" and has_mark(tab) and mark_text(tab) == text
+}
+
+test "choosing and marking at random change nothing else on the page, or in what's saved" {
+  set_time_limit(2m)
+
+  is_over = each(false, true)
+  tab = if is_over { won_on_the_third_launch() } else { revising_the_near_fit() }
+  tab.click(if is_over { "Map" } else { "3D" })
+  rest = css("aside, nav, .toolbar")
+  before = (tab.texts(rest), tab.stored(:local, "rounds"), tab.stored(:local, "best"))
+  var rng = random.new(7), marks = 0
+  for _ in 0..60 {
+    match rng.below(6) {
+      0 => tab.click(logs_offered(tab)[rng.below(logs_offered(tab).size)])
+      1 => mark_bar(tab, rng.between(1, 120))
+      2 => tab.click(["Previous second", "Next second"][rng.below(2)])
+      3 => tab.press_in(css("#chart"), ["left", "right", "escape"][rng.below(3)])
+      else => draw(tab, [(rng.between(500, 1400), rng.between(400, 950))])
+    }
+
+    if has_mark(tab) { marks += 1 }
+    expect (tab.texts(rest), tab.stored(:local, "rounds"), tab.stored(:local, "best")) == before
+  }
+
+  expect marks > 10
 }
