@@ -44,10 +44,10 @@ Every flight is kept, to be read against the map.
   first second. In 3D and on a finished round's map, a click within 12 pixels of the chosen trail marks
   its nearest second, or the earliest on a tie. On that map, Enter clicks at the crosshair.
 - **The mark** shows on the chart and on the trail. A long chart scrolls to it, a zoomed map pans to it,
-  and the zoom buttons close in on it. Each sketched column's dashed ring moves to its height, and
-  a finished round has those rings only while there's a mark. The text
-  under the chart gives the second, counted from 1 after each release, the height at its end, the reading
-  that the slider assigns to it, and what the sketch predicts. A reading never comes from another flight.
+  and the zoom buttons close in on it. Each sketched column's dashed ring moves to its height, and a
+  finished round has those rings only while there's a mark. The text under the chart gives the second,
+  counted from 1 after each release, the height at its end, the reading that the slider assigns to it,
+  and what the sketch predicts. A reading never comes from another flight.
 - The mark stays through changes of slider, sketch and tool, and on giving up. Escape with nothing held,
   its button, another log or a new flight clears it. While a flight is playing, nothing can be chosen or
   marked.

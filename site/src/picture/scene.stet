@@ -18,8 +18,8 @@ import ./landmarks {
 import ./pen { Pen }
 import ./rising_air { TrueAir, draw_clouds, draw_column_numbers, draw_rising_air, number_spot }
 import ./trails {
-  draw_intended_leg, draw_mark, draw_peaks, draw_route, draw_thin_trail, draw_trail,
-  draw_trail_shadow,
+  draw_intended_leg, draw_mark, draw_peaks, draw_plumb_line, draw_route, draw_thin_trail,
+  draw_trail, draw_trail_shadow,
 }
 
 // How strongly the logs that aren't chosen are drawn.
@@ -62,6 +62,7 @@ pub fn draw_scene(pen: Pen, camera: Camera, ground: HTMLCanvasElement, scene: Sc
   }
 
   draw_other_logs(pen, camera, scene)
+  if scene.mark is some(fix) { draw_plumb_line(pen, camera, fix) }
   for trail in chosen.trails { draw_trail(pen, camera, trail.fixes, scene.shift) }
   draw_sketch_axes(pen, camera, scene.sketch)
   draw_scout_peaks(pen, camera, scene)

@@ -71,12 +71,16 @@ fn draw_readings(pen: Pen, camera: Camera, fixes: [Fix], shift: Shift, width: F6
   }
 }
 
-// An open ring, which leaves the second's color showing. In the tilted view, it has a plumb line.
+// In the tilted view, this ties the mark to the ground.
+pub fn draw_plumb_line(pen: Pen, camera: Camera, fix: Fix) {
+  line(pen, [aloft(camera, fix), camera.spot_of(fix.place)], mark_color, 2.0)
+}
+
+// An open ring, which leaves the second's color showing.
 pub fn draw_mark(pen: Pen, camera: Camera, fix: Fix) {
-  (spot, ground) = (aloft(camera, fix), camera.spot_of(fix.place))
+  spot = aloft(camera, fix)
   pen.begin_path()
-  pen.arc(spot.x, spot.y, mark_radius, tau / 4.0, tau * 1.25)
-  if ground.y - spot.y > mark_radius { pen.line_to(ground.x, ground.y) }
+  pen.arc(spot.x, spot.y, mark_radius, 0, tau)
   stroke(pen, ink, 5.5)
   stroke(pen, mark_color, 3.0)
 }
