@@ -58,9 +58,25 @@ Every flight is kept, to be read against the map.
 - No trail covers the words Start or Goal. Once the round is over, the map numbers the true columns and
   letters the sketched ones, as the debrief does. On an upright phone, the map, the tabs, the chart and
   the mark's text fit one screen.
+- A long chart scrolls between its two scales, which stay in view, and keeps the mark clear of both.
+- The glider covers no height label. A peak's label moves aside for it.
+
+**After a landing, the gauge runs on,** as late as ever, until every second of that flight has a reading,
+wherever the slider is. Once the flight's last second has come through, it shows that glider's still air.
+
+- These readings are like any others, on the chart, on the trail, in the mark's text and in the fit. The
+  coach counts a climb among them once the slider has brought it into the log.
+- The wait is no part of the log. It adds no second and costs no leg, and the dial, its figure and its
+  sound stop at the last second flown.
+- A scout that's still in the air, and a mail glider that has arrived, have no reading for their latest
+  seconds.
+- The ground cuts a flight's last second short. That second reads the rate at which the glider came down,
+  which is the lift less its sink, and not the little height that it had left to lose. Otherwise a landing
+  in still air would pass for lift, and the true columns wouldn't fit 100%.
 
 These must always hold:
 
+- Once a glider is down, no second of that flight says "No reading".
 - Reading back tells only what has been watched. Its figures, the ring and the fit come from the logs
   shown so far, the slider and the sketch, and never from the true air or the true lag.
 - Choosing and marking never change the round, the sketch, the stars or the saves.
