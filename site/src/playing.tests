@@ -113,6 +113,19 @@ pub fn mark_bar(tab: BrowserTab, bar: Int) {
 
 pub fn mark_text(tab: BrowserTab) -> Text { tab.texts(css("#mark")).join("") }
 
+// Marks a bar and steps on from it, and gives each second's reading as the mark's text has it.
+pub fn readings(tab: BrowserTab, bar: Int, count: Size) -> List<Text> {
+  mark_bar(tab, bar)
+  var found = List<Text>()
+  for i in 0..count {
+    if i > 0 { tab.click("Next second") }
+    text = tab.texts(css("#mark span"))[1]
+    found.push(if text == "No reading." { "none" } else { text.split(' ').list()[1] })
+  }
+
+  found
+}
+
 pub fn has_mark(tab: BrowserTab) -> Bool { tab.count(css("#mark b")) > 0 }
 
 pub fn is_mark_color(color: TestColor) -> Bool { color.r < 100 and color.g > 200 and color.b > 190 }

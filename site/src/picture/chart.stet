@@ -73,7 +73,7 @@ pub fn draw_chart(pen: Pen, size: Spot, chart: Chart) {
 
   var start = 0
   for trail in chart.log.trails {
-    draw_bars(pen, axes, start, trail.fixes, chart.shift)
+    draw_bars(pen, axes, start, trail, chart.shift)
     draw_heights(pen, axes, start, trail.fixes)
     if not chart.sketch.columns.is_empty() { draw_prediction(pen, axes, start, trail.fixes, chart) }
 
@@ -105,11 +105,11 @@ fn draw_scales(pen: Pen, axes: Axes) {
 }
 
 // A tick's bar spans the stretch of the height line that the tick flew.
-fn draw_bars(pen: Pen, axes: Axes, start: Int, fixes: [Fix], shift: Shift) {
+fn draw_bars(pen: Pen, axes: Axes, start: Int, trail: Trail, shift: Shift) {
   level = axes.y_of_climb(0)
   width = axes.tick_width() - (if axes.tick_width() > 4.0 { 1.0 } else { 0.0 })
-  for tick in 1..fixes.size {
-    reading = reading_for(fixes, tick, shift) else break
+  for tick in 1..trail.fixes.size {
+    reading = reading_for(trail, tick, shift) else break
     pen.global_alpha = if reading < 0 { 0.5 } else { 1.0 }
     pen.fill_style = color_of(reading).css()
     pen.fill_rect(axes.x_of(start + tick - 1), level, width, axes.y_of_climb(reading) - level)

@@ -63,7 +63,7 @@ pub fn draw_scene(pen: Pen, camera: Camera, ground: HTMLCanvasElement, scene: Sc
 
   draw_other_logs(pen, camera, scene)
   if scene.mark is some(fix) { draw_plumb_line(pen, camera, fix) }
-  for trail in chosen.trails { draw_trail(pen, camera, trail.fixes, scene.shift) }
+  for trail in chosen.trails { draw_trail(pen, camera, trail, scene.shift) }
   draw_sketch_axes(pen, camera, scene.sketch)
   draw_scout_peaks(pen, camera, scene)
   draw_course_labels(pen, camera, scene.briefing.course)
@@ -87,7 +87,7 @@ fn draw_other_logs(pen: Pen, camera: Camera, scene: Scene) {
   pen.global_alpha = faint_opacity
   for number, log in scene.logs {
     if number == scene.chosen_log { continue }
-    for trail in log.trails { draw_thin_trail(pen, camera, trail.fixes, scene.shift) }
+    for trail in log.trails { draw_thin_trail(pen, camera, trail, scene.shift) }
   }
 
   pen.global_alpha = 1

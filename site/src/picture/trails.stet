@@ -39,31 +39,31 @@ pub fn draw_trail_shadow(pen: Pen, camera: Camera, fixes: [Fix]) {
   stroke(pen, "rgb(255 255 255 / 0.14)", 1.0)
 }
 
-pub fn draw_trail(pen: Pen, camera: Camera, fixes: [Fix], shift: Shift) {
+pub fn draw_trail(pen: Pen, camera: Camera, trail: Trail, shift: Shift) {
   width = trail_width(camera)
-  line(pen, fixes.map(fix => aloft(camera, fix)), "rgb(22 38 58 / 0.75)", width + 2.5)
-  draw_readings(pen, camera, fixes, shift, width)
+  line(pen, trail.fixes.map(fix => aloft(camera, fix)), "rgb(22 38 58 / 0.75)", width + 2.5)
+  draw_readings(pen, camera, trail, shift, width)
 }
 
-pub fn draw_thin_trail(pen: Pen, camera: Camera, fixes: [Fix], shift: Shift) {
+pub fn draw_thin_trail(pen: Pen, camera: Camera, trail: Trail, shift: Shift) {
   width = trail_width(camera) / 2.0
-  line(pen, fixes.map(fix => aloft(camera, fix)), "rgb(22 38 58 / 0.45)", width + 1.2)
+  line(pen, trail.fixes.map(fix => aloft(camera, fix)), "rgb(22 38 58 / 0.45)", width + 1.2)
 
   // In a faint trail, round ends would overlap and show as darker beads.
   pen.line_cap = :butt
-  draw_readings(pen, camera, fixes, shift, width)
+  draw_readings(pen, camera, trail, shift, width)
   pen.line_cap = :round
 }
 
 fn trail_width(camera: Camera) -> F64 { (camera.scale * 13.0).clamp(3.5, 7.0) }
 
-fn draw_readings(pen: Pen, camera: Camera, fixes: [Fix], shift: Shift, width: F64) {
-  spots = fixes.map(fix => aloft(camera, fix))
-  for tick in 1..fixes.size {
+fn draw_readings(pen: Pen, camera: Camera, trail: Trail, shift: Shift, width: F64) {
+  spots = trail.fixes.map(fix => aloft(camera, fix))
+  for tick in 1..spots.size {
     // Each color is centered on the place where that tick's air was met.
     next = spots[min(tick + 1, spots.size - 1)]
     piece = [(spots[tick - 1] + spots[tick]) / 2.0, spots[tick], (spots[tick] + next) / 2.0]
-    if reading_for(fixes, tick, shift) is some(reading) {
+    if reading_for(trail, tick, shift) is some(reading) {
       line(pen, piece, color_of(reading).css(), width)
     } else {
       disc(pen, spots[tick], 1.5, "#fff")
@@ -101,7 +101,7 @@ pub fn second_near(camera: Camera, log: Log, click: Spot) -> Second? {
 // Marks the best of each stretch of lift with the height at which it was met. A label goes wherever
 // it's clear of the other labels and of the spots to avoid, or else it's left out.
 pub fn draw_peaks(pen: Pen, camera: Camera, trails: [Trail], shift: Shift, to_avoid: [Spot]) {
-  fixes = trails.flat_map(trail => strong_peaks(trail.fixes, shift))
+  fixes = trails.flat_map(trail => strong_peaks(trail, shift))
   var taken = to_avoid.list()
   for fix in fixes {
     spot = aloft(camera, fix)
@@ -121,10 +121,10 @@ pub fn draw_peaks(pen: Pen, camera: Camera, trails: [Trail], shift: Shift, to_av
 
 fn height_label(fix: Fix) -> Text { "{in_meters(fix.height)} m" }
 
-fn strong_peaks(fixes: [Fix], shift: Shift) -> List<Fix> {
-  peaks(fixes, shift)
-    .filter(tick => reading_for(fixes, tick, shift) is some(reading) and reading >= weakest_peak)
-    .map(tick => fixes[tick])
+fn strong_peaks(trail: Trail, shift: Shift) -> List<Fix> {
+  peaks(trail, shift)
+    .filter(tick => reading_for(trail, tick, shift) is some(reading) and reading >= weakest_peak)
+    .map(tick => trail.fixes[tick])
 }
 
 // The flight that the mail glider's pilot expects. Its circles would only clutter the flat map, so

@@ -1,6 +1,5 @@
 import ./air { Column }
 import ./point { at_meters, meter }
-import ./round { Trail }
 
 fn upright_at(places: [Int]) -> Air {
   columns = places.map(x => Column { foot: at_meters(x, 700), top: at_meters(x, 700) })
@@ -11,7 +10,7 @@ fn upright_at(places: [Int]) -> Air {
 fn crossing(ticks: Size, glider: Glider = :scout) -> List<Log> {
   var flight = Flight(upright_at([1000, 1400]), 3, glider, at_meters(800, 700))
   flight.follow(List.filled_by(ticks, tick => at_meters(820 + 20 * tick, 700)))
-  [Log { glider, trails: [Trail { fixes: flight.fixes }] }]
+  [Log { glider, trails: [Trail { fixes: flight.fixes, run_on: flight.run_on() }] }]
 }
 
 test "only the true sketch with the true lag agrees completely" (shift: Shift) {
@@ -41,7 +40,24 @@ test "every second counts alike, whichever glider flew it, and a glider's own si
 }
 
 test "each stretch of climbing has one peak, which the shift moves back along the trail" {
-  expect peaks(crossing(45)[0].trails[0].fixes, 0) == [13, 33]
-  expect peaks(crossing(45)[0].trails[0].fixes, 3) == [10, 30]
-  expect peaks(crossing(5)[0].trails[0].fixes, 8).is_empty()
+  expect peaks(crossing(45)[0].trails[0], 0) == [13, 33]
+  expect peaks(crossing(45)[0].trails[0], 3) == [10, 30]
+  expect peaks(crossing(5)[0].trails[0], 8).is_empty()
+}
+
+// The mail lands on tick 32, which is the first on which it meets the lift of a column at 1000 m.
+fn landing(columns: [Int]) -> List<Log> {
+  var flight = Flight(upright_at(columns), 3, :mail, at_meters(270, 700))
+  flight.follow(List.filled_by(40, tick => at_meters(290 + 20 * tick, 700)))
+  [Log { glider: :mail, trails: [Trail { fixes: flight.fixes, run_on: flight.run_on() }] }]
+}
+
+test "a landing in still air is no lift, wherever the slider is" (shift: Shift) {
+  expect agreement(landing([]), shift, upright_at([])) is none
+}
+
+test "lift that was met on landing counts, once the slider brings it into the log" {
+  expect agreement(landing([1000]), 2, upright_at([1000])) is none
+  expect agreement(landing([1000]), 3, upright_at([1000])) == 100
+  expect agreement(landing([1000]), 4, upright_at([1000])) == 0
 }

@@ -1,6 +1,6 @@
 // A glider's flight, tick by tick. The brief's rules about height and the gauge are claims on the
 // type Flight, so no code can make a flight that breaks them.
-import ./air { Air, Height }
+import ./air { Air, Height, Lift }
 import ./point { Point, has_no_jumps, is_within_a_stride, meter }
 
 pub const release_height = 150 * meter
@@ -53,6 +53,37 @@ pub fn Flight.new(air: Air, lag: Lag, glider: Glider, from: Point) -> Flight {
 pub fn Flight.latest(self) -> Fix { @fixes[@fixes.size - 1] }
 
 pub fn Flight.has_landed(self) -> Bool { @latest().height == 0 }
+
+// What the gauge goes on to show after a landing, for as many ticks as it could be late. Their
+// number is the same whatever the lag, so it doesn't give that away.
+pub fn Flight.run_on(self) -> List<Int> {
+  claim result.size == if @latest().height == 0 { longest_lag } else { 0 }
+
+  // It's as late as ever. The ground cuts the last tick's fall short, but not the rate of it.
+  spec last = @fixes.size - 1
+  claim every waited, reading in result {
+    felt = last + 1 + waited - @lag
+    if 1 <= felt < last {
+      reading == @fixes[felt].height - @fixes[felt - 1].height
+    } else if felt == last {
+      reading == @air.lift_at(@fixes[last].place, @fixes[last - 1].height) - @glider.sink
+    } else {
+      reading == -@glider.sink
+    }
+  }
+
+  if not @has_landed() { return [] }
+  List.filled_by(longest_lag, waited => @lift_on(@fixes.size + waited - @lag) - @glider.sink)
+}
+
+// The lift that was met on a tick. There's none before the release, or after the flight.
+fn Flight.lift_on(self, tick: Int) -> Lift {
+  if 1 <= tick < @fixes.size {
+    @air.lift_at(@fixes[tick].place, @fixes[tick - 1].height)
+  } else {
+    0
+  }
+}
 
 pub spec fn Flight.finds_no_lift_from(self, start: Int) -> Bool {
   every tick in max(1, start)..@fixes.size {

@@ -36,3 +36,18 @@ test "a glider that lands goes no further, even toward lift" {
   flight = fly_east(:mail, 2, 100, 60)
   expect flight.has_landed() and flight.latest().place == at_meters(740, 700)
 }
+
+test "the gauge runs on only after a landing, which in still air reads as still air" (
+  glider: Glider,
+  lag: Lag,
+) {
+  expect fly_east(glider, lag, 1200, 20).run_on().is_empty()
+  expect fly_east(glider, lag, 1100, 64).run_on() == List.filled(8, -glider.sink)
+}
+
+// The mail meets its first lift, of 1.52 m, on tick 32, when it has only 1.2 m left to lose.
+test "the gauge runs on as late as ever, and a landing reads the rate at which it came down" {
+  flight = fly_east(:mail, 3, 270, 40)
+  expect flight.fixes[30..].map(fix => fix.height) == [600, 120, 0]
+  expect flight.run_on() == [-480, -480, -328, -480, -480, -480, -480, -480]
+}

@@ -35,6 +35,7 @@ pub fn watched_logs(round: Round, playing: Size, ticks_shown: Size?) -> List<Log
   }
 
   // Each flight is just as it was flown, and the one that's playing has no second that's to come.
+  // Its gauge only runs on once its last second has been shown.
   claim every number, log in result {
     every flight, trail in log.trails {
       flown = if number == 0 {
@@ -45,8 +46,13 @@ pub fn watched_logs(round: Round, playing: Size, ticks_shown: Size?) -> List<Log
 
       if ticks_shown is some(shown) and number == playing and flight == log.trails.size - 1 {
         trail.fixes == flown.fixes[..min(shown + 1, flown.fixes.size)]
+          and if shown + 1 < flown.fixes.size {
+            trail.run_on.is_empty()
+          } else {
+            trail.run_on == flown.run_on
+          }
       } else {
-        trail.fixes == flown.fixes
+        trail == flown
       }
     }
   }
@@ -55,7 +61,9 @@ pub fn watched_logs(round: Round, playing: Size, ticks_shown: Size?) -> List<Log
     + round.mail_trails().map(trail => Log { glider: :mail, trails: [trail] })
   if ticks_shown is some(ticks) {
     edit trails = logs[playing].trails
-    trails[trails.size - 1].fixes.truncate(ticks + 1)
+    edit trail = trails[trails.size - 1]
+    if ticks + 1 < trail.fixes.size { trail.run_on.clear() }
+    trail.fixes.truncate(ticks + 1)
   }
 
   logs

@@ -46,3 +46,14 @@ test "steps reach every second of every flight in order, and stop at the ends" {
 test "there's nowhere to step before the first leg" (way: Way) {
   expect watched_logs(Round(deal(:first, 1)), 0, none)[0].step(none, way) is none
 }
+
+fn have_run_on(logs: [Log]) -> List<List<Bool>> {
+  logs.map(log => log.trails.map(trail => not trail.run_on.is_empty()))
+}
+
+test "a gauge doesn't run on until its landing has been watched" {
+  round = played_round()
+  expect have_run_on(watched_logs(round, 2, 31)) == [[true, false], [true], [false]]
+  expect have_run_on(watched_logs(round, 2, 32)) == [[true, false], [true], [true]]
+  expect have_run_on(watched_logs(round, 0, 5)) == [[true, false], [true], [true]]
+}

@@ -12,8 +12,9 @@ pub const most_launches = 3
 
 pub type Outcome = open | delivered | lost
 
-// What one glider logged between its release and now.
-pub data Trail { fixes: List<Fix> }
+// What one glider logged between its release and now, and what its gauge went on to show if it
+// has landed.
+pub data Trail { fixes: List<Fix>, run_on: List<Int> = [] }
 
 pub data Secret { air: Air, lag: Lag }
 
@@ -84,8 +85,9 @@ pub fn Round.scout(self) -> Fix {
 pub fn Round.scout_trails(self) -> List<Trail> {
   claim result.size == @scouting.size
   claim every i in 0..result.size { result[i].fixes == @scouting[i].fixes }
+  claim every i in 0..result.size { result[i].run_on == @scouting[i].run_on() }
 
-  @scouting.map(flight => Trail { fixes: flight.fixes })
+  @scouting.map(flight => Trail { fixes: flight.fixes, run_on: flight.run_on() })
 }
 
 pub fn Round.launch_count(self) -> Size {
@@ -97,8 +99,9 @@ pub fn Round.launch_count(self) -> Size {
 pub fn Round.mail_trails(self) -> List<Trail> {
   claim result.size == @launches.size
   claim every i in 0..result.size { result[i].fixes == @launches[i].fixes }
+  claim every i in 0..result.size { result[i].run_on == @launches[i].run_on() }
 
-  @launches.map(flight => Trail { fixes: flight.fixes })
+  @launches.map(flight => Trail { fixes: flight.fixes, run_on: flight.run_on() })
 }
 
 // The lag, on a level that gives it away.

@@ -16,16 +16,17 @@ pub proof fn the_truth_fits(round: Round, playing: Size, ticks_shown: Size?) {
   claim if shows_lift(logs, lag) { agreement(logs, lag, sketch) == 100 }
 
   prove every number, log in logs {
-    every i, trail in log.trails { explains_trail(trail.fixes, lag, sketch, log.glider) }
+    every i, trail in log.trails { explains_trail(trail, lag, sketch, log.glider) }
   } by {
     flight = if number == 0 { round.scouting[i] } else { round.launches[number - 1] }
-    any_start_is_explained(flight, trail.fixes, sketch)
+    any_start_is_explained(flight, trail, sketch)
   }
 }
 
-proof fn any_start_is_explained(flight: Flight, fixes: [Fix], sketch: Air) {
-  require fixes.size <= flight.fixes.size
-    and fixes == flight.fixes[..fixes.size]
+proof fn any_start_is_explained(flight: Flight, trail: Trail, sketch: Air) {
+  require trail.fixes.size <= flight.fixes.size
+    and trail.fixes == flight.fixes[..trail.fixes.size]
+    and (trail.run_on.is_empty() or trail.fixes == flight.fixes and trail.run_on == flight.run_on())
     and sketch == flight.air
-  claim explains_trail(fixes, flight.lag, sketch, flight.glider)
+  claim explains_trail(trail, flight.lag, sketch, flight.glider)
 }

@@ -34,7 +34,7 @@ fn flying_advice() -> Text {
     return "The scout has landed. Its next leg starts with a winch to {in_meters(release_height)} m, which uses an extra leg."
   }
 
-  if game.trails.all(trail => peaks(trail.fixes, 0).is_empty()) {
+  if game.trails.all(trail => peaks(trail, 0).is_empty()) {
     "No climb on the gauge yet. Columns lean, so try about one field downwind of a brown one."
   } else if guesses.shift == 0 {
     "Lift! But the gauge is late, so the warm colors lie past where it really was. Undo the lag with the slider."

@@ -1,8 +1,8 @@
 import test_tabs { BrowserTab, css, open_blank_tab, wait }
 import ../playing {
   chart_color, chosen_log, draw, has_mark, hold, instruments, is_mark_color, launch, mark_bar,
-  mark_text, miss_and_revise, near_fit, open_crossed_game, open_game, revising_the_near_fit, sketch,
-  slide_to, true_column,
+  mark_text, miss_and_revise, near_fit, open_crossed_game, open_game, readings,
+  revising_the_near_fit, sketch, slide_to, true_column,
 }
 import ../rules/landscape { deal }
 import ../rules/point { at_meters, meter }
@@ -90,7 +90,7 @@ test "each scout flight counts its own seconds, and takes no reading from the ne
   expect mark_text(tab) == "Flight 1, second 59: 8 m high. Reading −2.4 m/s."
   for (second, height) in [(60, 6), (61, 4), (62, 1), (63, 0)] {
     tab.press("right")
-    expect mark_text(tab) == "Flight 1, second {second}: {height} m high. No reading."
+    expect mark_text(tab) == "Flight 1, second {second}: {height} m high. Reading −2.4 m/s."
   }
 
   tab.press("right")
@@ -98,6 +98,10 @@ test "each scout flight counts its own seconds, and takes no reading from the ne
   mark_bar(tab, 64 + 10)
   expect mark_text(tab).starts_with("Flight 2, second 10:")
     and is_mark_color(chart_color(tab, 73.5, 0.1))
+
+  // The second flight is still in the air.
+  expect instruments(tab) == ["−2.4 m/s", "78 m", "5 of 10"]
+  expect readings(tab, 64 + 26, 5) == ["−2.4", "none", "none", "none", "none"]
 }
 
 test "the mark outlasts a change of tool, its own tab and a dropped hold, but not another log" {
