@@ -3,6 +3,7 @@ import ../rules/air { cloud_base }
 import ../rules/evidence { peaks }
 import ../rules/flight { release_height }
 import ../rules/point { in_meters }
+import ../rules/round { Trail }
 import ../state/game
 import ../state/guesses
 import ../state/hand
@@ -34,13 +35,18 @@ fn flying_advice() -> Text {
     return "The scout has landed. Its next leg starts with a winch to {in_meters(release_height)} m, which uses an extra leg."
   }
 
-  if game.trails.all(trail => peaks(trail, 0).is_empty()) {
+  if not game.trails.any(shows_climb) {
     "No climb on the gauge yet. Columns lean, so try about one field downwind of a brown one."
   } else if guesses.shift == 0 {
     "Lift! But the gauge is late, so the warm colors lie past where it really was. Undo the lag with the slider."
   } else {
     "Cross each column from another side and at another height, to see how it leans. Then choose Sketch."
   }
+}
+
+// A climb that came through after a landing only shows once the slider brings it into the log.
+fn shows_climb(trail: Trail) -> Bool {
+  [0, guesses.shift].any(shift => not peaks(trail, shift).is_empty())
 }
 
 fn opening() -> Text {

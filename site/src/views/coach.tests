@@ -1,5 +1,5 @@
 import test_tabs { BrowserTab, css }
-import ../playing { cross_the_column, draw, instruments, open_game, true_column }
+import ../playing { cross_the_column, draw, instruments, open_game, slide_to, true_column }
 
 with test_tabs
 
@@ -33,6 +33,17 @@ test "a landing, the winch and the last leg go as the coach says" {
   before = instruments(tab)
   draw(tab, [(394, 704)])
   expect instruments(tab) == before and before[2] == "0 of 10"
+}
+
+// This gauge is 7 seconds late, and the scout's only climb is in its last 7.
+test "the coach counts a climb that came through after a landing, once it's in the log" {
+  tab = open_game(address: "/?level=breeze&landscape=33")
+  for end in [(127, 997), (127, 517), (365, 755), (65, 755)] { draw(tab, [end]) }
+  expect says(tab, "The scout has landed")
+  draw(tab, [(150, 747)])
+  expect says(tab, "No climb on the gauge yet")
+  slide_to(tab, 7)
+  expect says(tab, "Cross each column from another side")
 }
 
 test "the help opens and closes" {

@@ -28,7 +28,7 @@ pub view Help(on.close) {
         </li>
         <li>
           <b>"Undo the lag. "</b>
-          "The gauge is late by the same whole number of seconds all round, so the trail's colors lie too far along it. Height is never late."
+          "The gauge is late by the same whole number of seconds all round, so the trail's colors lie too far along it. It catches up after a landing. Height is never late."
         </li>
         <li>
           <b>"Sketch each column. "</b>
