@@ -10,7 +10,9 @@ import ./camera { Spot }
 import ./colors { color_of, mark_color }
 import ./pen { Pen, disc, ink, line, write }
 
-const side_margin = 62.0
+// The scales lie over the canvas's sides, and leave room for a mark on the first or last second.
+pub const scale_width = 56.0
+const side_margin = scale_width + 6.0
 const end_margin = 9.0
 
 // The bars' scale, in centimeters a tick.
@@ -66,7 +68,7 @@ pub fn second_at(size: Spot, log: Log, x: F64) -> Second? {
 
 pub fn draw_chart(pen: Pen, size: Spot, chart: Chart) {
   axes = Axes(size, chart.log.trails)
-  draw_scales(pen, axes)
+  draw_grid(pen, axes)
   if chart.log.trails.all(trail => trail.fixes.size == 1) {
     write(pen, Spot { x: size.x / 2.0, y: size.y * 0.3 }, "Fly a leg to start the log.", muted)
   }
@@ -94,13 +96,12 @@ fn draw_mark(pen: Pen, axes: Axes, log: Log, second: Second) {
   disc(pen, dot, 4.0, mark_color)
 }
 
-fn draw_scales(pen: Pen, axes: Axes) {
+// The lines that the scales' figures stand beside.
+fn draw_grid(pen: Pen, axes: Axes) {
   (left, right) = (axes.x_of(0), axes.x_of(axes.ticks))
-  for (step, height, climb) in [(0, "0 m", "−6 m/s"), (1, "100 m", "0"), (2, "200 m", "+6 m/s")] {
+  for step in 0..=2 {
     y = axes.y_of_height(step * cloud_base / 2)
     line(pen, [Spot { x: left, y }, Spot { x: right, y }], faint, 1.0)
-    write(pen, Spot { x: left - 8.0, y }, height, "#fff", align: :right)
-    write(pen, Spot { x: right + 6.0, y }, climb, muted, align: :left)
   }
 }
 

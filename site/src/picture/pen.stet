@@ -73,9 +73,9 @@ pub fn tag(pen: Pen, center: Spot, words: Str, color: Str = "#fff", backing: Str
   write(pen, center, words, color)
 }
 
-pub fn write(pen: Pen, at: Spot, words: Str, color: Str, align: CanvasTextAlign = :center) {
+pub fn write(pen: Pen, at: Spot, words: Str, color: Str) {
   pen.font = font
-  pen.text_align = align
+  pen.text_align = :center
   pen.text_baseline = :middle
   pen.fill_style = color
   pen.fill_text(words, at.x, at.y + 0.5)

@@ -3,9 +3,15 @@ header { display: flex; flex-wrap: wrap; align-items: center; justify-content: s
 .log :global([role="tablist"]) { margin: 0 }
 .log :global([role="tabpanel"]) { margin: 0; padding: 0 }
 .keys { display: flex; flex-wrap: wrap; gap: 2px 18px }
-#chart-window { overflow-x: auto }
+#chart-window { display: flex; overflow-x: auto }
 canvas { display: block; width: 100%; height: clamp(90px, 14vh, 170px); outline: none; cursor: crosshair }
-#chart-window:has(:focus-visible) { border-radius: 6px; outline: 2px solid var(--primary); outline-offset: -2px }
+#chart-window:has(:focus-visible) { border-radius: 6px; outline: 2px solid var(--primary) }
+
+/* The chart scrolls under its scales. A figure's line is twice the chart's end_margin, to center it on the grid. */
+.scale { position: sticky; display: grid; flex: none; align-content: space-between; width: var(--scale-width); padding: 0 4px; background: var(--card); font: 600 12px/18px system-ui, sans-serif; white-space: nowrap; pointer-events: none }
+.scale.heights { left: 0; margin-right: calc(-1 * var(--scale-width)); color: #fff; text-align: right }
+.scale.climbs { right: 0; margin-left: calc(-1 * var(--scale-width)); color: var(--muted-foreground) }
+
 .key { color: var(--muted-foreground); font-size: 0.85rem }
 .key::before { content: ""; display: inline-block; width: 16px; margin-right: 6px; vertical-align: middle }
 .key.height::before { border-top: 2.5px solid #fff }

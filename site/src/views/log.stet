@@ -2,7 +2,7 @@
 import browser
 import widgets/tabs
 import ../picture/camera { Spot }
-import ../picture/chart { Chart, bar_position, draw_chart, narrowest_chart, second_at }
+import ../picture/chart { Chart, bar_position, draw_chart, narrowest_chart, scale_width, second_at }
 import ../picture/pen { fresh_pen, size_of }
 import ../rules/flight { longest_lag }
 import ../rules/logbook { scout_log }
@@ -15,7 +15,7 @@ import ./mark { MarkBar }
 import ./words { second_text }
 
 // The chart scrolls before the mark comes within this many pixels of its window's edge.
-const elbow_room = 40.0
+const elbow_room = scale_width + 40.0
 
 live chart = Chart {
   log: readback.log,
@@ -79,8 +79,12 @@ pub view FlightLog() {
     <tabs.Panel id="logs">
       <div
         id="chart-window"
+        style.--scale-width="{scale_width}px"
         on.mount={ResizeObserver(_ => @window_width = F64(element.client_width)).observe(element)}
       >
+        <div class="scale heights" aria-hidden="true">
+          <span>"200 m"</span><span>"100 m"</span><span>"0 m"</span>
+        </div>
         <canvas
           id="chart"
           role="slider"
@@ -96,6 +100,9 @@ pub view FlightLog() {
           on.click={readback.go_to(second_at(@size, readback.log, event.x))}
           on.keydown={press_key(event)}
         ></canvas>
+        <div class="scale climbs" aria-hidden="true">
+          <span>"+6 m/s"</span><span>"0"</span><span>"−6 m/s"</span>
+        </div>
       </div>
       <MarkBar/>
     </tabs.Panel>

@@ -1,4 +1,4 @@
-import test_tabs { css }
+import test_tabs { css, wait }
 import ../playing {
   chart_color, color_at, cross_the_column, is_sink_blue, launch, open_game, sketch, true_column,
 }
@@ -25,6 +25,20 @@ test "the slider moves the chart's bars, and leaves its height line alone" {
 }
 
 // The best climb is at 1104 m, and the gauge shows it 80 m later.
+test "each figure of the chart's scales stands beside its line, on a desktop or a phone" {
+  (width, height) = each((1440, 900), (390, 800))
+  tab = open_game()
+  tab.resize(width, height)
+  wait(200ms)
+  expect tab.texts(css(".scale span")) == ["200 m", "100 m", "0 m", "+6 m/s", "0", "−6 m/s"]
+  box = tab.bounding_box(css("#chart"))
+  for i, figure in tab.bounding_boxes(css(".scale span")) {
+    middle = figure.y + figure.height / 2.0 - box.y
+    expect (middle - 9.0 - F64(i % 3) * (box.height - 18.0) / 2.0).abs() < 0.5
+    expect tab.color_at(css("#chart"), 70.0, middle).a > 0
+  }
+}
+
 test "the slider moves the dot that marks the best lift" {
   tab = open_game()
   cross_the_column(tab)

@@ -202,16 +202,19 @@ test "an upright phone shows the map, every log's tab, the chart and the mark's 
   expect not tab.overflows_horizontally(css("html, [role=tablist], #mark"))
 }
 
-// Whether the mark is drawn at this bar, counting one for each release, and isn't scrolled away.
+// Whether the mark is drawn at this bar, counting one for each release, with room for its dot
+// between the two scales, and those are at the sides of the chart's window.
 fn is_mark_in_view(tab: BrowserTab, bar: Int, bars: Int) -> Bool {
-  boxes = tab.bounding_boxes(css("#chart-window, #chart"))
-  (frame, chart) = (boxes[0], boxes[1])
+  boxes = tab.bounding_boxes(css("#chart-window, #chart, .scale"))
+  (frame, heights, chart, climbs) = (boxes[0], boxes[1], boxes[2], boxes[3])
   x = 62.0 + (chart.width - 124.0) * (F64(bar) - 0.5) / F64(bars)
-  frame.x + 6.0 < chart.x + x < frame.x + frame.width - 6.0
+  heights.x == frame.x
+    and climbs.x + climbs.width == frame.x + frame.width
+    and heights.x + heights.width + 6.0 < chart.x + x < climbs.x - 6.0
     and is_mark_color(tab.color_at(css("#chart"), x, 3.0))
 }
 
-test "Right reaches every second of a long log in order, and the chart keeps the mark in view" {
+test "Right reaches every second of a long log in order, and keeps the mark and both scales in view" {
   set_time_limit(5m)
 
   tab = open_phone("/?level=cross_country&landscape=1", 390, 800)
