@@ -27,17 +27,30 @@ pub fn aircraft_on(glider: Glider, fixes: [Fix], share: F64) -> Aircraft {
 }
 
 pub fn draw_aircraft(pen: Pen, camera: Camera, aircraft: Aircraft) {
-  shape = silhouette(camera, aircraft.heading)
   spot = camera.project(aircraft.over, aircraft.height)
   ground = camera.project(aircraft.over, 0.0)
-
-  // Seen from above, only the gap between a glider and its shadow shows how high it is.
-  shadow = ground + Spot { x: 0.09, y: 0.12 } * aircraft.height * (1.0 - camera.tilt.sin())
-  polygon(pen, shape.map(corner => shadow + corner * 0.9), "rgb(22 38 58 / 0.28)")
+  polygon(pen, shadow(camera, aircraft), "rgb(22 38 58 / 0.28)")
   line(pen, [ground, spot], "rgb(255 255 255 / 0.6)", 1.0)
   color = if aircraft.glider == :mail { "#ffd23f" } else { "#fff" }
-  polygon(pen, shape.map(corner => spot + corner), color)
+  polygon(pen, body(camera, aircraft), color)
   stroke(pen, ink, 1.0)
+}
+
+// The corners of the glider and of its shadow, on the canvas.
+pub fn aircraft_corners(camera: Camera, aircraft: Aircraft) -> List<Spot> {
+  body(camera, aircraft) + shadow(camera, aircraft)
+}
+
+fn body(camera: Camera, aircraft: Aircraft) -> List<Spot> {
+  spot = camera.project(aircraft.over, aircraft.height)
+  silhouette(camera, aircraft.heading).map(corner => spot + corner)
+}
+
+// Seen from above, only the gap between a glider and its shadow shows how high it is.
+fn shadow(camera: Camera, aircraft: Aircraft) -> List<Spot> {
+  gap = Spot { x: 0.09, y: 0.12 } * aircraft.height * (1.0 - camera.tilt.sin())
+  spot = camera.project(aircraft.over, 0.0) + gap
+  silhouette(camera, aircraft.heading).map(corner => spot + corner * 0.9)
 }
 
 // A glider keeps about the same size on any screen, since at true scale it would be a speck.

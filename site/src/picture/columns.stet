@@ -86,15 +86,28 @@ pub fn column_name(index: Size) -> Text { "{Char(u8('A') + u8(index))}" }
 
 // A scale of heights beside the axis, to line up with the heights of the trail's peaks.
 fn draw_height_marks(pen: Pen, camera: Camera, column: Column) {
-  ends = axis(camera, column)
-  along = toward((ends[1] - ends[0]).angle())
-  side = Spot { x: -along.y, y: along.x } * (if along.x < 0.0 { -1.0 } else { 1.0 })
-  spacing = if (ends[1] - ends[0]).length() > 80.0 { cloud_base / 2 } else { cloud_base }
+  side = side_of(axis(camera, column))
   for height in 0..=cloud_base by mark_spacing {
     spot = camera.spot_of(column.center_at(height), height: height)
     line(pen, [spot - side * 6.0, spot + side * 6.0], sketch_color, 2.0)
-    if height % spacing != 0 { continue }
+  }
+}
+
+// That scale's figures can't move aside for the glider, so they're drawn after it.
+pub fn draw_height_labels(pen: Pen, camera: Camera, sketch: Air, touched: Size?) {
+  column = sketch.columns.get(touched else return) else return
+  ends = axis(camera, column)
+  side = side_of(ends)
+  spacing = if (ends[1] - ends[0]).length() > 80.0 { cloud_base / 2 } else { cloud_base }
+  for height in 0..=cloud_base by spacing {
+    spot = camera.spot_of(column.center_at(height), height: height)
     label = spot + Spot { x: side.x * 38.0, y: side.y * 23.0 }
     tag(pen, label, "{in_meters(height)} m", backing: sketch_color)
   }
+}
+
+// A step at right angles to an axis, and down the canvas.
+fn side_of(ends: [Spot]) -> Spot {
+  along = toward((ends[1] - ends[0]).angle())
+  Spot { x: -along.y, y: along.x } * (if along.x < 0.0 { -1.0 } else { 1.0 })
 }

@@ -6,10 +6,11 @@ import ../rules/flight { Fix }
 import ../rules/landscape { Briefing }
 import ../rules/logbook { Log, scout_log }
 import ../rules/point { Point }
-import ./aircraft { Aircraft, draw_aircraft }
+import ./aircraft { Aircraft, aircraft_corners, draw_aircraft }
 import ./camera { Camera, Spot, meters }
 import ./columns {
-  axis, draw_dashed_rings, draw_letter, draw_sketch_axes, draw_sketch_bodies, draw_sketch_handles,
+  axis, draw_dashed_rings, draw_height_labels, draw_letter, draw_sketch_axes, draw_sketch_bodies,
+  draw_sketch_handles,
 }
 import ./ground { draw_ground }
 import ./landmarks {
@@ -73,6 +74,10 @@ pub fn draw_scene(pen: Pen, camera: Camera, ground: HTMLCanvasElement, scene: Sc
 
   draw_intended_leg(pen, camera, scene.scout_place, scene.intended_leg)
   draw_aircraft(pen, camera, scene.aircraft)
+  if scene.has_handles {
+    draw_height_labels(pen, camera, scene.sketch, scene.touched_column)
+  }
+
   if scene.truth is some(truth) {
     for index, column in scene.sketch.columns { draw_letter(pen, camera, column, index) }
     draw_column_numbers(pen, camera, truth)
@@ -114,6 +119,7 @@ fn draw_scout_peaks(pen: Pen, camera: Camera, scene: Scene) {
     pen.global_alpha = faint_opacity
   }
 
-  draw_peaks(pen, camera, scene.logs[scout_log].trails, scene.shift, taken)
+  glider = aircraft_corners(camera, scene.aircraft)
+  draw_peaks(pen, camera, scene.logs[scout_log].trails, scene.shift, taken, glider)
   pen.global_alpha = 1
 }

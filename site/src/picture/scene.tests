@@ -2,8 +2,8 @@
 import test_tabs { BrowserTab, TestColor, css, wait }
 import ../playing {
   color_at, draw, has_mark, hold, instruments, is_mark_color, is_sink_blue, launch, mark_bar,
-  mark_text, miss_and_revise, near_fit, open_crossed_game, open_game, pixel, point_at, sketch,
-  true_column, won_on_the_third_launch,
+  mark_text, miss_and_revise, near_fit, open_crossed_game, open_game, pixel, point_at,
+  revising_the_near_fit, sketch, true_column, won_on_the_third_launch,
 }
 import ../rules/point { at_meters, meter }
 import ./camera { Pose, Spot, toward }
@@ -229,4 +229,29 @@ test "no trail covers the words Start or Goal" {
   sketch(tab, near_fit)
   miss_and_revise(tab)
   expect spots.map(spot => color_of_pixel(tab, spot)) == before
+}
+
+// Points along a label's upper edge, above its words.
+fn label_edge(tab: BrowserTab, center: Spot) -> List<TestColor> {
+  List.filled_by(7, i => color_of_pixel(tab, center + Spot { x: F64(3 * i - 9), y: -7.0 }))
+}
+
+fn is_cream(color: TestColor) -> Bool { color.r > 225 and color.g > 225 and 180 < color.b < 220 }
+
+// The scout is over the label's usual place, and the mail's trail and the sketch have the others.
+test "on a phone, a peak's label moves out from under the scout" {
+  tab = revising_the_near_fit()
+  tab.resize(390, 800)
+  wait(200ms)
+  peak = pixel(tab, 1104, 904)
+  expect label_edge(tab, peak + Spot { x: -56.0, y: -34.0 }).all(is_cream)
+  expect not is_cream(color_of_pixel(tab, peak + Spot { x: -21.0, y: -57.0 }))
+  expect is_white(color_at(tab, 1404, 904))
+}
+
+test "the glider doesn't cover the heights beside a column that's being touched" {
+  tab = open_game()
+  sketch(tab, [(504, 704), (904, 704)])
+  point_at(tab, 504, 704)
+  expect label_edge(tab, pixel(tab, 504, 704) + Spot { y: 23.0 }).all(is_deep_violet)
 }

@@ -22,7 +22,24 @@ const weakest_peak = 150
 // Two height labels nearer than this many pixels would overlap.
 const label_room = Spot { x: 50.0, y: 20.0 }
 
-const label_offsets = [Spot { y: -34.0 }, Spot { y: 34.0 }, Spot { y: -54.0 }, Spot { y: 54.0 }]
+// A glider's corners are so close together that it misses a label if they're all this far off.
+const glider_room = Spot { x: 30.0, y: 14.0 }
+
+const label_offsets: List<Spot> = [
+  Spot { y: -34.0 },
+  Spot { y: 34.0 },
+  Spot { y: -54.0 },
+  Spot { y: 54.0 },
+]
+
+// Where a label may go, to get out from under the glider.
+const wider_offsets: List<Spot> = label_offsets + [
+  Spot { x: -56.0 }, Spot { x: 56.0 },
+  Spot { x: -56.0, y: -34.0 }, Spot { x: 56.0, y: -34.0 },
+  Spot { x: -56.0, y: 34.0 }, Spot { x: 56.0, y: 34.0 },
+  Spot { y: -76.0 }, Spot { y: 76.0 },
+  Spot { x: -90.0 }, Spot { x: 90.0 },
+]
 
 // In the tilted view, a shadow and a curtain of plumb lines tie a trail to the ground.
 pub fn draw_trail_shadow(pen: Pen, camera: Camera, fixes: [Fix]) {
@@ -98,25 +115,53 @@ pub fn second_near(camera: Camera, log: Log, click: Spot) -> Second? {
   log.seconds().min_by(second => (aloft(camera, log.fix_at(second)) - click).length())
 }
 
-// Marks the best of each stretch of lift with the height at which it was met. A label goes wherever
-// it's clear of the other labels and of the spots to avoid, or else it's left out.
-pub fn draw_peaks(pen: Pen, camera: Camera, trails: [Trail], shift: Shift, to_avoid: [Spot]) {
+// Marks the best of each stretch of lift with the height at which it was met.
+pub fn draw_peaks(
+  pen: Pen,
+  camera: Camera,
+  trails: [Trail],
+  shift: Shift,
+  to_avoid: [Spot],
+  glider: [Spot],
+) {
   fixes = trails.flat_map(trail => strong_peaks(trail, shift))
-  var taken = to_avoid.list()
-  for fix in fixes {
-    spot = aloft(camera, fix)
-    choices = label_offsets.map(offset => spot + offset)
-    label =
-      choices.first_where(choice => not taken.any(other => overlap(choice, other))) else continue
-    taken.push(label)
-    line(pen, [spot, label], ink, 1.2)
-    tag(pen, label, height_label(fix), color: ink, backing: "#fff3d6")
+  spots = fixes.map(fix => aloft(camera, fix))
+  for i, place in place_labels(spots, to_avoid, glider) {
+    label = place else continue
+    line(pen, [spots[i], label], ink, 1.2)
+    tag(pen, label, height_label(fixes[i]), color: ink, backing: "#fff3d6")
   }
 
-  for fix in fixes {
-    disc(pen, aloft(camera, fix), 4.5, ink)
-    disc(pen, aloft(camera, fix), 2.5, "#fff")
+  for spot in spots {
+    disc(pen, spot, 4.5, ink)
+    disc(pen, spot, 2.5, "#fff")
   }
+}
+
+// A label goes wherever it's clear of the other labels and of the spots to avoid, or else it's left
+// out. Those under the glider's corners then move aside, so that a passing glider moves no others.
+fn place_labels(spots: [Spot], to_avoid: [Spot], glider: [Spot]) -> List<Spot?> {
+  var taken = to_avoid.list()
+  var labels = spots.map(spot => take_room(edit taken, label_offsets.map(offset => spot + offset)))
+  for i, spot in spots {
+    if labels[i] is some(label) and is_under(glider, label) {
+      choices = wider_offsets.map(offset => spot + offset)
+      labels[i] = take_room(edit taken, choices.filter(choice => not is_under(glider, choice)))
+    }
+  }
+
+  labels
+}
+
+fn take_room(edit taken: List<Spot>, choices: [Spot]) -> Spot? {
+  label =
+    try choices.first_where(choice => not taken.any(other => overlap(choice, other, label_room)))
+  taken.push(label)
+  label
+}
+
+fn is_under(glider: [Spot], label: Spot) -> Bool {
+  glider.any(corner => overlap(corner, label, glider_room))
 }
 
 fn height_label(fix: Fix) -> Text { "{in_meters(fix.height)} m" }
@@ -148,6 +193,6 @@ pub fn draw_intended_leg(pen: Pen, camera: Camera, from: Point, path: [Point]) {
 
 fn aloft(camera: Camera, fix: Fix) -> Spot { camera.spot_of(fix.place, height: fix.height) }
 
-fn overlap(a: Spot, b: Spot) -> Bool {
-  (a.x - b.x).abs() < label_room.x and (a.y - b.y).abs() < label_room.y
+fn overlap(a: Spot, b: Spot, room: Spot) -> Bool {
+  (a.x - b.x).abs() < room.x and (a.y - b.y).abs() < room.y
 }
