@@ -69,6 +69,13 @@ pub proof fn true_guesses_match(flight: Flight, tick: Size) {
   claim reading == predicted_climb(flight.fixes, tick, flight.air, flight.glider)
 }
 
+// Meeting the ground never passes for lift, wherever the slider is.
+pub proof fn still_air_shows_no_lift(flight: Flight, shift: Shift) {
+  require flight.finds_no_lift_from(1)
+
+  claim not has_lift(Trail { fixes: flight.fixes, run_on: flight.run_on() }, shift, flight.glider)
+}
+
 // Whether every reading in these logs equals its prediction.
 pub spec fn explains(logs: [Log], shift: Shift, sketch: Air) -> Bool {
   every log in logs {
