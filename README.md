@@ -59,7 +59,8 @@ Every flight is kept, to be read against the map.
   letters the sketched ones, as the debrief does. On an upright phone, the map, the tabs, the chart and
   the mark's text fit one screen.
 - A long chart scrolls between its two scales, which stay in view, and keeps the mark clear of both.
-- The glider covers no height label. A peak's label moves aside for it.
+- The glider covers no height label. A peak's label moves aside for it, and is only left out if there's
+  no room nearby. The heights beside a column that's being touched are drawn over it.
 
 **After a landing, the gauge runs on,** as late as ever, until every second of that flight has a reading,
 wherever the slider is. Once the flight's last second has come through, it shows that glider's still air.
@@ -114,6 +115,10 @@ These are proved for every input, by claims in site/src/rules:
 - **The gauge lags by a fixed whole number of ticks throughout a round.** Each reading is the climb of
   exactly that many ticks before, in every flight of the round, by either glider. The lag is from 2 to
   7, and only the first level tells it.
+- After a landing the gauge runs on with that same lag, and then shows its glider's still air. The second
+  of the landing reads the lift there less the sink, so a flight that met no lift never shows any.
+- **Once a glider is seen to be down, every second of that flight has a reading,** wherever the slider is.
+  In any other flight, a second has none if, and only if, the slider looks past the last one shown.
 - **Height always follows the true air along the path.** On each tick it changes by the lift at that
   place and height, less the glider's sink, until it meets the ground. No glider moves more than 20 m
   in a tick, and one only holds its height or climbs while it's inside a column. A column's center
@@ -143,10 +148,10 @@ These are proved for every input, by claims in site/src/rules:
   it exactly, for either glider. **The fit is then 100% once lift has been felt,** even partway through a
   flight.
 - **The logs hold every flight just as it was flown,** and the one that's playing only as far as the
-  second that the page says it has shown.
+  second that the page says it has shown. Its gauge doesn't run on before that is its last.
 - A marked second's height is that at its end. Its reading is what its own flight's gauge showed as many
-  seconds later as the slider says, or none if the flight wasn't that long. Its prediction is the sketch's
-  lift there less its own glider's sink, or none if nothing is sketched.
+  seconds later as the slider says, in the air or on the ground, or none if the gauge didn't run that long.
+  Its prediction is the sketch's lift there less its own glider's sink, or none if nothing is sketched.
 - A step through a log skips no second, and only stays put at an end. With no mark, it takes the first.
 - Any leg and any launch comes to an end without a panic, whatever was drawn.
 - **A save doesn't overwrite work.** It's refused if, and only if, it would take back a saved move on
@@ -179,7 +184,8 @@ and tell whether it has work in it. These are only tested:
   finds. That nothing is marked or chosen during a flight is checked after every event of every page test.
 - The fit of a sketch or a lag that's wrong, the gestures, and all that the page draws and says,
   including that it shows no true air and no later second too soon. Page tests read the figures back,
-  and check chosen pixels of the canvases.
+  and check chosen pixels of the canvases. That goes for the chart's scales and the height labels too, and
+  for the dial and its figure stopping at a landing.
 
 Nothing checks whether a person can find the columns in the legs allowed, and no test listens to the
 gauge's beep.
