@@ -110,15 +110,17 @@ stay as they were released. The figures are for every landscape, level by level.
 
 ## The rules, and what's proved
 
-These are proved for every input, by claims in site/src/rules:
+These are proved for every input, by claims in site/src/rules. What the page passes to those rules, and
+what it shows of their answers, is only tested.
 
 - **The gauge lags by a fixed whole number of ticks throughout a round.** Each reading is the climb of
-  exactly that many ticks before, in every flight of the round, by either glider. The lag is from 2 to
-  7, and only the first level tells it.
+  exactly that many ticks before, for either glider, or still air just after a release. The lag is from
+  2 to 7, and only the first level tells it.
 - After a landing the gauge runs on with that same lag, and then shows its glider's still air. The second
   of the landing reads the lift there less the sink, so a flight that met no lift never shows any.
 - **Once a glider is seen to be down, every second of that flight has a reading,** wherever the slider is.
-  In any other flight, a second has none if, and only if, the slider looks past the last one shown.
+  In any other flight, just the latest seconds have none: as many as the slider says. A glider that's
+  under half a meter up shows as "0 m", but isn't down yet.
 - **Height always follows the true air along the path.** On each tick it changes by the lift at that
   place and height, less the glider's sink, until it meets the ground. No glider moves more than 20 m
   in a tick, and one only holds its height or climbs while it's inside a column. A column's center
@@ -126,7 +128,8 @@ These are proved for every input, by claims in site/src/rules:
   6 m a tick.
 - **A leg that finds no lift costs the scout height:** the whole of the sink for each of its ticks, or
   all that it has left. The scout flies every tick of a leg unless it lands first, and its earlier log
-  never changes. A leg ends within 20 m of where its line does, unless it's cut off at 30 ticks.
+  never changes. A leg ends within 20 m of where its line does, unless a landing or the limit of 30
+  ticks cuts it off.
 - A leg of 3 ticks or more is flown whenever the round is open and a leg is left, and uses one up. The
   scout is winched if, and only if, it's on the ground. It's then released at 150 m over where it lay,
   for one more leg if there's one to spare.
@@ -137,35 +140,40 @@ These are proved for every input, by claims in site/src/rules:
   trial, are checked on every deal, and a landscape that fails is thrown away.
 - Every column stands on a bare field, and the bare fields are listed as they lie on the map, so their
   order doesn't tell the true ones from the decoys.
-- **The mail glider trusts the sketch completely.** It flies the route that's worked out from the
-  sketch alone, and the true air can only cut that short by bringing it down.
+- **The mail glider trusts the sketch completely.** Its route comes from the sketch alone and ends at the
+  goal. The true air can only cut that short, by bringing it down.
 - A round is won if, and only if, a mail glider has ended its flight in the air, within 50 m of the
-  goal. Giving up or a third miss loses it. Once it's over, no move changes it, and only then does
-  `Round.secret` give out the true air. package.stet keeps that to the stars, the map and the debrief.
+  goal. Giving up or a third miss loses it. Once it's over, no move changes it. Only then does the round
+  give out its true air, which package.stet lets just the stars, the map and the debrief read.
 - **The stars come from the round alone.** The one for accuracy is earned if, and only if, the mail
-  arrived and the sketch that it flew has a column within 25 m of each true one, to the nearest meter.
+  arrived and the sketch that it flew has a column within 25 m of each true one. That's the average over
+  the three heights, to the nearest meter.
 - With the right lag, each reading goes back to the tick that it measured, and a true sketch predicts
-  it exactly, for either glider. **The fit is then 100% once lift has been felt,** even partway through a
-  flight.
-- **The logs hold every flight just as it was flown,** and the one that's playing only as far as the
-  second that the page says it has shown. Its gauge doesn't run on before that is its last.
-- A marked second's height is that at its end. Its reading is what its own flight's gauge showed as many
-  seconds later as the slider says, in the air or on the ground, or none if the gauge didn't run that long.
-  Its prediction is the sketch's lift there less its own glider's sink, or none if nothing is sketched.
+  it exactly, for either glider. **The fit is then 100% once some second's reading shows lift,** even
+  partway through a flight.
+- **The logs hold every flight just as it was flown.** One that's playing is held only as far as it has
+  been shown, and its gauge doesn't run on until the landing is shown.
+- A marked second's height is that at its end. With the slider at 4, its reading is what its own flight's
+  gauge showed 4 seconds later, if it ran that long, and likewise for any other setting. Its prediction
+  is the sketch's lift there less its own glider's sink, or none if nothing is sketched.
 - A step through a log skips no second, and only stays put at an end. With no mark, it takes the first.
 - Any leg and any launch comes to an end without a panic, whatever was drawn.
-- **A save doesn't overwrite work.** It's refused if, and only if, it would take back a saved move on
-  its landscape, or the round that's saved there isn't the copy that the tab says it last saw. Work on
-  another landscape is only dropped for six newer rounds with work in them.
-- Dragging a sketched column changes no other, and dragging it by its line never changes its lean.
-- The distance by which a glider falls short is right to the nearest meter, and is never given as 0.
+- **A save never takes back a saved move, or replaces a version of its round that the tab hasn't seen.**
+  No other save is refused.
+- A round that you've worked on is only dropped for six newer such rounds. Moving the slider counts as
+  work, and a round that's still open in a tab can be dropped too.
+- Dragging a sketched column changes no other, and dragging it by its line never changes its lean. The
+  proof doesn't cover an Erase or an Undo in the middle of a drag.
+- The distance by which a glider falls short of the goal's edge is right to the nearest meter, and is
+  never given as 0.
 
-**Where the proofs stop.** They say nothing of whether dealing ends, or of what the page passes to the
-rules and shows of their answers. Those about a landscape or a round take it for granted that the
-dealer's trial flights can be worked out, as they are on every deal. The claims share the tables of
-sinks and levels with the code, and the figures for a glider's speed, its release and a leg's length.
-They share a few small helpers too, such as those that move a column, find its field, find a saved round
-and tell whether it has work in it. These are only tested:
+**Where the proofs stop.** They take it for granted that dealing a landscape, with its trial flights,
+comes to an end. They also can't catch a slip in what the claims share with the code. That's the tables
+of sinks and levels, the figures for a glider's speed, its release and a leg's length, and a few small
+helpers, such as those that move a column, find its field, find a saved round and tell whether it has
+work in it.
+
+These are only tested:
 
 - **A link or a saved round keeps its meaning.** rules/catalog.tests deals all 39,996 landscapes, plays
   a tenth of them and some wild legs and sketches, and compares fingerprints with the first release's.
@@ -176,10 +184,11 @@ and tell whether it has work in it. These are only tested:
 - That the columns lean with the wind, and just how lift falls off toward their edges and under the
   clouds.
 - That the pilot's route goes to the sketched columns and circles up them, in whichever order they were
-  sketched.
+  sketched. If the sketch would have the glider land on the way, the route turns for the goal at that
+  place, and leaves out the remaining columns.
 - That a tab takes up what another has saved, and that stars are kept. A tab that missed such a save, as
   a frozen one may, loses its next action in catching up.
-- That a leg keeps a steady speed, and goes round its line's corners.
+- That a leg follows its line, at a steady speed.
 - That choosing and marking change nothing else, when the mark is cleared, and which second a click
   finds. That nothing is marked or chosen during a flight is checked after every event of every page test.
 - The fit of a sketch or a lag that's wrong, the gestures, and all that the page draws and says,
