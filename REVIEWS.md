@@ -56,3 +56,55 @@ legs to (504, 914), (814, 904) and (1394, 904).
    the slider at 0, which is where it starts. From 1 to 8, the fit is 0%.
 
 The owner has already accepted the three gaps under "Limits" in README.md, so I didn't measure them again.
+
+## 2027-01-09, a second review, at 4ac33cf
+
+Four more small bugs, all in the page. The code is as it was, so the three above are still open. I saw no
+wrong flight, fit or verdict, and no panic.
+
+I read the rules, and tried the released page in Chromium, in places that the first review left:
+
+- What the zoom buttons and the wind's arrow cover, worked out for all 39,996 landscapes in 13 windows.
+- Phones on their side, tablets, a dense screen, and the browser's font at 20 and 24 pixels.
+- Where a double click's second half lands as the panels change, on three levels and in six windows.
+- A whole round by keys alone, keys behind a dialog, and a dialog that opens while a finger is down.
+- Blocked storage, reopening old rounds, and leaving a round and trying to get it back.
+
+### Bugs
+
+1. **Just looking at an old round makes a newer one get dropped.** Fly a leg on each of First lift 1 to 6, in
+   that order. Open First lift 1, and do nothing. Then fly a leg on First lift 7, and open First lift 2.
+   - Right: 9 of 10 legs left. README.md says that "the last six rounds that you've done anything in" stay,
+     which are 2 to 7. It calls it proved that a round "is only dropped for six newer such rounds".
+   - Seen: 10 of 10 legs. Round 2 is gone for good, and round 1 is kept. A test's title speaks of the round
+     "opened longest ago", so this may be meant. If it is, those two sentences are wrong.
+2. **On an upright phone, the scout can start hidden under the zoom buttons.** In a window of 390 by 800, open
+   Cross-country 14.
+   - Right: the scout can be seen, and a line drawn from it flies a leg, as the advice over the map says.
+   - Seen: "Zoom in" and "Zoom out" cover all but the glider's tips, and a line drawn from it flies nothing.
+     A tap elsewhere still flies. Such a line also fails on Cross-country 20, Fickle wind 14 and Fair
+     breeze 209. In that window, the start is under the buttons on 0%, 0.6%, 8% and 9% of landscapes,
+     level by level. At 360 by 640, it's 0%, 2%, 13% and 15%.
+3. **A double click on Erase erases two columns.** On Cross-country 1, sketch A from (500, 500) to (700, 500),
+   B from (1100, 500) to (1100, 800), and C from (1700, 900) to (1700, 500). Double-click "Erase column A".
+   - Right: only A goes, just as a double click on "Launch the mail" uses only one launch.
+   - Seen: B goes too, and only C is left. A double tap does the same. Two Undos bring them back, but not
+     after a reload.
+4. **With a large font, the advice and the instruments are cut off.** Set the browser's font size to 24 pixels,
+   which is Chromium's "Very large". In a window of 961 by 700, open Cross-country 1.
+   - Right: the advice can be read, since it says how to start.
+   - Seen: only "leaning with the wind. Click the map, or draw" shows. "22 of 22" shows as "22 of 2" until
+     the panel is scrolled sideways. The advice also overflows its bar at 20 pixels, by less.
+
+### For the owner to decide
+
+1. **Should the page offer a way back to a saved round?** Fly a leg on Fair breeze 7, choose First lift and
+   "Leave it", and then choose Fair breeze. That deals another landscape, and Back leaves the site. The round
+   is still saved, but only its address leads there, and the page lists none.
+2. **Should a double click on the map fly two legs?** On First lift 1, one on (1500, 300) leaves 8 of 10 legs
+   and 20 m of height, and a leg can't be undone. It's also how two quick clicks are meant to work.
+3. **Should the map fill the whole screen of a phone on its side?** At 844 by 340 it can, but for 10 pixels at
+   each edge. A swipe to scroll on to the log then flies a leg, even if it's on the sky beside the land.
+4. **Should a small phone's map turn as the window's height changes?** North is up at 375 by 553, and east is
+   up at 375 by 628. A browser that hides its bars on scrolling could cross that line in the middle of a
+   round. I only tried it by resizing.
