@@ -1,7 +1,8 @@
 import random
 import test_tabs { BrowserTab, css, wait }
 import ../playing {
-  cross_the_column, draw, instruments, launch, open_game, sketch, true_column, wrong_column,
+  cross_the_column, draw, has_mark, instruments, launch, mark_bar, open_game, sketch, slide_to,
+  true_column, wrong_column,
 }
 
 with test_tabs
@@ -208,6 +209,82 @@ test "the last six rounds are kept, and a seventh drops the one that was opened 
     tab.visit("/?level=first&landscape={number}")
     expect tab.texts(css("#shift")) == [shift]
   }
+}
+
+fn open_first_lift(tab: BrowserTab, number: Int) { tab.visit("/?level=first&landscape={number}") }
+
+fn fly_on_first_lift(tab: BrowserTab, number: Int) {
+  open_first_lift(tab, number)
+  draw(tab, [(1200, 100)])
+}
+
+// Of First lift 1 to 7, the ones that have no leg flown.
+fn unflown(tab: BrowserTab) -> List<Int> {
+  [1, 2, 3, 4, 5, 6, 7].filter(number => {
+    open_first_lift(tab, number)
+    legs = instruments(tab)[2]
+    expect legs is "9 of 10" | "10 of 10"
+    legs == "10 of 10"
+  })
+}
+
+// A leg on each of First lift 1 to 6, as an earlier release saved them, and then `more`.
+fn six_rounds_saved_before(more: Str) -> Text {
+  rounds = List.filled_by(
+    6,
+    i => json.fill(
+      `{"level":"first","number":?,"moves":[{"leg":[{"x":120000,"y":10000}]}],"columns":[],"shift":0}`,
+      i + 1,
+    ),
+  )
+
+  "\{\"journals\":[{rounds.join(",")}{more}]}"
+}
+
+test "opening, reading back and reloading an old round don't keep it in place of a newer one" {
+  set_time_limit(2m)
+
+  tab = open_game()
+  if each(false, true) {
+    tab.store(:local, "rounds", six_rounds_saved_before(""), is_heard: false)
+  } else {
+    for number in 1..=6 { fly_on_first_lift(tab, number) }
+  }
+
+  open_first_lift(tab, 1)
+  mark_bar(tab, 5)
+  expect has_mark(tab)
+  tab.reload()
+  tab.visit("/")
+  expect tab.address() == "/?level=first&landscape=1" and instruments(tab)[2] == "9 of 10"
+  fly_on_first_lift(tab, 7)
+  expect unflown(tab) == [1]
+}
+
+test "moving the slider in an old round keeps it, even if it's then moved back" {
+  set_time_limit(2m)
+
+  shifts: List<Int> = each([4], [4, 0])
+  tab = open_game()
+  for number in 1..=6 { fly_on_first_lift(tab, number) }
+  open_first_lift(tab, 1)
+  for shift in shifts { slide_to(tab, shift) }
+  fly_on_first_lift(tab, 7)
+  expect unflown(tab) == [2]
+  open_first_lift(tab, 1)
+  expect tab.texts(css("#shift")) == ["{shifts[shifts.size - 1]} s"]
+}
+
+test "a landscape that an earlier release only had open is returned to, but takes no round's place" {
+  set_time_limit(2m)
+
+  tab = open_game()
+  blank = `,{"level":"first","number":9,"moves":[],"columns":[],"shift":0}`
+  tab.store(:local, "rounds", six_rounds_saved_before(blank), is_heard: false)
+  tab.visit("/")
+  expect tab.address() == "/?level=first&landscape=9"
+  fly_on_first_lift(tab, 7)
+  expect unflown(tab) == [1]
 }
 
 test "looking through landscapes doesn't push out a round that's half done" {
