@@ -16,6 +16,9 @@ pub fn Recent.find(self, wanted: Journal) -> Journal? {
   @journals.first_where(kept => kept.is_same_landscape(wanted))
 }
 
+// The rounds that the player has done something in, from the least recent.
+fn Recent.played(self) -> List<Journal> { @journals.filter(kept => not kept.is_blank()) }
+
 // Saves a round, and returns whether it did. `seen` is the saved copy that the tab last heard of.
 pub fn Recent.keep(edit self, journal: Journal, seen: Journal?) -> Bool {
   claim if result { @journals.last() == journal } else { identical(self, old self) }
@@ -28,6 +31,11 @@ pub fn Recent.keep(edit self, journal: Journal, seen: Journal?) -> Bool {
     some(kept) => kept == seen and journal.moves.starts_with(kept.moves)
     none => true
   }
+
+  // If the player has done nothing, no round is dropped, changed or brought nearer to being
+  // dropped.
+  spec is_untouched = if seen is some(before) { journal == before } else { journal.is_blank() }
+  claim if is_untouched { @played() == old @played() }
 
   // Work on another landscape is only dropped for six newer rounds that each have work in them.
   spec others =
