@@ -28,8 +28,15 @@ been tried in Chromium.
 
 "3D" tilts the land, and the wheel or a pinch zooms. It can all be played by keyboard, and "How to
 play" lists the keys. There are four levels with 9,999 landscapes each, and the address names the one
-that's showing, so it can be shared. The last six rounds that you've done anything in, and your best
-stars, stay in the browser. Two tabs on the same landscape share one round.
+that's showing, so it can be shared.
+
+## What's saved
+
+- Your best stars stay in the browser, and so do the six rounds that you last did something in. That's a
+  leg, a launch, giving up, or a change to the sketch or the slider, even one that you then take back.
+  Opening, reloading and reading back don't count.
+- The bare address returns to the landscape that you last had open.
+- Two tabs on the same landscape share one round.
 
 ## Reading back
 
@@ -160,8 +167,9 @@ what it shows of their answers, is only tested.
 - Any leg and any launch comes to an end without a panic, whatever was drawn.
 - **A save never takes back a saved move, or replaces a version of its round that the tab hasn't seen.**
   No other save is refused.
-- A round that you've worked on is only dropped for six newer such rounds. Moving the slider counts as
-  work, and a round that's still open in a tab can be dropped too.
+- **A round is only dropped once you've done something in six others since you last did anything in it.**
+  Saving a round that's just as the tab last saw it drops none and changes no order, and any other save
+  makes it the latest. Rounds that an earlier release saved start in the order that they were last opened.
 - Dragging a sketched column changes no other, and dragging it by its line never changes its lean. The
   proof doesn't cover an Erase or an Undo in the middle of a drag.
 - The distance by which a glider falls short of the goal's edge is right to the nearest meter, and is

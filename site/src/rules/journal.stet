@@ -25,8 +25,10 @@ pub fn Journal.is_same_landscape(self, other: Journal) -> Bool {
   @level == other.level and @number == other.number
 }
 
-// Whether the player has done no more than look at the landscape.
-pub fn Journal.is_blank(self) -> Bool { self == Journal { level: @level, number: @number } }
+// The same landscape, as it is before anything is done on it.
+pub fn Journal.blank(self) -> Journal { Journal { level: @level, number: @number } }
+
+pub fn Journal.is_blank(self) -> Bool { self == @blank() }
 
 pub fn Journal.replay(self) -> Round {
   var round = Round(deal(@level, @number))

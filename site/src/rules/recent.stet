@@ -6,9 +6,9 @@ import ./journal { Journal }
 // wipe out a round that's half done.
 const most_kept = 6
 
-// The oldest comes first. A blank round takes no other's place, and is only kept while it's the
-// latest, so that the bare address can return to its landscape.
-pub data Recent { journals: List<Journal> = [] }
+// The journals are in the order that the player last did something in them. `last_open` is a blank
+// one, which only names the landscape for the bare address.
+pub data Recent { journals: List<Journal> = [], last_open: Journal? = none }
 pub Recent is Json
 
 // The round that's kept for this journal's landscape.
@@ -16,15 +16,23 @@ pub fn Recent.find(self, wanted: Journal) -> Journal? {
   @journals.first_where(kept => kept.is_same_landscape(wanted))
 }
 
-// The rounds that the player has done something in, from the least recent.
-fn Recent.played(self) -> List<Journal> { @journals.filter(kept => not kept.is_blank()) }
+// Earlier releases saved no `last_open`. They put that landscape last in the list, even if nothing
+// had been done on it, so these two allow for that.
+pub fn Recent.to_reopen(self) -> Journal? { @last_open else @journals.last() }
 
-// Saves a round, and returns whether it did. `seen` is the saved copy that the tab last heard of.
-pub fn Recent.keep(edit self, journal: Journal, seen: Journal?) -> Bool {
-  claim if result { @journals.last() == journal } else { identical(self, old self) }
-  claim if result {
-    every kept in @journals { kept == journal or not kept.is_same_landscape(journal) }
-  }
+fn Recent.played(self) -> List<Journal> {
+  if @last_open is none { @journals.filter(kept => not kept.is_blank()) } else { @journals }
+}
+
+// Whether saving this round would tell nothing new.
+pub fn Recent.is_up_to_date(self, journal: Journal) -> Bool {
+  @last_open == journal.blank() and @find(journal) == journal
+}
+
+// Saves a round, and returns whether it did. `seen` is the saved copy that the tab last heard of,
+// or a blank one if there was none.
+pub fn Recent.keep(edit self, journal: Journal, seen: Journal) -> Bool {
+  claim if result { @to_reopen() == journal.blank() } else { identical(self, old self) }
 
   // No save takes back a move, or replaces work that the tab hasn't seen. All others go through.
   claim result == match old @find(journal) {
@@ -32,24 +40,31 @@ pub fn Recent.keep(edit self, journal: Journal, seen: Journal?) -> Bool {
     none => true
   }
 
-  // If the player has done nothing, no round is dropped, changed or brought nearer to being
-  // dropped.
-  spec is_untouched = if seen is some(before) { journal == before } else { journal.is_blank() }
-  claim if is_untouched { @played() == old @played() }
+  // If the player has done nothing, no round is dropped, changed or moved in the order.
+  claim if journal == seen { @played() == old @played() }
 
-  // Work on another landscape is only dropped for six newer rounds that each have work in them.
-  spec others =
-    (old @journals).filter(kept => not kept.is_blank() and not kept.is_same_landscape(journal))
+  // Otherwise this round becomes the latest, and the rest keep their order.
+  spec others = (old @played()).filter(kept => not kept.is_same_landscape(journal))
+  claim if result and journal != seen {
+    @played() == others[if others.size < 6 { 0 } else { 1 }..] + [journal]
+  }
+
+  // A round is only dropped once the player has done something in six others since.
   claim every i in 0..others.size {
-    @journals.has(others[i]) or (not journal.is_blank() and others.size - i >= 6)
+    @journals.has(others[i]) or (journal != seen and others.size - i >= 6)
   }
 
   if @find(journal) is some(kept) {
     if kept != seen or not journal.moves.starts_with(kept.moves) { return false }
   }
 
-  @journals.retain(kept => not kept.is_blank() and not kept.is_same_landscape(journal))
-  if not journal.is_blank() and @journals.size >= most_kept { _ = @journals.remove(0) }
-  @journals.push(journal)
+  @journals = @played()
+  @last_open = journal.blank()
+  if journal != seen {
+    @journals.retain(kept => not kept.is_same_landscape(journal))
+    if @journals.size >= most_kept { _ = @journals.remove(0) }
+    @journals.push(journal)
+  }
+
   true
 }

@@ -32,8 +32,8 @@ live journal = Journal {
 
 var is_open = false
 
-// This landscape's saved round, as this tab last read or wrote it.
-var last_seen: Journal? = none
+// This landscape's saved round, as this tab last read or wrote it. It's blank if there was none.
+var last_seen = Journal {}
 
 // This stands still while the mail is in the air, so that the stars don't tell how it ends.
 var shown_best = Best {}
@@ -41,7 +41,7 @@ var shown_best = Best {}
 pub fn best_stars(level: Level) -> Int { @shown_best.stars.get(level.name) else 0 }
 
 task open_page {
-  begin(linked_landscape() else @saved.value.journals.last() else Journal {})
+  begin(linked_landscape() else @saved.value.to_reopen() else Journal {})
   @is_open = true
 }
 
@@ -50,11 +50,11 @@ task save_round {
   restart on @journal
 
   // Saving what has just come from another tab would race with that tab's next save.
-  if @saved.value.journals.last() == @journal { return }
+  if @saved.value.is_up_to_date(@journal) { return }
 
   (latest, seen) = (@journal, @last_seen)
   if @saved.change(it => it.keep(latest, seen)) {
-    @last_seen = @saved.value.find(latest)
+    @last_seen = @saved.value.find(latest) else latest.blank()
   } else {
     catch_up()
   }
@@ -88,8 +88,8 @@ fn linked_landscape() -> Journal? {
 
 // Shows a landscape, with its saved round if it has one.
 fn begin(wanted: Journal) {
-  @last_seen = @saved.value.find(wanted)
-  from = @last_seen else wanted
+  from = @saved.value.find(wanted) else wanted
+  @last_seen = from
   game.start(from)
   guesses.start(from)
   readback.start()

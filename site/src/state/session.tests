@@ -194,13 +194,13 @@ test "a reload doesn't reopen a round whose air has been shown" {
   expect tab.is_visible("No mail today") and not tab.is_visible("Launch the mail")
 }
 
-test "the last six rounds are kept, and a seventh drops the one that was opened longest ago" {
+test "the last six rounds are kept, and a seventh drops the one that was changed longest ago" {
   set_time_limit(2m)
 
   tab = open_game()
-  for number in [1, 2, 3, 4, 5, 6, 1, 7] {
+  for (number, shift) in [(1, 8), (2, 2), (3, 3), (4, 4), (5, 5), (6, 6), (1, 1), (7, 7)] {
     tab.visit("/?level=first&landscape={number}")
-    tab.type("Seconds of lag to undo", "{number}")
+    tab.type("Seconds of lag to undo", "{shift}")
   }
 
   for (number, shift) in [
