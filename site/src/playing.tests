@@ -17,6 +17,17 @@ pub fn open_game(address: Str = "/", has_motion: Bool = false) -> BrowserTab {
   tab
 }
 
+pub fn open_phone(address: Str, width: Int, height: Int) -> BrowserTab {
+  tab = open_blank_tab()
+  tab.add_touch_screen()
+  tab.resize(width, height)
+  tab.set_reduced_motion(true)
+  tab.set_frame_rate(10)
+  tab.visit(address)
+  wait(200ms)
+  tab
+}
+
 pub fn pixel(tab: BrowserTab, x: Int, y: Int) -> Spot {
   box = tab.bounding_box(css("#map"))
   Camera(Spot { x: box.width, y: box.height }, Pose {}).spot_of(at_meters(x, y))

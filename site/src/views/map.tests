@@ -1,6 +1,8 @@
 import json
-import test_tabs { BrowserTab, css, wait }
-import ../playing { color_at, draw, instruments, is_sink_blue, open_game, pixel }
+import test_tabs { BoundingBox, BrowserTab, css, wait }
+import ../playing { color_at, draw, instruments, is_sink_blue, open_game, open_phone, pixel }
+import ../rules/landscape { deal }
+import ../rules/level { Level }
 import ../rules/point { Point, at_meters, meter }
 import ../rules/recent { Recent }
 
@@ -93,4 +95,38 @@ test "the crosshair still shows on the map once the round is over" {
   for label in ["Give up", "Show the air", "Map"] { tab.click(label) }
   for _ in 0..10 { tab.press_in(css("#map"), "up") }
   expect color_at(tab, 528, 564).g < 80
+}
+
+test "on a phone, no button hides the scout, and a line drawn from it flies a leg" {
+  set_time_limit(2m)
+
+  (width, height) = each((390, 800), (360, 640))
+  (level, number) =
+    each((Level.cross_country, 14), (:cross_country, 20), (:fickle, 14), (:breeze, 209))
+
+  tab = open_phone("/?level={level.name}&landscape={number}", width, height)
+  start = deal(level, number).briefing.course.start
+  (x, y) = (start.x / meter, start.y / meter)
+  (from, to) = (pixel(tab, x, y), pixel(tab, x + 410, y))
+
+  map = tab.bounding_box(css("#map"))
+  scout = BoundingBox {
+    x: map.x + from.x - 16.0,
+    y: map.y + from.y - 11.0,
+    width: 32.0,
+    height: 22.0,
+  }
+
+  expect not tab.bounding_boxes(css(".window button")).any(button => button.overlaps(scout))
+
+  tab.finger_down(css("#map"), from.x, from.y)
+  tab.finger_move(css("#map"), to.x, to.y)
+  tab.finger_up()
+  expect instruments(tab)[2] == "{level.legs - 1} of {level.legs}"
+  if (level, number) == (:cross_country, 14) {
+    expect (x, y) == (141, 1240) and instruments(tab)[1] == "102 m"
+  }
+
+  tab.tap("Zoom in")
+  expect tab.is_enabled("Zoom out")
 }

@@ -1,7 +1,7 @@
-import test_tabs { BrowserTab, css, open_blank_tab, wait }
+import test_tabs { BrowserTab, css, wait }
 import ../playing {
   chart_color, chosen_log, draw, has_mark, hold, instruments, is_mark_color, launch, mark_bar,
-  mark_text, miss_and_revise, near_fit, open_crossed_game, open_game, readings,
+  mark_text, miss_and_revise, near_fit, open_crossed_game, open_game, open_phone, readings,
   revising_the_near_fit, sketch, slide_to, true_column,
 }
 import ../rules/landscape { deal }
@@ -163,17 +163,6 @@ test "a mark stays in its own tab, until another tab changes the round" {
   expect has_mark(second)
   draw(first, [(1394, 704)])
   expect instruments(second)[2] == "6 of 10" and not has_mark(second)
-}
-
-fn open_phone(address: Str, width: Int, height: Int) -> BrowserTab {
-  tab = open_blank_tab()
-  tab.add_touch_screen()
-  tab.resize(width, height)
-  tab.set_reduced_motion(true)
-  tab.set_frame_rate(10)
-  tab.visit(address)
-  wait(200ms)
-  tab
 }
 
 test "an upright phone shows the map, every log's tab, the chart and the mark's text at once" {
