@@ -1,4 +1,5 @@
 import json
+import random
 import test_tabs { BoundingBox, BrowserTab, css, wait }
 import ../playing { color_at, draw, instruments, is_sink_blue, open_game, open_phone, pixel }
 import ../rules/landscape { deal }
@@ -129,4 +130,40 @@ test "on a phone, no button hides the scout, and a line drawn from it flies a le
 
   tab.tap("Zoom in")
   expect tab.is_enabled("Zoom out")
+}
+
+fn holds(outer: BoundingBox, inner: BoundingBox) -> Bool {
+  outer.x <= inner.x
+    and inner.x + inner.width <= outer.x + outer.width
+    and outer.y <= inner.y
+    and inner.y + inner.height <= outer.y + outer.height
+}
+
+// The land's place in the window, which the canvas has to bear out.
+fn land_box(tab: BrowserTab) -> BoundingBox {
+  map = tab.bounding_box(css("#map"))
+  (a, b) = (pixel(tab, 0, 0), pixel(tab, 2400, 1400))
+  (left, top, right, bottom) = (min(a.x, b.x), min(a.y, b.y), max(a.x, b.x), max(a.y, b.y))
+  expect tab.color_at(css("#map"), right - 1.5, bottom - 1.5).a == 255
+  BoundingBox { x: map.x + left, y: map.y + top, width: right - left, height: bottom - top }
+}
+
+test "in any window, all of the land and all three zoom buttons show, and no button is on the land" {
+  set_time_limit(3m)
+
+  // Phones, tablets and desktops are drawn from separately, since each has its own layout.
+  (narrowest, widest) = each((320, 640), (641, 960), (961, 2600))
+  tab = if widest <= 960 { open_phone("/", narrowest, 800) } else { open_game() }
+  var rng = random.new(narrowest)
+  sizes = [(narrowest, 330), (narrowest, 400), (narrowest, 1400), (widest, 300), (widest, 1400)]
+    + List.filled_by(40, _ => (rng.between(narrowest, widest), rng.between(300, 1400)))
+
+  for (width, height) in sizes {
+    tab.resize(width, height)
+    wait(200ms)
+    (map, land) = (tab.bounding_box(css("#map")), land_box(tab))
+    expect holds(map, land)
+    expect tab.bounding_boxes(css("button")).filter(button => button.overlaps(land)) == []
+    expect tab.bounding_boxes(css(".window button")).count(button => holds(map, button)) == 3
+  }
 }
