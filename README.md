@@ -26,9 +26,12 @@ been tried in Chromium.
 5. **Read back.** Choose Scout or a launch, and click the chart to see where and how high a second was
    flown. A miss shows where the sketch was wrong.
 
-"3D" tilts the land, and the wheel or a pinch zooms. It can all be played by keyboard, and "How to
-play" lists the keys. There are four levels with 9,999 landscapes each, and the address names the one
-that's showing, so it can be shared.
+"3D" tilts the land, and the wheel, a pinch or the three buttons zoom. While the whole flat map is
+showing, no button covers any of the land, in any window from 320 pixels wide. They stand in the sky
+beside it or below it, and the land gives way if there's too little.
+
+It can all be played by keyboard, and "How to play" lists the keys. There are four levels with 9,999
+landscapes each, and the address names the one that's showing, so it can be shared.
 
 ## What's saved
 

@@ -3,12 +3,13 @@
 import math { pi }
 import ../rules/air { cloud_base }
 import ../rules/point { Point, map_depth, map_width, meter, on_map }
+import ./corner { Corner }
 
 // Heights are drawn taller than life, or every column would seem to be lying down.
 const height_stretch = 2.8
 
 // The gap in pixels between the land and the canvas's edge.
-const padding = 10.0
+pub const padding = 10.0
 
 pub const land_width = F64(map_width / meter)
 pub const land_depth = F64(map_depth / meter)
@@ -55,9 +56,16 @@ pub fn land_corners() -> List<Spot> {
   )
 }
 
-// Fits the land and its sky to the canvas. On a tall canvas, the map is turned so that east is up.
+// On a tall canvas, the map is turned so that east is up.
+pub fn stands_on_end(size: Spot) -> Bool { size.y > size.x }
+
+pub fn scale_to_fit(extent: Spot, room: Spot) -> F64 {
+  max(min((room.x - 2.0 * padding) / extent.x, (room.y - 2.0 * padding) / extent.y), 0.01)
+}
+
+// Fits the land and its sky to as much of the canvas as the zoom buttons leave.
 pub fn Camera.new(size: Spot, pose: Pose) -> Camera {
-  turn = pose.turn - (if size.y > size.x { pi / 2.0 } else { 0.0 })
+  turn = pose.turn - (if stands_on_end(size) { pi / 2.0 } else { 0.0 })
   unfitted = scaled(Spot {}, 1.0, turn, pose.tilt)
   var low = Spot {}, high = Spot {}
   for corner in land_corners() {
@@ -68,9 +76,9 @@ pub fn Camera.new(size: Spot, pose: Pose) -> Camera {
     }
   }
 
-  room = size - Spot { x: padding, y: padding } * 2.0
-  scale = max(min(room.x / (high.x - low.x), room.y / (high.y - low.y)), 0.01)
-  scaled((size - (low + high) * scale) / 2.0, scale, turn, pose.tilt)
+  room = size - Corner(size).cut
+  scale = scale_to_fit(high - low, room)
+  scaled((room - (low + high) * scale) / 2.0, scale, turn, pose.tilt)
 }
 
 fn scaled(center: Spot, scale: F64, turn: F64, tilt: F64) -> Camera {

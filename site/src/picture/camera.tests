@@ -1,7 +1,7 @@
 import ../rules/point { at_meters }
 
 const wide = Spot { x: 1220.0, y: 820.0 }
-const tall = Spot { x: 370.0, y: 620.0 }
+const tall = Spot { x: 370.0, y: 720.0 }
 
 fn is_near(spot: Spot, x: F64, y: F64) -> Bool { (spot - Spot { x, y }).length() < 0.001 }
 
@@ -13,6 +13,12 @@ test "the map is centered with north up, and height moves nothing on it" {
 
 test "on a tall canvas, east is up" {
   camera = Camera(tall, Pose {})
+  expect is_near(camera.spot_of(at_meters(2400, 0)), 10.0, 60.0)
+  expect is_near(camera.spot_of(at_meters(0, 1400)), 360.0, 660.0)
+}
+
+test "with no sky to spare, the land gives up just a strip for the zoom buttons" {
+  camera = Camera(Spot { x: 370.0, y: 658.0 }, Pose {})
   expect is_near(camera.spot_of(at_meters(2400, 0)), 10.0, 10.0)
   expect is_near(camera.spot_of(at_meters(0, 1400)), 360.0, 610.0)
 }

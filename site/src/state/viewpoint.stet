@@ -1,7 +1,7 @@
 // Where the land is seen from.
 import math { tau }
 import extra/gestures { Motion, Placement }
-import ../picture/camera { Camera, Pose, Spot }
+import ../picture/camera { Camera, Pose, Spot, stands_on_end }
 import ../rules/flight { Fix }
 import ../rules/point { Point }
 import ./playback
@@ -80,7 +80,7 @@ fn keep_land_in_view() {
 pub fn look_down() { glide_to(Pose {}) }
 
 pub fn look_across() {
-  glide_to(if @size.y > @size.x { tilted_on_end } else { tilted })
+  glide_to(if stands_on_end(@size) { tilted_on_end } else { tilted })
 }
 
 // Turns the land by a drag of this many pixels.

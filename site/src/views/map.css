@@ -10,6 +10,11 @@ canvas {
   cursor: crosshair;
 }
 
+/* The camera leaves just this much room for the zoom buttons. */
+.window :global(.zoomable-buttons) { display: flex; inset: auto var(--button-margin) var(--button-margin) auto; gap: var(--button-gap) }
+.window :global(.zoomable-buttons button) { width: var(--button-size); height: var(--button-size); min-width: 0; min-height: 0 }
+.stacked :global(.zoomable-buttons) { flex-direction: column }
+
 .grabbable { cursor: grab }
 
 canvas:focus-visible { outline-offset: -3px }

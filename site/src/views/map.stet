@@ -2,6 +2,7 @@
 import browser
 import extra/zoomable/buttons
 import ../picture/aircraft { aircraft_on }
+import ../picture/corner { Corner, button_gap, button_margin, button_size }
 import ../picture/ground { paint_ground }
 import ../picture/landmarks { wind_corner }
 import ../picture/pen { fresh_pen, size_of }
@@ -53,7 +54,13 @@ pub view LandMap() {
     draw_scene(pen, viewpoint.camera, @ground else return, @scene)
   }
 
-  <div class="window">
+  <div
+    class="window"
+    class.stacked={Corner(viewpoint.size).is_column}
+    style.--button-size="{button_size}px"
+    style.--button-gap="{button_gap}px"
+    style.--button-margin="{button_margin}px"
+  >
     <canvas
       id="map"
       class.grabbable={hand.touched_column is not none or hand.tool == :look}
