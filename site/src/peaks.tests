@@ -1,10 +1,20 @@
 // The peaks' labels, as they're read back from the canvas.
-import test_tabs { BrowserTab, TestColor, css, wait }
-import ./picture/camera { Spot }
+import json
+import random { Rng }
+import test_tabs { BoundingBox, BrowserTab, TestColor, css, wait }
+import ./picture/camera { Camera, Pose, Spot }
 import ./playing {
   chosen_log, cross_the_column, draw, miss_and_revise, open_game, open_phone, pixel, sketch,
   slide_to,
 }
+import ./rules/air { Column }
+import ./rules/evidence { peaks, reading_for }
+import ./rules/flight { Fix }
+import ./rules/journal { Journal }
+import ./rules/landscape { deal }
+import ./rules/level { Level }
+import ./rules/point { Point, meter }
+import ./rules/recent { Recent }
 
 with test_tabs
 
@@ -89,4 +99,98 @@ test "near the north edge of a short window, a peak's label is whole" {
   tab.resize(width, height)
   wait(200ms)
   expect labels_round(tab, [pixel(tab, 856, 113)]).size == 1
+}
+
+fn near(edit rng: Rng, place: Point, meters: Int) -> Point {
+  place.moved(rng.between(-meters, meters) * meter, rng.between(-meters, meters) * meter)
+}
+
+// The best of each stretch in which the gauge read 1.5 m/s or more.
+fn strong_peaks(journal: Journal) -> List<Fix> {
+  journal.replay().scout_trails().flat_map(trail => {
+    peaks(trail, journal.shift)
+      .filter(tick => (reading_for(trail, tick, journal.shift) else 0) >= 150)
+      .map(tick => trail.fixes[tick])
+  })
+}
+
+// A round with a few peaks, in which the scout and the sketch are left close to the outermost
+// column.
+fn crowded_round(edit rng: Rng) -> Journal {
+  loop {
+    var journal = Journal { level: Level.all[rng.below(4)], number: rng.between(1, 9999) }
+    landscape = deal(journal.level, journal.number)
+    middles = landscape.air.columns.map(column => column.middle())
+    center = middles.max_by(middle => (middle.y - 700 * meter).abs()) else panic("no columns")
+    for _ in 0..4 { journal.moves.push(:leg([center])) }
+    for _ in 0..rng.between(1, 3) { journal.moves.push(:leg([near(edit rng, center, 300)])) }
+    journal.shift = landscape.lag
+    for _ in 0..journal.level.columns {
+      foot = near(edit rng, center, 300)
+      journal.columns.push(Column { foot, top: near(edit rng, center, 400) })
+    }
+
+    if 1 <= strong_peaks(journal).size <= 3 { return journal }
+  }
+}
+
+type Showing = hovering | sketching | marked | tilted | finished
+
+test "in any round, window and view, every peak's label is whole and under nothing" {
+  set_time_limit(5m)
+
+  showing = each(Showing.hovering, :sketching, :marked, :tilted, :finished)
+  var rng = random.new(Int(showing))
+  tab = open_game()
+  for (width, height) in [
+    (360, 640), (390, 800), (412, 915), (768, 1024), (1280, 600), (961, 700),
+  ] {
+    var journal = crowded_round(edit rng)
+    if showing == :finished { journal.moves.push(:give_up) }
+    tab.store(:local, "rounds", json.encode(Recent { journals: [journal] }), is_heard: false)
+    tab.resize(width, height)
+    tab.visit("/")
+    wait(200ms)
+
+    fixes = strong_peaks(journal)
+    box = tab.bounding_box(css("#map"))
+    pose = match (showing, box.height > box.width) {
+      (:tilted, false) => Pose { turn: -0.2, tilt: 1.08 }
+      (:tilted, true) => Pose { turn: 0.5, tilt: 0.85 }
+      else => Pose {}
+    }
+
+    camera = Camera(Spot { x: box.width, y: box.height }, pose)
+    dots = fixes.map(fix => camera.spot_of(fix.place, height: fix.height))
+    match showing {
+      :hovering => tab.point_at(css("#map"), dots[0].x, max(dots[0].y - 25.0, 5.0))
+      :sketching => {
+        tab.click("Sketch")
+        foot = camera.spot_of(journal.columns[0].foot)
+        tab.point_at(css("#map"), foot.x, foot.y)
+      }
+      :marked => {
+        tab.click(css("#chart"))
+        for _ in 0..4 { tab.press("left") }
+      }
+      :tilted => tab.click("3D")
+      :finished => tab.click("Map")
+    }
+
+    labels = labels_round(tab, dots)
+    expect labels.size == dots.size
+
+    map = tab.bounding_box(css("#map"))
+    buttons = tab.bounding_boxes(css(".window button"))
+    for label in labels {
+      words = BoundingBox {
+        x: map.x + label.x - 20.0,
+        y: map.y + label.y - 9.0,
+        width: 40.0,
+        height: 18.0,
+      }
+
+      expect not buttons.any(button => button.overlaps(words))
+    }
+  }
 }
