@@ -69,8 +69,12 @@ Every flight is kept, to be read against the map.
   letters the sketched ones, as the debrief does. On an upright phone, the map, the tabs, the chart and
   the mark's text fit one screen.
 - A long chart scrolls between its two scales, which stay in view, and keeps the mark clear of both.
-- The glider covers no height label. A peak's label moves aside for it, and is only left out if there's
-  no room nearby. The heights beside a column that's being touched are drawn over it.
+- A peak's label is whole, inside the map, and under no button, glider, dot or other label. It's only
+  left out if there's no such place within 90 pixels of its dot, across and also up or down. Each of
+  those things counts as the upright box round it, and so do a glider's shadow, the wind's arrow and the
+  mark. A label keeps off a chosen miss's trail too, unless there's no other room. On a zoomed map, a
+  peak that's out of view has none.
+- The heights beside a column that's being touched are drawn over the glider.
 
 **After a landing, the gauge runs on,** as late as ever, until every second of that flight has a reading,
 wherever the slider is. Once the flight's last second has come through, it shows that glider's still air.
@@ -120,7 +124,7 @@ stay as they were released. The figures are for every landscape, level by level.
 
 ## The rules, and what's proved
 
-These are proved for every input, by claims in site/src/rules. What the page passes to those rules, and
+These are proved for every input, by claims in site/src/rules and picture/labels.stet. What the page passes to those rules, and
 what it shows of their answers, is only tested.
 
 - **The gauge lags by a fixed whole number of ticks throughout a round.** Each reading is the climb of
@@ -177,12 +181,15 @@ what it shows of their answers, is only tested.
   proof doesn't cover an Erase or an Undo in the middle of a drag.
 - The distance by which a glider falls short of the goal's edge is right to the nearest meter, and is
   never given as 0.
+- **A peak's label is only left out if there's no room for it within 90 pixels of its dot.** One that's
+  placed is that near, inside the map, and clear of the other labels and of every box that it's told to
+  avoid. That those boxes hold all that's drawn over the map is only tested.
 
 **Where the proofs stop.** They take it for granted that dealing a landscape, with its trial flights,
 comes to an end. They also can't catch a slip in what the claims share with the code. That's the tables
 of sinks and levels, the figures for a glider's speed, its release and a leg's length, and a few small
-helpers, such as those that move a column, find its field, find a saved round and tell whether it has
-work in it.
+helpers, such as those that move a column, find its field, find a saved round, read an earlier release's
+list of them, and tell whether two boxes overlap.
 
 These are only tested:
 

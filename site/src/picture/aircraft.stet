@@ -1,5 +1,6 @@
 // The gliders themselves.
 import ../rules/flight { Fix, Glider }
+import ./bounds { Bounds, bounds_of }
 import ./camera { Camera, Spot, meters, on_land, toward }
 import ./pen { Pen, ink, line, polygon, stroke }
 
@@ -27,18 +28,21 @@ pub fn aircraft_on(glider: Glider, fixes: [Fix], share: F64) -> Aircraft {
 }
 
 pub fn draw_aircraft(pen: Pen, camera: Camera, aircraft: Aircraft) {
-  spot = camera.project(aircraft.over, aircraft.height)
-  ground = camera.project(aircraft.over, 0.0)
   polygon(pen, shadow(camera, aircraft), "rgb(22 38 58 / 0.28)")
-  line(pen, [ground, spot], "rgb(255 255 255 / 0.6)", 1.0)
+  line(pen, plumb_line(camera, aircraft), "rgb(255 255 255 / 0.6)", 1.0)
   color = if aircraft.glider == :mail { "#ffd23f" } else { "#fff" }
   polygon(pen, body(camera, aircraft), color)
   stroke(pen, ink, 1.0)
 }
 
-// The corners of the glider and of its shadow, on the canvas.
-pub fn aircraft_corners(camera: Camera, aircraft: Aircraft) -> List<Spot> {
-  body(camera, aircraft) + shadow(camera, aircraft)
+pub fn aircraft_bounds(camera: Camera, aircraft: Aircraft) -> List<Bounds> {
+  [body(camera, aircraft), shadow(camera, aircraft), plumb_line(camera, aircraft)].map(
+    corners => bounds_of(corners, beyond: 0.5)
+  )
+}
+
+fn plumb_line(camera: Camera, aircraft: Aircraft) -> List<Spot> {
+  [camera.project(aircraft.over, 0.0), camera.project(aircraft.over, aircraft.height)]
 }
 
 fn body(camera: Camera, aircraft: Aircraft) -> List<Spot> {

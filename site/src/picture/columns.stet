@@ -4,11 +4,12 @@ import ../rules/air { Air, Column, cloud_base }
 import ../rules/point { in_meters, meter }
 import ./camera { Camera, Spot, between, meters, on_land, sky_height, toward }
 import ./landmarks { ring }
-import ./pen { Pen, disc, line, outline, stroke, tag, write }
+import ./pen { Pen, Tag, disc, line, outline, stroke, write }
 
 pub const sketch_color = "#6a35d6"
 const sketch_wash = "rgb(122 72 235 / 0.17)"
 const mark_spacing = 50 * meter
+pub const knob_radius = 10.5
 
 // All the air that a column takes up. A stack of level circles has the same outline as a thick,
 // round-ended line, once the canvas is squashed as the circles are.
@@ -66,7 +67,10 @@ pub fn draw_sketch_axes(pen: Pen, camera: Camera, sketch: Air) {
 // Only the column that's being touched shows its heights, since they cover part of the trail.
 pub fn draw_sketch_handles(pen: Pen, camera: Camera, sketch: Air, touched: Size?) {
   for index, column in sketch.columns {
-    if touched == index { draw_height_marks(pen, camera, column) }
+    if touched == index {
+      for ends in height_marks(camera, column) { line(pen, ends, sketch_color, 2.0) }
+    }
+
     draw_knob(pen, camera.spot_of(column.foot), sketch_color, "")
     draw_letter(pen, camera, column, index)
   }
@@ -77,33 +81,38 @@ pub fn draw_letter(pen: Pen, camera: Camera, column: Column, index: Size) {
 }
 
 pub fn draw_knob(pen: Pen, center: Spot, color: Str, name: Str) {
-  disc(pen, center, 10.5, "#fff")
-  disc(pen, center, 8.5, color)
+  disc(pen, center, knob_radius, "#fff")
+  disc(pen, center, knob_radius - 2.0, color)
   write(pen, center, name, "#fff")
 }
 
 pub fn column_name(index: Size) -> Text { "{Char(u8('A') + u8(index))}" }
 
 // A scale of heights beside the axis, to line up with the heights of the trail's peaks.
-fn draw_height_marks(pen: Pen, camera: Camera, column: Column) {
+pub fn height_marks(camera: Camera, column: Column) -> List<List<Spot>> {
   side = side_of(axis(camera, column))
+  var marks = List<List<Spot>>()
   for height in 0..=cloud_base by mark_spacing {
     spot = camera.spot_of(column.center_at(height), height: height)
-    line(pen, [spot - side * 6.0, spot + side * 6.0], sketch_color, 2.0)
+    marks.push([spot - side * 6.0, spot + side * 6.0])
   }
+
+  marks
 }
 
 // That scale's figures can't move aside for the glider, so they're drawn after it.
-pub fn draw_height_labels(pen: Pen, camera: Camera, sketch: Air, touched: Size?) {
-  column = sketch.columns.get(touched else return) else return
+pub fn height_tags(camera: Camera, column: Column) -> List<Tag> {
   ends = axis(camera, column)
   side = side_of(ends)
   spacing = if (ends[1] - ends[0]).length() > 80.0 { cloud_base / 2 } else { cloud_base }
+  var tags = List<Tag>()
   for height in 0..=cloud_base by spacing {
     spot = camera.spot_of(column.center_at(height), height: height)
-    label = spot + Spot { x: side.x * 38.0, y: side.y * 23.0 }
-    tag(pen, label, "{in_meters(height)} m", backing: sketch_color)
+    center = spot + Spot { x: side.x * 38.0, y: side.y * 23.0 }
+    tags.push(Tag { center, words: "{in_meters(height)} m" })
   }
+
+  tags
 }
 
 // A step at right angles to an axis, and down the canvas.

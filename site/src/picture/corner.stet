@@ -1,5 +1,6 @@
 // The zoom buttons' corner of the canvas. They go in the sky beside or below the flat map, and the
 // land gives way if there isn't enough of that.
+import ./bounds { Bounds, bounds_of }
 import ./camera { Spot, land_depth, land_width, padding, scale_to_fit, stands_on_end }
 
 // In pixels. The style sheet is given these, and the margin goes all round the three buttons.
@@ -21,10 +22,22 @@ pub fn Corner.new(canvas: Spot) -> Corner {
   }
 
   sky = (canvas - land * scale_to_fit(land, canvas)) / 2.0
-  if sky.y > sky.x { return Corner { is_column: false, cut: Spot { y: cut_for(breadth, sky.y) } } }
+  if sky.y > sky.x {
+    return Corner { is_column: false, cut: Spot { y: cut_for(breadth, sky.y) } }
+  }
 
   is_column = canvas.y >= length
   Corner { is_column, cut: Spot { x: cut_for(if is_column { breadth } else { length }, sky.x) } }
+}
+
+pub fn buttons_bounds(canvas: Spot) -> Bounds {
+  extent = if Corner(canvas).is_column {
+    Spot { x: breadth, y: length }
+  } else {
+    Spot { x: length, y: breadth }
+  }
+
+  bounds_of([canvas - extent, canvas], beyond: -button_margin)
 }
 
 // The land is centered in what's left, so it moves by half of a cut until it has to shrink.

@@ -5,8 +5,12 @@ import ../rules/field { Field }
 import ../rules/pilot { Course, goal_radius }
 import ../rules/point { Point }
 import ../rules/proposal { Offset }
+import ./bounds { Bounds, bounds_of }
 import ./camera { Camera, Pose, Spot, land_corners, meters, on_land, toward }
-import ./pen { Pen, disc, fill, ink, line, polygon, stroke, tag, write }
+import ./pen { Pen, Tag, disc, fill, ink, line, polygon, stroke, write }
+
+const wind_radius = 24.0
+const north_radius = 8.0
 
 // Begins a path round a level circle, whose center and radius are in meters.
 pub fn ring(pen: Pen, camera: Camera, center: Spot, height: F64, radius: F64) {
@@ -30,13 +34,15 @@ pub fn draw_course(pen: Pen, camera: Camera, course: Course) {
   line(pen, [foot, top], ink, 2.0)
 }
 
-pub fn draw_course_labels(pen: Pen, camera: Camera, course: Course) {
-  tag(pen, label_spot(camera, course.start), "Start")
-  tag(pen, label_spot(camera, course.goal), "Goal")
+pub fn course_tags(camera: Camera, course: Course) -> List<Tag> {
+  [
+    Tag { center: label_spot(camera, course.start), words: "Start" },
+    Tag { center: label_spot(camera, course.goal), words: "Goal" },
+  ]
 }
 
 // A label goes below its place, unless that's near the land's lower edge.
-pub fn label_spot(camera: Camera, place: Point) -> Spot {
+fn label_spot(camera: Camera, place: Point) -> Spot {
   spot = camera.spot_of(place)
   lowest = land_corners().map(corner => camera.project(corner, 0.0).y).max() else spot.y
   spot + Spot { y: if lowest - spot.y < 70.0 { -44.0 } else { 34.0 } }
@@ -67,15 +73,27 @@ pub fn draw_field_hints(pen: Pen, camera: Camera, bare_fields: [Field]) {
 pub fn draw_wind(pen: Pen, camera: Camera, wind: Offset, center: Spot) {
   along = toward((camera.east * F64(wind.east) + camera.south * F64(wind.south)).angle())
   across = Spot { x: -along.y, y: along.x }
-  disc(pen, center, 24.0, "rgb(22 38 58 / 0.85)")
+  disc(pen, center, wind_radius, "rgb(22 38 58 / 0.85)")
   line(pen, [center - along * 14.0, center + along * 5.0], "#fff", 3.0)
   neck = center + along * 4.0
   polygon(pen, [center + along * 17.0, neck + across * 7.0, neck - across * 7.0], "#fff")
-  north = center - toward(camera.south.angle()) * 27.0
-  disc(pen, north, 8.0, ink)
+  north = north_spot(camera, center)
+  disc(pen, north, north_radius, ink)
   write(pen, north, "N", "#ffb347")
-  tag(pen, center + Spot { y: 46.0 }, "Wind")
+  wind_tag(center).draw(pen)
 }
+
+pub fn wind_bounds(pen: Pen, camera: Camera, center: Spot) -> List<Bounds> {
+  [
+    bounds_of([center], beyond: wind_radius),
+    bounds_of([north_spot(camera, center)], beyond: north_radius),
+    wind_tag(center).bounds(pen),
+  ]
+}
+
+fn north_spot(camera: Camera, wind: Spot) -> Spot { wind - toward(camera.south.angle()) * 27.0 }
+
+fn wind_tag(wind: Spot) -> Tag { Tag { center: wind + Spot { y: 46.0 }, words: "Wind" } }
 
 pub fn draw_crosshair(pen: Pen, center: Spot) {
   for (color, width) in [("#fff", 4.5), (ink, 2.0)] {

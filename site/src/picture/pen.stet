@@ -1,6 +1,7 @@
 // Small shapes that all the drawings share.
 import browser
 import math { tau }
+import ./bounds { Bounds, bounds_of }
 import ./camera { Spot }
 
 pub type Pen = CanvasRenderingContext2D
@@ -63,14 +64,25 @@ pub fn disc(pen: Pen, center: Spot, radius: F64, color: Str) {
   fill(pen, color)
 }
 
-// A few words on a rounded tag, centered on the spot.
-pub fn tag(pen: Pen, center: Spot, words: Str, color: Str = "#fff", backing: Str = ink) {
+// A few words on a rounded backing.
+pub data Tag { center: Spot, words: Text }
+
+fn Tag.half_size(self, pen: Pen) -> Spot {
   pen.font = font
-  width = pen.measure_text(words).width + 12.0
+  Spot { x: pen.measure_text(@words).width / 2.0 + 6.0, y: 9.0 }
+}
+
+pub fn Tag.bounds(self, pen: Pen) -> Bounds {
+  half = @half_size(pen)
+  bounds_of([@center - half, @center + half])
+}
+
+pub fn Tag.draw(self, pen: Pen, color: Str = "#fff", backing: Str = ink) {
+  half = @half_size(pen)
   pen.begin_path()
-  pen.round_rect(center.x - width / 2.0, center.y - 9.0, width, 18, 9)
+  pen.round_rect(@center.x - half.x, @center.y - half.y, 2.0 * half.x, 2.0 * half.y, half.y)
   fill(pen, backing)
-  write(pen, center, words, color)
+  write(pen, @center, @words, color)
 }
 
 pub fn write(pen: Pen, at: Spot, words: Str, color: Str) {

@@ -1,32 +1,39 @@
 // Everything that the map shows at one moment, and the order in which it's drawn.
 import browser
-import ../rules/air { Air }
+import ../rules/air { Air, Column }
 import ../rules/evidence { Shift }
 import ../rules/flight { Fix }
 import ../rules/landscape { Briefing }
 import ../rules/logbook { Log, scout_log }
 import ../rules/point { Point }
-import ./aircraft { Aircraft, aircraft_corners, draw_aircraft }
+import ./aircraft { Aircraft, aircraft_bounds, draw_aircraft }
+import ./bounds { Bounds, bounds_of }
 import ./camera { Camera, Spot, meters }
 import ./columns {
-  axis, draw_dashed_rings, draw_height_labels, draw_letter, draw_sketch_axes, draw_sketch_bodies,
-  draw_sketch_handles,
+  axis, draw_dashed_rings, draw_letter, draw_sketch_axes, draw_sketch_bodies, draw_sketch_handles,
+  height_marks, height_tags, knob_radius, sketch_color,
 }
+import ./corner { buttons_bounds }
 import ./ground { draw_ground }
+import ./labels { Surroundings }
 import ./landmarks {
-  draw_course, draw_course_labels, draw_crosshair, draw_field_hints, draw_wind, label_spot,
+  course_tags, draw_course, draw_crosshair, draw_field_hints, draw_wind, wind_bounds,
 }
 import ./pen { Pen }
 import ./rising_air { TrueAir, draw_clouds, draw_column_numbers, draw_rising_air, number_spot }
 import ./trails {
   draw_intended_leg, draw_mark, draw_peaks, draw_plumb_line, draw_route, draw_thin_trail,
-  draw_trail, draw_trail_shadow,
+  draw_trail, draw_trail_shadow, leg_tag, mark_bounds, trail_bounds,
 }
 
 // How strongly the logs that aren't chosen are drawn.
 const faint_opacity = 0.7
 
+// A label this many pixels inside the canvas is clear of its rounded corners too.
+const edge_margin = 2.0
+
 pub data Scene {
+  size: Spot,
   briefing: Briefing,
   wind_corner: Spot,
   logs: List<Log>,
@@ -43,6 +50,10 @@ pub data Scene {
   scout_place: Point,
   intended_leg: List<Point>,
   crosshair: Point?,
+}
+
+fn Scene.column_with_heights(self) -> Column? {
+  if @has_handles { @sketch.columns.get(try @touched_column) } else { none }
 }
 
 pub fn draw_scene(pen: Pen, camera: Camera, ground: HTMLCanvasElement, scene: Scene) {
@@ -66,16 +77,17 @@ pub fn draw_scene(pen: Pen, camera: Camera, ground: HTMLCanvasElement, scene: Sc
   if scene.mark is some(fix) { draw_plumb_line(pen, camera, fix) }
   for trail in chosen.trails { draw_trail(pen, camera, trail, scene.shift) }
   draw_sketch_axes(pen, camera, scene.sketch)
+  draw_intended_leg(pen, camera, scene.scout_place, scene.intended_leg)
   draw_scout_peaks(pen, camera, scene)
-  draw_course_labels(pen, camera, scene.briefing.course)
+  for tag in course_tags(camera, scene.briefing.course) { tag.draw(pen) }
   if scene.has_handles {
     draw_sketch_handles(pen, camera, scene.sketch, scene.touched_column)
   }
 
-  draw_intended_leg(pen, camera, scene.scout_place, scene.intended_leg)
+  if leg_tag(camera, scene.intended_leg) is some(tag) { tag.draw(pen) }
   draw_aircraft(pen, camera, scene.aircraft)
-  if scene.has_handles {
-    draw_height_labels(pen, camera, scene.sketch, scene.touched_column)
+  if scene.column_with_heights() is some(column) {
+    for tag in height_tags(camera, column) { tag.draw(pen, backing: sketch_color) }
   }
 
   if scene.truth is some(truth) {
@@ -99,27 +111,50 @@ fn draw_other_logs(pen: Pen, camera: Camera, scene: Scene) {
 }
 
 // The peaks still help with the sketch while a miss is being read, so then they only fade, and keep
-// their labels off its trail.
+// their labels off its trail if they can.
 fn draw_scout_peaks(pen: Pen, camera: Camera, scene: Scene) {
   chosen = scene.logs[scene.chosen_log]
   if chosen.glider == :mail and scene.aircraft.glider == :mail { return }
 
-  course = scene.briefing.course
-  var taken: List<Spot> = [label_spot(camera, course.start), label_spot(camera, course.goal)]
-  if scene.has_handles or scene.truth is not none {
-    taken += scene.sketch.columns.flat_map(column => axis(camera, column))
+  around = Surroundings {
+    canvas: bounds_of([Spot {}, scene.size], beyond: -edge_margin),
+    fixed: fixed_bounds(pen, camera, scene),
+    passing: passing_bounds(pen, camera, scene),
+    trail: if chosen.glider == :mail { trail_bounds(camera, chosen.trails[0]) } else { [] },
+  }
+
+  if chosen.glider == :mail { pen.global_alpha = faint_opacity }
+  draw_peaks(pen, camera, scene.logs[scout_log].trails, scene.shift, around)
+  pen.global_alpha = 1
+}
+
+// Whatever is drawn after the peaks has to be here or in `passing_bounds`, or it may cover a label.
+// Only the crosshair is left to do that, as a pointer would.
+fn fixed_bounds(pen: Pen, camera: Camera, scene: Scene) -> List<Bounds> {
+  var knobs = List<Spot>()
+  if scene.has_handles {
+    knobs += scene.sketch.columns.flat_map(column => axis(camera, column))
   }
 
   if scene.truth is some(truth) {
-    taken += truth.air.columns.map(column => number_spot(camera, column))
+    knobs += scene.sketch.columns.map(column => axis(camera, column)[1])
+    knobs += truth.air.columns.map(column => number_spot(camera, column))
   }
 
-  if chosen.glider == :mail {
-    taken += chosen.trails[0].fixes.map(fix => camera.spot_of(fix.place, height: fix.height))
-    pen.global_alpha = faint_opacity
+  knobs.map(knob => bounds_of([knob], beyond: knob_radius))
+    + course_tags(camera, scene.briefing.course).map(tag => tag.bounds(pen))
+    + wind_bounds(pen, camera, scene.wind_corner)
+    + [buttons_bounds(scene.size)]
+}
+
+fn passing_bounds(pen: Pen, camera: Camera, scene: Scene) -> List<Bounds> {
+  var passing = aircraft_bounds(camera, scene.aircraft)
+  if scene.mark is some(fix) { passing.push(mark_bounds(camera, fix)) }
+  if leg_tag(camera, scene.intended_leg) is some(tag) { passing.push(tag.bounds(pen)) }
+  if scene.column_with_heights() is some(column) {
+    passing += height_marks(camera, column).map(ends => bounds_of(ends, beyond: 1.0))
+    passing += height_tags(camera, column).map(tag => tag.bounds(pen))
   }
 
-  glider = aircraft_corners(camera, scene.aircraft)
-  draw_peaks(pen, camera, scene.logs[scout_log].trails, scene.shift, taken, glider)
-  pen.global_alpha = 1
+  passing
 }

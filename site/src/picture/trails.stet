@@ -6,40 +6,25 @@ import ../rules/flight { Fix }
 import ../rules/logbook { Log, Second }
 import ../rules/point { Point, in_meters }
 import ../rules/round { Trail }
+import ./bounds { Bounds, bounds_of }
 import ./camera { Camera, Spot }
 import ./colors { color_of, mark_color }
 import ./columns { sketch_color }
-import ./pen { Pen, disc, ink, line, stroke, tag }
+import ./labels { Surroundings, place_labels }
+import ./pen { Pen, Tag, disc, ink, line, stroke }
 
 // How many pixels from a trail a click can be, and still mark it.
 const click_reach = 12.0
 
 const mark_radius = 9.0
+const mark_width = 5.5
+const dot_radius = 4.5
+
+// How many pixels a label would rather keep from a trail, so that it doesn't seem to belong to it.
+const trail_room = Spot { x: 24.0, y: 10.0 }
 
 // A weaker climb than this is too far from a core, or too near the clouds, to be worth a label.
 const weakest_peak = 150
-
-// Two height labels nearer than this many pixels would overlap.
-const label_room = Spot { x: 50.0, y: 20.0 }
-
-// A glider's corners are so close together that it misses a label if they're all this far off.
-const glider_room = Spot { x: 30.0, y: 14.0 }
-
-const label_offsets: List<Spot> = [
-  Spot { y: -34.0 },
-  Spot { y: 34.0 },
-  Spot { y: -54.0 },
-  Spot { y: 54.0 },
-]
-
-// Where a label may go, to get out from under the glider.
-const wider_offsets: List<Spot> = label_offsets + [
-  Spot { x: -56.0 }, Spot { x: 56.0 },
-  Spot { x: -56.0, y: -34.0 }, Spot { x: 56.0, y: -34.0 },
-  Spot { x: -56.0, y: 34.0 }, Spot { x: 56.0, y: 34.0 },
-  Spot { y: -76.0 }, Spot { y: 76.0 },
-  Spot { x: -90.0 }, Spot { x: 90.0 },
-]
 
 // In the tilted view, a shadow and a curtain of plumb lines tie a trail to the ground.
 pub fn draw_trail_shadow(pen: Pen, camera: Camera, fixes: [Fix]) {
@@ -98,8 +83,19 @@ pub fn draw_mark(pen: Pen, camera: Camera, fix: Fix) {
   spot = aloft(camera, fix)
   pen.begin_path()
   pen.arc(spot.x, spot.y, mark_radius, 0, tau)
-  stroke(pen, ink, 5.5)
+  stroke(pen, ink, mark_width)
   stroke(pen, mark_color, 3.0)
+}
+
+pub fn mark_bounds(camera: Camera, fix: Fix) -> Bounds {
+  bounds_of([aloft(camera, fix)], beyond: mark_radius + mark_width / 2.0)
+}
+
+pub fn trail_bounds(camera: Camera, trail: Trail) -> List<Bounds> {
+  trail.fixes.map(fix => bounds_of([
+    aloft(camera, fix) - trail_room,
+    aloft(camera, fix) + trail_room,
+  ]))
 }
 
 // The second that a click marks, if it's within reach of the trail. The earliest wins a tie.
@@ -115,54 +111,38 @@ pub fn second_near(camera: Camera, log: Log, click: Spot) -> Second? {
   log.seconds().min_by(second => (aloft(camera, log.fix_at(second)) - click).length())
 }
 
-// Marks the best of each stretch of lift with the height at which it was met.
-pub fn draw_peaks(
-  pen: Pen,
-  camera: Camera,
-  trails: [Trail],
-  shift: Shift,
-  to_avoid: [Spot],
-  glider: [Spot],
-) {
-  fixes = trails.flat_map(trail => strong_peaks(trail, shift))
-  spots = fixes.map(fix => aloft(camera, fix))
-  for i, place in place_labels(spots, to_avoid, glider) {
-    label = place else continue
-    line(pen, [spots[i], label], ink, 1.2)
-    tag(pen, label, height_label(fixes[i]), color: ink, backing: "#fff3d6")
-  }
+// Marks the best of each stretch of lift with the height at which it was met. On a zoomed map, a
+// peak that's out of view has no label.
+pub fn draw_peaks(pen: Pen, camera: Camera, trails: [Trail], shift: Shift, around: Surroundings) {
+  tags = trails
+    .flat_map(trail => strong_peaks(trail, shift))
+    .map(fix => Tag { center: aloft(camera, fix), words: height_label(fix) })
+    .filter(tag => around.canvas.overlaps(dot_bounds(tag.center)))
 
-  for spot in spots {
-    disc(pen, spot, 4.5, ink)
-    disc(pen, spot, 2.5, "#fff")
-  }
-}
+  places = place_labels(tags.map(tag => tag.bounds(pen)), Surroundings {
+    ..around,
+    fixed: around.fixed + tags.map(tag => dot_bounds(tag.center)),
+  })
 
-// A label goes wherever it's clear of the other labels and of the spots to avoid, or else it's left
-// out. Those under the glider's corners then move aside, so that a passing glider moves no others.
-fn place_labels(spots: [Spot], to_avoid: [Spot], glider: [Spot]) -> List<Spot?> {
-  var taken = to_avoid.list()
-  var labels = spots.map(spot => take_room(edit taken, label_offsets.map(offset => spot + offset)))
-  for i, spot in spots {
-    if labels[i] is some(label) and is_under(glider, label) {
-      choices = wider_offsets.map(offset => spot + offset)
-      labels[i] = take_room(edit taken, choices.filter(choice => not is_under(glider, choice)))
+  // A line stops at its label's edge, since it would show through a faint one.
+  for i, tag in tags {
+    if places[i] is some(place) {
+      line(pen, [tag.center, place.edge_toward(tag.center)], ink, 1.2)
     }
   }
 
-  labels
+  for i, tag in tags {
+    place = places[i] else continue
+    Tag { ..tag, center: place.center() }.draw(pen, color: ink, backing: "#fff3d6")
+  }
+
+  for tag in tags {
+    disc(pen, tag.center, dot_radius, ink)
+    disc(pen, tag.center, dot_radius - 2.0, "#fff")
+  }
 }
 
-fn take_room(edit taken: List<Spot>, choices: [Spot]) -> Spot? {
-  label =
-    try choices.first_where(choice => not taken.any(other => overlap(choice, other, label_room)))
-  taken.push(label)
-  label
-}
-
-fn is_under(glider: [Spot], label: Spot) -> Bool {
-  glider.any(corner => overlap(corner, label, glider_room))
-}
+fn dot_bounds(center: Spot) -> Bounds { bounds_of([center], beyond: dot_radius) }
 
 fn height_label(fix: Fix) -> Text { "{in_meters(fix.height)} m" }
 
@@ -184,15 +164,14 @@ pub fn draw_route(pen: Pen, camera: Camera, fixes: [Fix]) {
 
 // The leg that would be flown if the player let go now, with a dot for each tick.
 pub fn draw_intended_leg(pen: Pen, camera: Camera, from: Point, path: [Point]) {
-  end = path.last() else return
+  if path.is_empty() { return }
   spots = path.map(place => camera.spot_of(place))
   line(pen, [camera.spot_of(from)] + spots, "rgb(22 38 58 / 0.45)", 5.5)
   for spot in spots { disc(pen, spot, 1.8, "#fff") }
-  tag(pen, camera.spot_of(end) - Spot { y: 18.0 }, "{path.size} s")
+}
+
+pub fn leg_tag(camera: Camera, path: [Point]) -> Tag? {
+  Tag { center: camera.spot_of(try path.last()) - Spot { y: 18.0 }, words: "{path.size} s" }
 }
 
 fn aloft(camera: Camera, fix: Fix) -> Spot { camera.spot_of(fix.place, height: fix.height) }
-
-fn overlap(a: Spot, b: Spot, room: Spot) -> Bool {
-  (a.x - b.x).abs() < room.x and (a.y - b.y).abs() < room.y
-}

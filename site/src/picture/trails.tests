@@ -1,6 +1,5 @@
 import ../rules/point { at_meters, meter }
-import ./aircraft { Aircraft, aircraft_corners }
-import ./camera { Pose, between }
+import ./camera { Pose }
 
 // The glider is 10 m higher at each tick, starting from 100 m.
 fn with_readings(readings: [Int]) -> Trail {
@@ -17,40 +16,6 @@ test "a strong peak is labeled with the height at which it was felt, and a weak 
   trail = with_readings([-240, -240, 200, 500, 300, -240, 100, -240])
   expect strong_peaks(trail, 0).map(height_label) == ["130 m"]
   expect strong_peaks(trail, 2).map(height_label) == ["110 m"]
-}
-
-test "a label that's under the glider moves aside, and the others stay as they were" {
-  spots = [Spot {}, Spot { x: 10.0 }]
-  expect place_labels(spots, [], []) == [some(Spot { y: -34.0 }), Spot { x: 10.0, y: 34.0 }]
-  expect place_labels(spots, [], [Spot { y: -40.0 }])
-    == [some(Spot { y: -54.0 }), Spot { x: 10.0, y: 34.0 }]
-}
-
-// Whether the line through these corners runs over a label, which is at most 56 by 18 pixels.
-fn crosses(corners: [Spot], label: Spot) -> Bool {
-  for i, corner in corners {
-    for step in 0..4 {
-      gap = between(corner, corners[(i + 1) % corners.size], F64(step) / 4.0) - label
-      if gap.x.abs() < 28.0 and gap.y.abs() < 9.0 { return true }
-    }
-  }
-
-  false
-}
-
-test "a peak keeps its label, clear of the glider and its shadow, wherever the glider is" {
-  size = each(Spot { x: 370.0, y: 436.0 }, Spot { x: 1076.0, y: 520.0 })
-  camera = Camera(size, Pose { tilt: each(0.0, 1.08) })
-  heading = each(0.0, 0.8, 1.6, 4.0)
-  aircraft = Aircraft { glider: :scout, over: Spot { x: 1200.0, y: 700.0 }, height: 150.0, heading }
-  corners = aircraft_corners(camera, aircraft)
-  for x in -70..=70 by 7 {
-    for y in -90..=90 by 5 {
-      spot = corners[0] + Spot { x: F64(x), y: F64(y) }
-      label = place_labels([spot], [], corners)[0] else panic("the label was left out")
-      expect not corners.chunks(corners.size / 2).any(shape => crosses(shape, label))
-    }
-  }
 }
 
 // At this size, a meter is two pixels.

@@ -19,6 +19,7 @@ import ../state/truth
 import ../state/viewpoint
 
 live scene = Scene {
+  size: viewpoint.size,
   briefing: game.briefing,
   wind_corner: wind_corner(viewpoint.size, game.briefing.course),
   logs: game.logs,
@@ -47,7 +48,7 @@ pub view LandMap() {
   }
 
   task paint {
-    restart on @scene, @ground, viewpoint.camera, viewpoint.size
+    restart on @scene, @ground, viewpoint.camera
 
     await next_draw()
     pen = fresh_pen(document.element("canvas#map"), viewpoint.size) else return
