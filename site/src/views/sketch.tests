@@ -1,4 +1,4 @@
-import test_tabs { BrowserTab, TestColor, css }
+import test_tabs { BrowserTab, TestColor, css, wait }
 import ../playing {
   chart_color, color_at, cross_the_column, draw, hold, instruments, miss_and_revise, near_fit,
   open_game, sketch, slide_to, true_column,
@@ -94,4 +94,49 @@ test "a missed launch gives a fit with no leg flown, and still does after a relo
   expect tab.texts(css("#fit")) == ["41%"]
   tab.reload()
   expect tab.texts(css("#fit")) == ["41%"]
+}
+
+const three_columns = [
+  [(500, 500), (700, 500)],
+  [(1100, 500), (1100, 800)],
+  [(1700, 900), (1700, 500)],
+]
+
+const three_leans: List<Text> = ["Leans 45° east", "Leans 56° south", "Leans 63° north"]
+
+fn sketching_three() -> BrowserTab {
+  tab = open_game(address: "/?level=cross_country&landscape=1")
+  tab.click("Sketch")
+  for column in three_columns { draw(tab, column) }
+  tab
+}
+
+fn leans(tab: BrowserTab) -> List<Text> { listed(tab).filter(text => text != "Not sketched yet") }
+
+test "a double click or tap on Erase erases one column, which one Undo brings back" {
+  tab = sketching_three()
+  if each(false, true) {
+    tab.tap("Erase column A")
+    wait(150ms)
+    tab.tap("Erase column A")
+  } else {
+    tab.double_click("Erase column A")
+  }
+
+  expect leans(tab) == three_leans[1..]
+  tab.click("Undo")
+  expect leans(tab) == three_leans
+}
+
+test "a click or a tap a second later erases the next, and a double click on Undo undoes both" {
+  is_finger = each(false, true)
+  tab = sketching_three()
+  for _ in 0..2 {
+    if is_finger { tab.tap("Erase column A") } else { tab.click("Erase column A") }
+    wait(1s)
+  }
+
+  expect leans(tab) == ["Leans 63° north"]
+  tab.double_click("Undo")
+  expect leans(tab) == three_leans
 }
