@@ -24,6 +24,12 @@ pub var tool = Tool.fly
 var gesture: Gesture? = none
 var pointer: Point? = none
 
+// A grip knows its column by its index, so the sketch mustn't change while one is held.
+tested claim if @gesture is some(:shaping(grip, _)) {
+  grip.index == guesses.columns.size and grip.column.foot == grip.from
+    or guesses.columns.get(grip.index) == grip.column
+}
+
 pub live is_holding = @gesture is not none
 pub live is_swinging = @gesture is some(:swinging)
 live reach = viewpoint.camera.length_of(reach_in_pixels)

@@ -1,7 +1,7 @@
 import test_tabs { BrowserTab, TestColor, css, wait }
 import ../playing {
   chart_color, color_at, cross_the_column, draw, hold, instruments, miss_and_revise, near_fit,
-  open_game, sketch, slide_to, true_column,
+  open_game, pixel, sketch, slide_to, true_column,
 }
 
 with test_tabs
@@ -138,5 +138,86 @@ test "a click or a tap a second later erases the next, and a double click on Und
 
   expect leans(tab) == ["Leans 63° north"]
   tab.double_click("Undo")
+  expect leans(tab) == three_leans
+}
+
+// Ways to press Erase just once, as the player sees it. A slip takes the later presses that many
+// pixels down, and a drag is of the top of the column at that index.
+type Erasing =
+  | presses(count: Int, gap: Duration, slip: F64, is_finger: Bool)
+  | held_key
+  | during_drag(index: Size)
+
+fn erase(tab: BrowserTab, button: Str, way: Erasing) {
+  match way {
+    :presses(count, gap, slip, is_finger) => {
+      (list, box) = (tab.bounding_box(css(".sketched")), tab.bounding_box(button))
+      for i in 0..count {
+        x = box.x - list.x + box.width / 2.0
+        y = box.y - list.y + box.height - 4.0 + (if i > 0 { slip } else { 0.0 })
+        if is_finger {
+          tab.finger_down(css(".sketched"), x, min(y, list.height - 1.0))
+          tab.finger_up()
+        } else {
+          tab.point_at(css(".sketched"), x, min(y, list.height - 1.0))
+          tab.pointer_down()
+          tab.pointer_up()
+        }
+
+        wait(gap)
+      }
+    }
+    :held_key => {
+      tab.focus(button)
+      tab.key_down("enter")
+      for _ in 0..2 { tab.key_repeat("enter") }
+      tab.key_up("enter")
+    }
+    :during_drag(index) => {
+      (x, y) = three_columns[index][1]
+      (from, to) = (pixel(tab, x, y), pixel(tab, x, y + 200))
+      tab.focus(button)
+      tab.finger_down(css("#map"), from.x, from.y)
+      tab.finger_move(css("#map"), to.x, to.y)
+      tab.click(button)
+      tab.finger_up()
+    }
+  }
+}
+
+test "however Erase is pressed, its column goes, and the others are just as they were" {
+  set_time_limit(3m)
+
+  way = each(
+    Erasing.presses(2, 400ms, 0.0, false),
+    :presses(3, 100ms, 0.0, false),
+    :presses(2, 100ms, 16.0, false),
+    :presses(3, 250ms, 0.0, true),
+    :presses(2, 100ms, 16.0, true),
+    :held_key,
+    :during_drag(0),
+    :during_drag(1),
+    :during_drag(2),
+  )
+
+  tab = sketching_three()
+  for index, name in ["A", "B", "C"] {
+    erase(tab, "Erase column {name}", way)
+    expect leans(tab) == three_leans[..index] + three_leans[index + 1..]
+    wait(1s)
+    tab.click("Undo")
+    expect leans(tab) == three_leans
+    wait(1s)
+  }
+}
+
+test "an Undo in the middle of a drag only undoes" {
+  tab = sketching_three()
+  tab.click("Erase column A")
+  (from, to) = (pixel(tab, 1100, 800), pixel(tab, 1100, 900))
+  tab.finger_down(css("#map"), from.x, from.y)
+  tab.finger_move(css("#map"), to.x, to.y)
+  tab.click("Undo")
+  tab.finger_up()
   expect leans(tab) == three_leans
 }
