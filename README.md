@@ -30,6 +30,10 @@ been tried in Chromium.
 showing, no button covers any of the land, in any window from 320 pixels wide. They stand in the sky
 beside it or below it, and the land gives way if there's too little.
 
+Erasing a column never removes or changes another. A double click, a double tap or a held Enter erases
+just the column that it began on, and two quick clicks on Undo undo twice. Either button drops a drag
+that's under way.
+
 It can all be played by keyboard, and "How to play" lists the keys. There are four levels with 9,999
 landscapes each, and the address names the one that's showing, so it can be shared.
 
@@ -177,8 +181,7 @@ what it shows of their answers, is only tested.
 - **A round is only dropped once you've done something in six others since you last did anything in it.**
   Saving a round that's just as the tab last saw it drops none and changes no order, and any other save
   makes it the latest. Rounds that an earlier release saved start in the order that they were last opened.
-- Dragging a sketched column changes no other, and dragging it by its line never changes its lean. The
-  proof doesn't cover an Erase or an Undo in the middle of a drag.
+- Dragging a sketched column changes no other, and dragging it by its line never changes its lean.
 - The distance by which a glider falls short of the goal's edge is right to the nearest meter, and is
   never given as 0.
 - **A peak's label is only left out if there's no room for it within 90 pixels of its dot.** One that's
@@ -206,6 +209,8 @@ These are only tested:
   place, and leaves out the remaining columns.
 - That a tab takes up what another has saved, and that stars are kept. A tab that missed such a save, as
   a frozen one may, loses its next action in catching up.
+- That one press of Erase takes just its own column. That the sketch never changes under a column that's
+  being dragged is checked after every event of every page test.
 - That a leg follows its line, at a steady speed.
 - That choosing and marking change nothing else, when the mark is cleared, and which second a click
   finds. That nothing is marked or chosen during a flight is checked after every event of every page test.

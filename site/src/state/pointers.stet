@@ -18,6 +18,7 @@ type Press { spot: Spot, time: F64 }
 var pointers = gestures.Pointers.new()
 var is_moving_map = false
 var press_off_map: Press? = none
+var is_second_press = false
 
 fn place_under(event: PointerEvent) -> Point {
   viewpoint.camera.place_at(Spot { x: event.x, y: event.y })
@@ -34,13 +35,23 @@ fn is_meant_for_a_button(second: Press) -> Bool {
     and (second.spot - first.spot).length() < double_click_pixels
 }
 
-pub fn press_elsewhere(event: PointerEvent) { @press_off_map = press_of(event) }
+pub fn press_elsewhere(event: PointerEvent) {
+  @is_second_press = is_meant_for_a_button(press_of(event))
+  @press_off_map = press_of(event)
+}
+
+// Whether a click only finishes a double click or tap. A key's click has a count of 0, and not
+// every browser counts taps.
+pub fn is_second_click(event: PointerEvent) -> Bool {
+  event.click_count > 1 or (event.click_count == 1 and @is_second_press)
+}
 
 pub fn press(event: PointerEvent) {
   // The page takes any press that reaches it for one that's off the map.
   event.stop_propagation()
   if is_meant_for_a_button(press_of(event)) { return }
 
+  @press_off_map = none
   hand.cancel()
   cursor.hide()
   @pointers.press(event)

@@ -5,16 +5,29 @@ import ../rules/evidence { agreement }
 import ../state/game
 import ../state/guesses
 import ../state/hand
+import ../state/pointers
 import ./words { lean_text }
 
 // The fit only shows between the launches of an open round, when every one of them has missed.
 live fit = agreement(game.logs, guesses.shift, hand.sketch)
 
+fn undo() {
+  hand.cancel()
+  guesses.undo_sketch()
+}
+
+// The next column moves up under the pointer, so a double click's second half would erase it too.
+fn erase(index: Size, click: PointerEvent) {
+  if pointers.is_second_click(click) { return }
+  hand.cancel()
+  guesses.erase_column(index)
+}
+
 pub view SketchPanel() {
   <section class="stack">
     <div class="heading">
       <h2>"Your sketch"</h2>
-      <button class="ghost small" disabled={not guesses.can_undo} on.click={guesses.undo_sketch()}>
+      <button class="ghost small" disabled={not guesses.can_undo} on.click={undo()}>
         <Icon name={icons.undo_2}/>"Undo"
       </button>
     </div>
@@ -43,7 +56,8 @@ view SketchedColumn(index: Size) {
       <button
         class="ghost icon small"
         aria-label="Erase column {column_name(index)}"
-        on.click={guesses.erase_column(index)}
+        on.click={erase(index, event)}
+        on.keydown={if event.repeat and event.key == "Enter" { event.prevent_default() }}
       >
         <Icon name={icons.x}/>
       </button>

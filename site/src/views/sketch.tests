@@ -148,7 +148,7 @@ type Erasing =
   | held_key
   | during_drag(index: Size)
 
-fn erase(tab: BrowserTab, button: Str, way: Erasing) {
+fn press_erase(tab: BrowserTab, button: Str, way: Erasing) {
   match way {
     :presses(count, gap, slip, is_finger) => {
       (list, box) = (tab.bounding_box(css(".sketched")), tab.bounding_box(button))
@@ -202,7 +202,7 @@ test "however Erase is pressed, its column goes, and the others are just as they
 
   tab = sketching_three()
   for index, name in ["A", "B", "C"] {
-    erase(tab, "Erase column {name}", way)
+    press_erase(tab, "Erase column {name}", way)
     expect leans(tab) == three_leans[..index] + three_leans[index + 1..]
     wait(1s)
     tab.click("Undo")
