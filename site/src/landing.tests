@@ -117,3 +117,18 @@ test "a scout in the air and a mail glider that has arrived have no reading for 
   tab.click("Scout")
   expect readings(tab, 47, 2) == ["+1.5", "none"]
 }
+
+test "a scout that's 32 cm up is 1 m high, and only 0 m once it has landed" {
+  tab = open_game()
+  slide_to(tab, 4)
+  for end in [(900, 1005), (1600, 1005), (1600, 400)] { draw(tab, [end]) }
+  mark_bar(tab, 83)
+  expect instruments(tab)[1] == "1 m" and mark_text(tab) == "Second 83: 1 m high. No reading."
+
+  draw(tab, [(2000, 400)])
+  expect instruments(tab)[1..] == ["0 m", "6 of 10"]
+  mark_bar(tab, 83)
+  expect mark_text(tab) == "Second 83: 1 m high. Reading −2.4 m/s."
+  for _ in 0..2 { tab.click("Next second") }
+  expect mark_text(tab) == "Second 84: 0 m high. Reading −2.4 m/s."
+}

@@ -18,6 +18,10 @@ test "a strong peak is labeled with the height at which it was felt, and a weak 
   expect strong_peaks(trail, 2).map(height_label) == ["110 m"]
 }
 
+test "a peak that's met just above the ground isn't labeled as if it were on it" {
+  expect height_label(Fix { place: at_meters(0, 0), height: 32, gauge: 0 }) == "1 m"
+}
+
 // At this size, a meter is two pixels.
 fn close_camera() -> Camera { Camera(Spot { x: 4820.0, y: 2820.0 }, Pose {}) }
 
