@@ -8,4 +8,7 @@ limits site
   only site/src/state/truth, site/src/rules/score may use site/src/rules/round.Round.secret
   only site/src/views/debrief, site/src/views/map may use site/src/state/truth.stet
 
+  // Plain rounding would show a glider that's still flying as "0 m".
+  only site/src/rules/ may use site/src/rules/point.in_meters
+
 ui site/
