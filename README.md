@@ -96,6 +96,7 @@ wherever the slider is. Once the flight's last second has come through, it shows
 These must always hold:
 
 - Once a glider is down, no second of that flight says "No reading".
+- Wherever the page gives a glider's height, or its height to spare, "0 m" means that it's on the ground.
 - Reading back tells only what has been watched. Its figures, the ring and the fit come from the logs
   shown so far, the slider and the sketch, and never from the true air or the true lag.
 - Choosing and marking never change the round, the sketch, the stars or the saves.
@@ -137,8 +138,9 @@ what it shows of their answers, is only tested.
 - After a landing the gauge runs on with that same lag, and then shows its glider's still air. The second
   of the landing reads the lift there less the sink, so a flight that met no lift never shows any.
 - **Once a glider is seen to be down, every second of that flight has a reading,** wherever the slider is.
-  In any other flight, just the latest seconds have none: as many as the slider says. A glider that's
-  under half a meter up shows as "0 m", but isn't down yet.
+  In any other flight, just the latest seconds have none: as many as the slider says.
+- **A height is given as "0 m" only if it's on the ground.** Under half a meter it's "1 m", and any other
+  is rounded to the nearest meter. package.stet keeps the plain rounding from the views and pictures.
 - **Height always follows the true air along the path.** On each tick it changes by the lift at that
   place and height, less the glider's sink, until it meets the ground. No glider moves more than 20 m
   in a tick, and one only holds its height or climbs while it's inside a column. A column's center

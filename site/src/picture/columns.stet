@@ -1,7 +1,7 @@
 // Columns of air, as the player has sketched them.
 import browser
-import ../rules/air { Air, Column, cloud_base }
-import ../rules/point { in_meters, meter }
+import ../rules/air { Air, Column, cloud_base, meters_high }
+import ../rules/point { meter }
 import ./camera { Camera, Spot, between, meters, on_land, sky_height, toward }
 import ./landmarks { ring }
 import ./pen { Pen, Tag, disc, line, outline, stroke, write }
@@ -109,7 +109,7 @@ pub fn height_tags(camera: Camera, column: Column) -> List<Tag> {
   for height in 0..=cloud_base by spacing {
     spot = camera.spot_of(column.center_at(height), height: height)
     center = spot + Spot { x: side.x * 38.0, y: side.y * 23.0 }
-    tags.push(Tag { center, words: "{in_meters(height)} m" })
+    tags.push(Tag { center, words: "{meters_high(height)} m" })
   }
 
   tags

@@ -1,10 +1,11 @@
 // The trails that gliders leave, colored by their gauges.
 import browser
 import math { tau }
+import ../rules/air { meters_high }
 import ../rules/evidence { Shift, peaks, reading_for }
 import ../rules/flight { Fix }
 import ../rules/logbook { Log, Second }
-import ../rules/point { Point, in_meters }
+import ../rules/point { Point }
 import ../rules/round { Trail }
 import ./bounds { Bounds, bounds_of }
 import ./camera { Camera, Spot }
@@ -144,7 +145,7 @@ pub fn draw_peaks(pen: Pen, camera: Camera, trails: [Trail], shift: Shift, aroun
 
 fn dot_bounds(center: Spot) -> Bounds { bounds_of([center], beyond: dot_radius) }
 
-fn height_label(fix: Fix) -> Text { "{in_meters(fix.height)} m" }
+fn height_label(fix: Fix) -> Text { "{meters_high(fix.height)} m" }
 
 fn strong_peaks(trail: Trail, shift: Shift) -> List<Fix> {
   peaks(trail, shift)

@@ -1,5 +1,5 @@
 // Columns of rising air. The true air and the player's sketch of it are both an Air.
-import ./point { Point, meter, on_map }
+import ./point { Point, in_meters, meter, on_map }
 
 pub const cloud_base = 200 * meter
 
@@ -12,6 +12,15 @@ const fading_depth = 30 * meter
 pub type Height = Int where 0 <= it <= cloud_base
 pub type Lift = Int where 0 <= it <= core_lift
 pub type Radius = Int where meter <= it <= 300 * meter
+
+// A height as the page gives it.
+pub fn meters_high(height: Height) -> Int {
+  // Only the ground is 0 m. From half a meter up, it's the nearest meter, and a tie goes up.
+  claim (result == 0) == (height == 0)
+  claim if 0 < height < 50 { result == 1 } else { -50 < result * 100 - height <= 50 }
+
+  if height == 0 { 0 } else { max(1, in_meters(height)) }
+}
 
 // A column's center runs straight from its foot, on the ground, to its top, at the cloud base.
 pub data Column { foot: Point, top: Point }

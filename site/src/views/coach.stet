@@ -1,8 +1,7 @@
 // A line that says what to try next. It goes only by what the player has already been shown.
-import ../rules/air { cloud_base }
+import ../rules/air { cloud_base, meters_high }
 import ../rules/evidence { peaks }
 import ../rules/flight { release_height }
-import ../rules/point { in_meters }
 import ../rules/round { Trail }
 import ../state/game
 import ../state/guesses
@@ -32,7 +31,7 @@ fn flying_advice() -> Text {
   if playback.is_playing { return "Blue is sinking, and yellow to red is climbing." }
   if game.round.legs_left == 0 { return "The scout has flown its last leg. Choose Sketch." }
   if game.current_fix.height == 0 {
-    return "The scout has landed. Its next leg starts with a winch to {in_meters(release_height)} m, which uses an extra leg."
+    return "The scout has landed. Its next leg starts with a winch to {meters_high(release_height)} m, which uses an extra leg."
   }
 
   if not game.trails.any(shows_climb) {
@@ -62,7 +61,7 @@ fn opening() -> Text {
 
 fn sketching_advice() -> Text {
   if hand.has_room_to_sketch {
-    "Drag from a column's foot, in a brown field, to where its top would be at {in_meters(cloud_base)} m."
+    "Drag from a column's foot, in a brown field, to where its top would be at {meters_high(cloud_base)} m."
   } else {
     "Drag a column's ends, or its line, until the violet curve hugs the bars in the log. Then launch."
   }

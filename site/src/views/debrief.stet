@@ -1,7 +1,7 @@
 // The end of a round: the stars, and the truth beside the sketch.
 import icons { Icon }
 import ../picture/columns { column_name }
-import ../rules/point { in_meters }
+import ../rules/air { meters_high }
 import ../rules/round { Secret }
 import ../rules/score { accurate_within, nearest_match, stars }
 import ../state/game
@@ -17,7 +17,7 @@ pub view Debrief() {
     if @earned.is_delivered {
       <h2>"Mail delivered"</h2>
       <p id="verdict">
-        "It reached the goal with {in_meters(game.current_fix.height)} m of height to spare."
+        "It reached the goal with {meters_high(game.current_fix.height)} m of height to spare."
       </p>
     } else {
       <h2>"No mail today"</h2>

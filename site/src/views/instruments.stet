@@ -1,7 +1,7 @@
 // The climb gauge, the altimeter and the count of legs.
 import ../picture/camera { toward }
 import ../picture/colors { color_of }
-import ../rules/point { in_meters }
+import ../rules/air { meters_high }
 import ../state/game
 import ./words { climb_text }
 
@@ -17,7 +17,9 @@ pub view Instruments() {
     <Dial reading={@fix.gauge}/>
     <dl>
       <div><dt>"Gauge"</dt><dd id="gauge">{climb_text(@fix.gauge)}<small>" m/s"</small></dd></div>
-      <div><dt>"Height"</dt><dd id="height">"{in_meters(@fix.height)}"<small>" m"</small></dd></div>
+      <div>
+        <dt>"Height"</dt><dd id="height">"{meters_high(@fix.height)}"<small>" m"</small></dd>
+      </div>
       <div>
         <dt>"Legs left"</dt>
         <dd id="legs">"{game.round.legs_left}"<small>" of {game.briefing.level.legs}"</small></dd>

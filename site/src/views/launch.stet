@@ -1,7 +1,7 @@
 // The button that launches the mail glider, and what its pilot expects.
 import icons { Icon }
 import widgets/dialog
-import ../rules/point { in_meters }
+import ../rules/air { meters_high }
 import ../rules/round { most_launches }
 import ../state/game
 import ../state/hand
@@ -23,7 +23,7 @@ pub view LaunchPanel() {
       if plan.expected_flight is some(flight) {
         end = flight.latest()
         if @course.is_completed_by(flight) {
-          "If your sketch is right, it reaches the goal with {in_meters(end.height)} m of height to spare."
+          "If your sketch is right, it reaches the goal with {meters_high(end.height)} m of height to spare."
         } else if @course.shortfall(end.place) is some(meters) {
           "Even if your sketch is right, it lands {meters} m short of the goal."
         } else {

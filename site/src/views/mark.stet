@@ -1,7 +1,7 @@
 // The marked second in words, and the buttons that move the mark.
 import icons { Icon }
+import ../rules/air { meters_high }
 import ../rules/evidence { Readout }
-import ../rules/point { in_meters }
 import ../state/readback
 import ./words { climb_text, second_text }
 
@@ -50,7 +50,7 @@ pub view MarkBar() {
 view Figures(readout: Readout) {
   <b>"{second_text(readback.log, readout.second)}:"</b>
   " "
-  <span>"{in_meters(readout.height)} m high."</span>
+  <span>"{meters_high(readout.height)} m high."</span>
   " "
   <span>
     if readout.reading is some(reading) {
