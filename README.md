@@ -20,19 +20,23 @@ been tried in Chromium.
    lag is right when the log's warm bars sit under the rises in height.
 3. **Sketch.** Drag from each column's foot to its top, and adjust it until the violet curve in the log
    hugs the bars.
-4. **Launch.** The mail glider circles up each sketched column, from west to east, and makes for the
-   goal. There's a star for arriving, one for doing so on the first of three launches, and one for
+4. **Launch.** The mail glider follows your sketch from west to east, circling up the columns that it
+   expects to reach, and makes for the goal. Where the sketch would have landed it, it turns for the goal
+   at once. There's a star for arriving, one for doing so on the first of three launches, and one for
    arriving on a sketch with every column within 25 m, averaged over the heights 50, 100 and 150 m.
 5. **Read back.** Choose Scout or a launch, and click the chart to see where and how high a second was
    flown. A miss shows where the sketch was wrong.
 
-"3D" tilts the land, and the wheel, a pinch or the three buttons zoom. While the whole flat map is
-showing, no button covers any of the land, in any window from 320 pixels wide. They stand in the sky
-beside it or below it, and the land gives way if there's too little.
+On the map and in the sketch:
 
-Erasing a column never removes or changes another. A double click, a double tap or a held Enter erases
-just the column that it began on, and two quick clicks on Undo undo twice. Either button drops a drag
-that's under way.
+- "3D" tilts the land, and the wheel, a pinch or the three buttons zoom.
+- While the whole flat map is showing, no button covers any of the land, in any window from 320 pixels
+  wide. The buttons stand in the sky beside it or below it, and the land gives way if there's too little.
+- The map turns so that east is up whenever it's taller than it's wide.
+- Two quick clicks on the map fly two legs, and a swipe on it never scrolls the page.
+- Erasing a column never removes or changes another. A double click, a double tap or a held Enter erases
+  just the column that it began on, and two quick clicks on Undo undo twice. Either button drops a drag
+  that's under way.
 
 It can all be played by keyboard, and "How to play" lists the keys. There are four levels with 9,999
 landscapes each, and the address names the one that's showing, so it can be shared.
@@ -42,8 +46,11 @@ landscapes each, and the address names the one that's showing, so it can be shar
 - Your best stars stay in the browser, and so do the six rounds that you last did something in. That's a
   leg, a launch, giving up, or a change to the sketch or the slider, even one that you then take back.
   Opening, reloading and reading back don't count.
-- The bare address returns to the landscape that you last had open.
+- The bare address returns to the landscape that you last had open. Otherwise, only its address leads back
+  to a saved round.
 - Two tabs on the same landscape share one round.
+- A round that's open in a tab can be dropped by the limit of six, and a tab that missed a save loses its
+  next action.
 
 ## Reading back
 
@@ -69,6 +76,7 @@ Every flight is kept, to be read against the map.
   round starts with no mark, on Scout, or on the last launch if the round is over and had one.
 - **The fit** counts the scout's flights and every missed launch together, whichever log is chosen. Every
   second with a reading counts alike, allowing for its own glider's sink.
+- "No lift yet" goes by the readings that the slider brings into the log.
 - No trail covers the words Start or Goal. Once the round is over, the map numbers the true columns and
   letters the sketched ones, as the debrief does. On an upright phone, the map, the tabs, the chart and
   the mark's text fit one screen.
@@ -209,8 +217,8 @@ These are only tested:
 - That the pilot's route goes to the sketched columns and circles up them, in whichever order they were
   sketched. If the sketch would have the glider land on the way, the route turns for the goal at that
   place, and leaves out the remaining columns.
-- That a tab takes up what another has saved, and that stars are kept. A tab that missed such a save, as
-  a frozen one may, loses its next action in catching up.
+- That a tab takes up what another has saved, and that stars are kept. That opening, reloading and reading
+  back leave a round just as the tab last saw it.
 - That one press of Erase takes just its own column. That the sketch never changes under a column that's
   being dragged is checked after every event of every page test.
 - That a leg follows its line, at a steady speed.
@@ -218,8 +226,9 @@ These are only tested:
   finds. That nothing is marked or chosen during a flight is checked after every event of every page test.
 - The fit of a sketch or a lag that's wrong, the gestures, and all that the page draws and says,
   including that it shows no true air and no later second too soon. Page tests read the figures back,
-  and check chosen pixels of the canvases. That goes for the chart's scales and the height labels too, and
-  for the dial and its figure stopping at a landing.
+  and check chosen pixels of the canvases. That goes for the chart's scales and the height labels too, for
+  the dial and its figure stopping at a landing, and for the buttons keeping off the land, which is tried
+  in 135 windows.
 
 Nothing checks whether a person can find the columns in the legs allowed, and no test listens to the
 gauge's beep.
