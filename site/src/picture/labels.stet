@@ -25,7 +25,11 @@ pub fn place_labels(labels: [Bounds], around: Surroundings) -> List<Bounds?> {
   claim result.size == labels.size
 
   // A label is whole, near its dot, inside the canvas, and clear of everything, other labels too.
-  claim are_well_placed(labels, result, around)
+  claim every i in 0..labels.size {
+    if result[i] is some(place) {
+      is_near(place, labels[i]) and is_free(place, i, result, around)
+    }
+  }
 
   // It's only left out if there's no such place.
   claim every i in 0..labels.size {
@@ -40,10 +44,9 @@ pub fn place_labels(labels: [Bounds], around: Surroundings) -> List<Bounds?> {
   // that it's over.
   var places = List<Bounds?>(), taken = around.fixed + around.trail
   for label in labels {
-    invariant are_well_placed(labels, places, around)
     invariant every place: Bounds {
       if is_clear(place, taken) {
-        is_clear(place, around.fixed) and is_apart(place, -1, places)
+        is_clear(place, around.fixed) and is_apart(place, none, places)
       }
     }
 
@@ -54,12 +57,11 @@ pub fn place_labels(labels: [Bounds], around: Surroundings) -> List<Bounds?> {
 
   var obstacles = around.fixed + around.passing + places.filter_map(place => place)
   for i, label in labels {
-    invariant places.size == labels.size and are_well_placed(labels, places, around)
     invariant every place: Bounds {
       is_clear(place, obstacles)
         == (is_clear(place, around.fixed)
           and is_clear(place, around.passing)
-          and is_apart(place, -1, places))
+          and is_apart(place, none, places))
     }
 
     invariant every j in 0..i {
@@ -92,17 +94,10 @@ spec fn is_free(place: Bounds, own: Int, places: [Bounds?], around: Surroundings
     and is_apart(place, own, places)
 }
 
-spec fn is_apart(place: Bounds, own: Int, places: [Bounds?]) -> Bool {
+// Whether a place is clear of every label but its own.
+spec fn is_apart(place: Bounds, own: Int?, places: [Bounds?]) -> Bool {
   every i in 0..places.size {
     if i != own and places[i] is some(other) { not other.overlaps(place) }
-  }
-}
-
-spec fn are_well_placed(labels: [Bounds], places: [Bounds?], around: Surroundings) -> Bool {
-  every i in 0..places.size {
-    if places[i] is some(place) {
-      is_near(place, labels[i]) and is_free(place, i, places, around)
-    }
   }
 }
 
@@ -135,6 +130,7 @@ fn first_room(
   none
 }
 
+// One of the set places if it can be, or else the nearest, and on the trail only as a last resort.
 fn best_room(label: Bounds, canvas: Bounds, obstacles: [Bounds], trail: [Bounds]) -> Bounds? {
   claim if result is some(place) {
     is_near(place, label) and canvas.holds(place) and is_clear(place, obstacles)
@@ -156,7 +152,7 @@ fn best_room(label: Bounds, canvas: Bounds, obstacles: [Bounds], trail: [Bounds]
     else last_resort
 }
 
-// The clear place for a label in an area that's nearest to its dot.
+// Of the clear places for a label in an area, the one that's nearest to its dot.
 fn nearest_room(label: Bounds, area: Bounds, obstacles: [Bounds]) -> Bounds? {
   claim if result is some(place) {
     is_same_size(place, label) and area.holds(place) and is_clear(place, obstacles)
