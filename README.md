@@ -189,8 +189,9 @@ what it shows of their answers, is only tested.
 - **A save never takes back a saved move, or replaces a version of its round that the tab hasn't seen.**
   No other save is refused.
 - **A round is only dropped once you've done something in six others since you last did anything in it.**
-  Saving a round that's just as the tab last saw it drops none and changes no order, and any other save
-  makes it the latest. Rounds that an earlier release saved start in the order that they were last opened.
+  Saving a round that's just as the tab last saw it drops none and changes no order, and saving one
+  that has changed makes it the latest. Rounds that an earlier release saved start in the order that it
+  kept, which counted opening.
 - Dragging a sketched column changes no other, and dragging it by its line never changes its lean.
 - The distance by which a glider falls short of the goal's edge is right to the nearest meter, and is
   never given as 0.
