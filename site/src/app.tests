@@ -1,7 +1,8 @@
 import test_tabs { BrowserTab, css, wait }
+import ./picture/camera { Spot }
 import ./playing {
   color_at, cross_the_column, draw, hold, instruments, is_lift_red, is_sink_blue, launch, open_game,
-  pixel, sketch, true_column,
+  pixel, press, press_map, sketch, true_column,
 }
 
 with test_tabs
@@ -65,8 +66,7 @@ test "a touch flies a leg, unless it's canceled or a second finger joins it" {
   tab.finger_up()
   expect instruments(tab) == untouched
 
-  tab.finger_down(css("#map"), near.x, near.y)
-  tab.finger_up()
+  press_map(tab, near, is_finger: true)
   expect instruments(tab) == ["−2.4 m/s", "126 m", "9 of 10"]
 }
 
@@ -87,14 +87,7 @@ test "a double click on a dialog's button flies nothing on the map behind it" {
 // Presses and lets go at a place in the window, which has to be over the target.
 fn press_at(tab: BrowserTab, target: Str, x: F64, y: F64, is_finger: Bool) {
   box = tab.bounding_box(target)
-  if is_finger {
-    tab.finger_down(target, x - box.x, y - box.y)
-    tab.finger_up()
-  } else {
-    tab.point_at(target, x - box.x, y - box.y)
-    tab.pointer_down()
-    tab.pointer_up()
-  }
+  press(tab, target, Spot { x: x - box.x, y: y - box.y }, is_finger: is_finger)
 }
 
 test "the map takes no second half of a double click or tap, but does take a later press there" {

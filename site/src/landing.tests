@@ -1,11 +1,10 @@
 // The gauge after a landing, as the page shows it.
-import json
 import test_tabs { BrowserTab, css, wait }
 import ./playing {
   chart_color, color_at, draw, instruments, launch, mark_bar, mark_text, miss_and_revise, open_game,
-  readings, revising_the_near_fit, sketch, slide_to, true_column,
+  open_saved, readings, revising_the_near_fit, saved_journals, saved_text, sketch, slide_to,
+  true_column,
 }
-import ./rules/recent { Recent }
 
 with test_tabs
 
@@ -51,17 +50,14 @@ test "the slider moves the readings from the ground like any others, and a reloa
   slide_to(tab, 8)
   expect readings(tab, 38, 6) == ["−3.4", "−4.8", "−4.8", "−4.8", "−4.8", "−4.8"]
   slide_to(tab, 4)
-  saved = json.decode<Recent>(tab.stored(:local, "rounds") else panic("nothing was saved"))
-  expect json.encode(Recent { journals: saved.journals }) == saved_before
+  expect saved_text(saved_journals(tab)) == saved_before
   tab.reload()
   tab.click("Launch 1")
   expect readings(tab, 39, 5) == last_readings
 }
 
 test "a round that was saved before the gauge ran on gets those readings too" {
-  tab = open_game()
-  tab.store(:local, "rounds", saved_before, is_heard: false)
-  tab.visit("/")
+  tab = open_saved(saved_before)
   tab.click("Launch 1")
   expect readings(tab, 39, 5) == last_readings
 }

@@ -1,11 +1,10 @@
 // The peaks' labels, as they're read back from the canvas.
-import json
 import random { Rng }
 import test_tabs { BoundingBox, BrowserTab, TestColor, css, wait }
 import ./picture/camera { Camera, Pose, Spot }
 import ./playing {
-  chosen_log, cross_the_column, draw, miss_and_revise, open_game, open_phone, pixel, sketch,
-  slide_to,
+  chosen_log, cross_the_column, draw, miss_and_revise, open_game, open_phone, pixel, plant,
+  saved_text, sketch, slide_to,
 }
 import ./rules/air { Column }
 import ./rules/evidence { peaks, reading_for }
@@ -14,7 +13,6 @@ import ./rules/journal { Journal }
 import ./rules/landscape { deal }
 import ./rules/level { Level }
 import ./rules/point { Point, meter }
-import ./rules/recent { Recent }
 
 with test_tabs
 
@@ -147,7 +145,7 @@ test "in any round, window and view, every peak's label is whole and under nothi
   ] {
     var journal = crowded_round(edit rng)
     if showing == :finished { journal.moves.push(:give_up) }
-    tab.store(:local, "rounds", json.encode(Recent { journals: [journal] }), is_heard: false)
+    plant(tab, saved_text([journal]))
     tab.resize(width, height)
     tab.visit("/")
     wait(200ms)

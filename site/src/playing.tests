@@ -2,14 +2,32 @@
 //
 // Landscape 1 of the first level starts at (504, 764), and has its goal at (1896, 491). Its one
 // column runs from (896, 909) on the ground to (1235, 885) at the clouds, and its lag is 4.
+import json
 import test_tabs { BrowserTab, TestColor, css, open_blank_tab, role, wait }
+import ./rules/recent { Recent }
+import ./rules/journal { Journal }
 import ./picture/camera { Camera, Pose, Spot }
 import ./rules/point { at_meters }
 
 // Flights take no time unless a test asks for motion.
 pub fn open_game(address: Str = "/", has_motion: Bool = false) -> BrowserTab {
+  load(open_blank_tab(), address, 1440, 900, has_motion: has_motion)
+}
+
+pub fn open_phone(address: Str, width: Int, height: Int) -> BrowserTab {
   tab = open_blank_tab()
-  tab.resize(1440, 900)
+  tab.add_touch_screen()
+  load(tab, address, width, height)
+}
+
+fn load(
+  tab: BrowserTab,
+  address: Str,
+  width: Int,
+  height: Int,
+  has_motion: Bool = false,
+) -> BrowserTab {
+  tab.resize(width, height)
   tab.set_reduced_motion(not has_motion)
   tab.set_frame_rate(10)
   tab.visit(address)
@@ -17,15 +35,39 @@ pub fn open_game(address: Str = "/", has_motion: Bool = false) -> BrowserTab {
   tab
 }
 
-pub fn open_phone(address: Str, width: Int, height: Int) -> BrowserTab {
-  tab = open_blank_tab()
-  tab.add_touch_screen()
-  tab.resize(width, height)
-  tab.set_reduced_motion(true)
-  tab.set_frame_rate(10)
+pub fn saved_text(journals: List<Journal>) -> Text { json.encode(Recent { journals }) }
+
+// Replaces the saved rounds behind the page's back, unless it's to hear of it as from another tab.
+pub fn plant(tab: BrowserTab, rounds: Str, is_heard: Bool = false) {
+  tab.store(:local, "rounds", rounds, is_heard: is_heard)
+}
+
+// Opens the page in a browser that has this text for its saved rounds.
+pub fn open_saved(rounds: Str, address: Str = "/") -> BrowserTab {
+  tab = open_game()
+  plant(tab, rounds)
   tab.visit(address)
-  wait(200ms)
   tab
+}
+
+pub fn saved_journals(tab: BrowserTab) -> List<Journal> {
+  json.decode<Recent>(tab.stored(:local, "rounds") else panic("nothing was saved")).journals
+}
+
+// Presses and lets go, this many pixels from the target's top left corner.
+pub fn press(tab: BrowserTab, target: Str, spot: Spot, is_finger: Bool = false) {
+  if is_finger {
+    tab.finger_down(target, spot.x, spot.y)
+    tab.finger_up()
+  } else {
+    tab.point_at(target, spot.x, spot.y)
+    tab.pointer_down()
+    tab.pointer_up()
+  }
+}
+
+pub fn press_map(tab: BrowserTab, spot: Spot, is_finger: Bool = false) {
+  press(tab, css("#map"), spot, is_finger: is_finger)
 }
 
 pub fn pixel(tab: BrowserTab, x: Int, y: Int) -> Spot {
@@ -69,11 +111,24 @@ pub fn cross_the_column(tab: BrowserTab) {
   draw(tab, [(1394, 904)])
 }
 
-// The chart's color in a log of under 120 ticks, at a tick and a fraction of the way up.
+// The tests have their own figures for the chart, so that a slip in the page's would show. It has
+// this many pixels to spare at each side, and at its top and its bottom.
+const chart_side_margin = 62.0
+pub const chart_end_margin = 9.0
+
+// A shorter log is spread out as if it had this many ticks.
+const fewest_chart_ticks = 120
+
+// How far a tick is from the left edge of a chart that's this wide.
+pub fn chart_x(width: F64, tick: F64, ticks: Int = fewest_chart_ticks) -> F64 {
+  chart_side_margin + (width - 2.0 * chart_side_margin) * tick / F64(ticks)
+}
+
+// The chart's color in a short log, at a tick and a fraction of the way up.
 pub fn chart_color(tab: BrowserTab, tick: F64, share_up: F64) -> TestColor {
   box = tab.bounding_box(css("#chart"))
-  x = 62.0 + (box.width - 124.0) * tick / 120.0
-  tab.color_at(css("#chart"), x, box.height - 9.0 - (box.height - 18.0) * share_up)
+  y = box.height - chart_end_margin - (box.height - 2.0 * chart_end_margin) * share_up
+  tab.color_at(css("#chart"), chart_x(box.width, tick), y)
 }
 
 pub const true_column = [(896, 909), (1235, 885)]
@@ -105,7 +160,7 @@ pub fn logs_offered(tab: BrowserTab) -> List<Text> { tab.texts(role(:tab)) }
 
 pub fn chosen_log(tab: BrowserTab) -> Text { tab.texts(css("[role=tab][aria-selected=true]"))[0] }
 
-// The ticket's usual start: the crossing is flown, and the slider is right.
+// A round in which the slider is right, and the scout has crossed the column.
 pub fn open_crossed_game() -> BrowserTab {
   tab = open_game()
   slide_to(tab, 4)
@@ -113,13 +168,10 @@ pub fn open_crossed_game() -> BrowserTab {
   tab
 }
 
-// Clicks the middle of a bar, in a log of under 120 ticks. Each earlier flight adds one to its
-// count.
-pub fn mark_bar(tab: BrowserTab, bar: Int) {
-  box = tab.bounding_box(css("#chart"))
-  tab.point_at(css("#chart"), 62.0 + (box.width - 124.0) * (F64(bar) - 0.5) / 120.0, 40.0)
-  tab.pointer_down()
-  tab.pointer_up()
+// Presses the middle of a bar in a short log. Each earlier flight adds one to a bar's count.
+pub fn mark_bar(tab: BrowserTab, bar: Int, is_finger: Bool = false) {
+  x = chart_x(tab.bounding_box(css("#chart")).width, F64(bar) - 0.5)
+  press(tab, css("#chart"), Spot { x, y: 40.0 }, is_finger: is_finger)
 }
 
 pub fn mark_text(tab: BrowserTab) -> Text { tab.texts(css("#mark")).join("") }

@@ -2,7 +2,7 @@
 import test_tabs { BrowserTab, TestColor, css, wait }
 import ../playing {
   color_at, draw, has_mark, hold, instruments, is_mark_color, is_sink_blue, launch, mark_bar,
-  mark_text, miss_and_revise, near_fit, open_crossed_game, open_game, pixel, point_at,
+  mark_text, miss_and_revise, near_fit, open_crossed_game, open_game, pixel, point_at, press_map,
   revising_the_near_fit, sketch, true_column, won_on_the_third_launch,
 }
 import ../rules/point { at_meters, meter }
@@ -108,12 +108,6 @@ fn has_dashed_ring(tab: BrowserTab, x: Int, y: Int) -> Bool {
     and along.any(slide => is_deep_violet(color_at(tab, x + 169, y + slide)))
 }
 
-fn click_pixel(tab: BrowserTab, spot: Spot) {
-  tab.point_at(css("#map"), spot.x, spot.y)
-  tab.pointer_down()
-  tab.pointer_up()
-}
-
 test "the mark is on the trail, flat or tilted" {
   tab = open_crossed_game()
   expect not is_marked(tab, pixel(tab, 1064, 904))
@@ -159,7 +153,7 @@ test "in 3D, a click or a tap on the chosen trail marks it, but no drag or other
   (early, late) = (pixel_aloft(tab, 704, 904, 109), pixel_aloft(tab, 1064, 904, 120))
   tab.point_at(css("#map"), late.x, late.y)
   tab.right_click(css("#map"))
-  click_pixel(tab, pixel_aloft(tab, 1064, 904, 0))
+  press_map(tab, pixel_aloft(tab, 1064, 904, 0))
   tab.pointer_down()
   tab.point_at(css("#map"), late.x, late.y)
   tab.point_at(css("#map"), late.x, late.y + 1.0)
@@ -167,10 +161,9 @@ test "in 3D, a click or a tap on the chosen trail marks it, but no drag or other
   expect not has_mark(tab)
 
   for label in ["Fly", "3D"] { tab.click(label) }
-  click_pixel(tab, late)
+  press_map(tab, late)
   expect mark_text(tab).starts_with("Second 35:")
-  tab.finger_down(css("#map"), early.x, early.y)
-  tab.finger_up()
+  press_map(tab, early, is_finger: true)
   expect mark_text(tab).starts_with("Second 17:")
 }
 
@@ -189,10 +182,10 @@ test "a click in 3D marks nothing while a flight is playing" {
   draw(tab, [(1394, 304)])
   tab.set_reduced_motion(true)
   tab.click("3D")
-  click_pixel(tab, pixel_aloft(tab, 1064, 904, 120))
+  press_map(tab, pixel_aloft(tab, 1064, 904, 120))
   wait(3s)
   expect not has_mark(tab)
-  click_pixel(tab, pixel_aloft(tab, 1064, 904, 120))
+  press_map(tab, pixel_aloft(tab, 1064, 904, 120))
   expect has_mark(tab)
 }
 

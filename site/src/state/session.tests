@@ -1,8 +1,8 @@
 import random
 import test_tabs { BrowserTab, css, wait }
 import ../playing {
-  cross_the_column, draw, has_mark, instruments, launch, mark_bar, open_game, sketch, slide_to,
-  true_column, wrong_column,
+  cross_the_column, draw, has_mark, instruments, launch, mark_bar, open_game, open_saved, plant,
+  saved_text, sketch, slide_to, true_column, wrong_column,
 }
 
 with test_tabs
@@ -12,7 +12,7 @@ fn lit_stars(tab: BrowserTab) -> Int { tab.count(css("nav .earned")) }
 test "a reload keeps the flights, the sketch, the shift and the launches used" {
   tab = open_game()
   cross_the_column(tab)
-  tab.type("Seconds of lag to undo", "3")
+  slide_to(tab, 3)
   sketch(tab, wrong_column)
   launch(tab)
   tab.reload()
@@ -74,9 +74,7 @@ test "a win's stars are hidden in flight, and kept however the player moves on" 
 }
 
 test "saved text that makes no sense gives a fresh round" {
-  tab = open_game()
-  tab.store(:local, "rounds", `{"journals":[{"number":0,"moves":7}]}`, is_heard: false)
-  tab.visit("/")
+  tab = open_saved(`{"journals":[{"number":0,"moves":7}]}`)
   expect instruments(tab) == ["−2.4 m/s", "150 m", "10 of 10"]
 }
 
@@ -128,7 +126,7 @@ test "two tabs that play one round at random always show the same" {
 
 test "a tab that slept through a save takes up the saved round, and doesn't overwrite it" {
   tab = open_game()
-  tab.store(:local, "rounds", `{"journals":[{"moves":["give_up"]}]}`, is_heard: false)
+  plant(tab, `{"journals":[{"moves":["give_up"]}]}`)
   draw(tab, [(504, 554)])
   expect tab.is_visible("No mail today")
   tab.reload()
@@ -137,12 +135,7 @@ test "a tab that slept through a save takes up the saved round, and doesn't over
 
 test "a save on another landscape doesn't disturb this one, whether or not it's heard" {
   tab = open_game()
-  tab.store(
-    :local,
-    "rounds",
-    `{"journals":[{},{"number":2,"shift":1}]}`,
-    is_heard: each(true, false),
-  )
+  plant(tab, `{"journals":[{},{"number":2,"shift":1}]}`, is_heard: each(true, false))
   sketch(tab, true_column)
   expect tab.is_enabled("Undo")
   tab.reload()
@@ -174,7 +167,7 @@ test "another tab's save doesn't take back moves that couldn't be saved" {
 test "being dealt a landscape that has a saved round resumes that round" {
   tab = open_game()
   rounds = List.filled_by(last_number, i => Journal { level: :breeze, number: i + 1, shift: 5 })
-  tab.store(:local, "rounds", json.encode(Recent { journals: rounds }))
+  plant(tab, saved_text(rounds), is_heard: true)
   tab.click("Fair breeze")
   expect instruments(tab)[2] == "16 of 16" and tab.texts(css("#shift")) == ["5 s"]
 }
@@ -200,7 +193,7 @@ test "the last six rounds are kept, and a seventh drops the one that was changed
   tab = open_game()
   for (number, shift) in [(1, 8), (2, 2), (3, 3), (4, 4), (5, 5), (6, 6), (1, 1), (7, 7)] {
     tab.visit("/?level=first&landscape={number}")
-    tab.type("Seconds of lag to undo", "{shift}")
+    slide_to(tab, shift)
   }
 
   for (number, shift) in [
@@ -246,7 +239,7 @@ test "opening, reading back and reloading an old round don't keep it in place of
 
   tab = open_game()
   if each(false, true) {
-    tab.store(:local, "rounds", six_rounds_saved_before(""), is_heard: false)
+    plant(tab, six_rounds_saved_before(""))
   } else {
     for number in 1..=6 { fly_on_first_lift(tab, number) }
   }
@@ -278,10 +271,8 @@ test "moving the slider in an old round keeps it, even if it's then moved back" 
 test "a landscape that an earlier release only had open is returned to, but takes no round's place" {
   set_time_limit(2m)
 
-  tab = open_game()
   blank = `,{"level":"first","number":9,"moves":[],"columns":[],"shift":0}`
-  tab.store(:local, "rounds", six_rounds_saved_before(blank), is_heard: false)
-  tab.visit("/")
+  tab = open_saved(six_rounds_saved_before(blank))
   expect tab.address() == "/?level=first&landscape=9"
   fly_on_first_lift(tab, 7)
   expect unflown(tab) == [1]
@@ -300,15 +291,8 @@ test "looking through landscapes doesn't push out a round that's half done" {
 }
 
 test "a saved sketch with too many columns is cut down, so that it can be launched" {
-  tab = open_game()
   column = `{"foot":{"x":89600,"y":90900},"top":{"x":123500,"y":88500}}`
-  tab.store(
-    :local,
-    "rounds",
-    "\{\"journals\":[\{\"columns\":[{column},{column}]}]}",
-    is_heard: false,
-  )
-  tab.visit("/")
+  tab = open_saved("\{\"journals\":[\{\"columns\":[{column},{column}]}]}")
   launch(tab)
   expect tab.is_visible("Mail delivered")
 }
@@ -317,15 +301,8 @@ test "a saved sketch with too many columns is cut down, so that it can be launch
 // Players have such text in their browsers, so it isn't to be brought up to date.
 const saved_rounds: Str = embed "saved_rounds.json"
 
-fn resume(level: Str) -> BrowserTab {
-  tab = open_game()
-  tab.store(:local, "rounds", saved_rounds, is_heard: false)
-  tab.visit("/?level={level}&landscape=9999")
-  tab
-}
-
 test "a round that the first release saved is still over, with the scout where it was" {
-  tab = resume("first")
+  tab = open_saved(saved_rounds, address: "/?level=first&landscape=9999")
   expect tab.is_visible("No mail today") and instruments(tab)[1..] == ["165 m", "8 of 10"]
   expect tab.texts(css(".findings li"))
     == ["Column 1 leans 59° north. You didn't sketch it.", "The gauge was 4 s late. You undid 4 s."]
@@ -338,7 +315,7 @@ test "a round that the first release saved can still be won, on each of the late
     ("fickle", "+5.6 m/s, 175 m, 18 of 20", 31),
   )
 
-  tab = resume(level)
+  tab = open_saved(saved_rounds, address: "/?level={level}&landscape=9999")
   expect instruments(tab).join(", ") == readings and tab.texts(css("#fit")) == ["100%"]
   launch(tab)
   expect tab.texts(css("#verdict")) == ["It reached the goal with {spare} m of height to spare."]
@@ -348,7 +325,7 @@ test "a round that the first release saved can still be won, on each of the late
 test "two tabs that win at the same time each keep their stars, on their own levels" {
   set_time_limit(2m)
 
-  second = resume("breeze")
+  second = open_saved(saved_rounds, address: "/?level=breeze&landscape=9999")
   first = open_game(address: "/?level=first&landscape=1", has_motion: true)
   second.set_reduced_motion(false)
   sketch(first, [(906, 909), (1285, 885)])

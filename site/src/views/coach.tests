@@ -10,7 +10,7 @@ test "the coach leads from the first leg to the launch" {
   expect says(tab, "An invisible column")
   cross_the_column(tab)
   expect says(tab, "Undo the lag")
-  tab.type("Seconds of lag to undo", "4")
+  slide_to(tab, 4)
   expect says(tab, "Then choose Sketch")
   tab.click("Sketch")
   expect says(tab, "Drag from a column's foot")

@@ -1,6 +1,8 @@
 import test_tabs { BrowserTab, css, wait }
 import ../picture/camera { Spot, toward }
-import ../playing { color_at, draw, launch, open_game, pixel, sketch, true_column, wrong_column }
+import ../playing {
+  color_at, draw, launch, open_game, open_saved, pixel, sketch, slide_to, true_column, wrong_column,
+}
 
 with test_tabs
 
@@ -15,7 +17,7 @@ test "a true sketch earns three stars" {
 
 test "a late, rough success earns one star, and is set beside the truth" {
   tab = open_game()
-  tab.type("Seconds of lag to undo", "2")
+  slide_to(tab, 2)
   sketch(tab, wrong_column)
   launch(tab)
 
@@ -60,10 +62,8 @@ test "it's the sketch that was launched that's marked, whatever the page holds a
   rough = `[{"foot":{"x":90600,"y":90900},"top":{"x":128500,"y":88500}}]`
   exact = `[{"foot":{"x":89600,"y":90900},"top":{"x":123500,"y":88500}}]`
   (launched, held, count, off) = each((rough, exact, 2, "30 m off"), (exact, rough, 3, " 0 m off"))
-  tab = open_game()
   saved = "\{\"journals\":[\{\"moves\":[\{\"launch\":{launched}}],\"columns\":{held}}]}"
-  tab.store(:local, "rounds", saved, is_heard: false)
-  tab.visit("/")
+  tab = open_saved(saved)
   expect earned(tab).size == count and tab.count(css("nav .earned")) == count
   expect tab.has_text(css(".findings"), off)
 }

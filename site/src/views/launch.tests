@@ -1,10 +1,11 @@
-import json
 import test_tabs { BrowserTab, css, wait }
-import ../playing { draw, instruments, launch, open_game, pixel, sketch, true_column, wrong_column }
+import ../playing {
+  draw, instruments, launch, open_game, open_saved, pixel, saved_text, sketch, true_column,
+  wrong_column,
+}
 import ../rules/air { Column }
 import ../rules/journal { Journal }
 import ../rules/point { at_meters }
-import ../rules/recent { Recent }
 
 with test_tabs
 
@@ -100,22 +101,16 @@ test "a launch while a finger holds a column flies the sketch as it was before t
   expect tab.count(css("aside .earned")) == 3
 }
 
-// A pointer can't be trusted to the meter, so the sketch is given as a saved one.
-fn open_with_sketch(column: Column) -> BrowserTab {
-  tab = open_game()
-  saved = Recent { journals: [Journal { columns: [column] }] }
-  tab.store(:local, "rounds", json.encode(saved), is_heard: false)
-  tab.visit("/")
-  tab
-}
-
+// A pointer can't be trusted to the meter, so these two start from a saved sketch.
 test "a forecast of arriving 48 cm up has 1 m to spare" {
-  tab = open_with_sketch(Column { foot: at_meters(896, 926), top: at_meters(1126, 902) })
+  column = Column { foot: at_meters(896, 926), top: at_meters(1126, 902) }
+  tab = open_saved(saved_text([Journal { columns: [column] }]))
   expect tab.has_text(css("#forecast"), "it reaches the goal with 1 m of height to spare")
 }
 
 test "a mail glider that arrives 12 cm up has 1 m to spare" {
-  tab = open_with_sketch(Column { foot: at_meters(896, 969), top: at_meters(1087, 945) })
+  column = Column { foot: at_meters(896, 969), top: at_meters(1087, 945) }
+  tab = open_saved(saved_text([Journal { columns: [column] }]))
   launch(tab)
   expect tab.texts(css("#verdict, #height"))
     == ["1 m", "It reached the goal with 1 m of height to spare."]

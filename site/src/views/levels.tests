@@ -1,5 +1,5 @@
 import test_tabs { css }
-import ../playing { draw, instruments, launch, open_game, sketch, true_column }
+import ../playing { draw, instruments, launch, open_game, sketch, slide_to, true_column }
 
 with test_tabs
 
@@ -41,7 +41,7 @@ test "a sketch alone is enough to be asked before leaving" {
 
 test "the next level starts with nothing left over from the last" {
   tab = open_game()
-  tab.type("Seconds of lag to undo", "4")
+  slide_to(tab, 4)
   sketch(tab, true_column)
   launch(tab)
   tab.click("Next level")

@@ -1,6 +1,7 @@
 import test_tabs { css, wait }
 import ../playing {
-  chart_color, color_at, cross_the_column, is_sink_blue, launch, open_game, sketch, true_column,
+  chart_color, chart_end_margin, color_at, cross_the_column, is_sink_blue, launch, open_game,
+  sketch, slide_to, true_column,
 }
 
 with test_tabs
@@ -9,7 +10,7 @@ test "the slider moves the trail's colors back to where the lift was" {
   tab = open_game()
   cross_the_column(tab)
   expect is_sink_blue(color_at(tab, 884, 904))
-  tab.type("Seconds of lag to undo", "4")
+  slide_to(tab, 4)
   expect tab.texts(css("#shift")) == ["4 s"]
   expect is_sink_blue(color_at(tab, 864, 904)) and not is_sink_blue(color_at(tab, 884, 904))
 }
@@ -19,7 +20,7 @@ test "the slider moves the chart's bars, and leaves its height line alone" {
   tab = open_game()
   cross_the_column(tab)
   expect chart_color(tab, 26.0, 0.44).g == 255 and chart_color(tab, 29.5, 0.72).a == 0
-  tab.type("Seconds of lag to undo", "4")
+  slide_to(tab, 4)
   expect chart_color(tab, 26.0, 0.44).g == 255 and chart_color(tab, 29.5, 0.72).r == 255
   expect chart_color(tab, 29.5, 0.83).a == 0
 }
@@ -34,7 +35,8 @@ test "each figure of the chart's scales stands beside its line, on a desktop or 
   box = tab.bounding_box(css("#chart"))
   for i, figure in tab.bounding_boxes(css(".scale span")) {
     middle = figure.y + figure.height / 2.0 - box.y
-    expect (middle - 9.0 - F64(i % 3) * (box.height - 18.0) / 2.0).abs() < 0.5
+    line = chart_end_margin + F64(i % 3) * (box.height / 2.0 - chart_end_margin)
+    expect (middle - line).abs() < 0.5
     expect tab.color_at(css("#chart"), 70.0, middle).a > 0
   }
 }
@@ -43,7 +45,7 @@ test "the slider moves the dot that marks the best lift" {
   tab = open_game()
   cross_the_column(tab)
   expect color_at(tab, 1184, 904).b > 200 and color_at(tab, 1104, 904).b < 100
-  tab.type("Seconds of lag to undo", "4")
+  slide_to(tab, 4)
   expect color_at(tab, 1104, 904).b > 200 and color_at(tab, 1184, 904).b < 100
 }
 

@@ -1,11 +1,13 @@
-import json
 import random
 import test_tabs { BoundingBox, BrowserTab, css, wait }
-import ../playing { color_at, draw, instruments, is_sink_blue, open_game, open_phone, pixel }
+import ../picture/camera { Spot }
+import ../playing {
+  color_at, draw, instruments, is_sink_blue, open_game, open_phone, pixel, press_map,
+  saved_journals,
+}
 import ../rules/landscape { deal }
 import ../rules/level { Level }
 import ../rules/point { Point, at_meters, meter }
-import ../rules/recent { Recent }
 
 with test_tabs
 
@@ -51,8 +53,7 @@ test "a pinch zooms in, and flies nothing" {
 }
 
 fn first_leg_end(tab: BrowserTab) -> Point {
-  saved = json.decode<Recent>(tab.stored(:local, "rounds") else panic("nothing was saved"))
-  :leg(line) = saved.journals[0].moves[0] else panic("no leg was flown")
+  :leg(line) = saved_journals(tab)[0].moves[0] else panic("no leg was flown")
   line[line.size - 1]
 }
 
@@ -72,9 +73,7 @@ test "a zoomed map follows the crosshair each way, lying flat or standing on end
 
   // The crosshair is 500 m off, so if it's in view, a click at that edge is a little farther.
   box = tab.bounding_box(css("#map"))
-  tab.point_at(css("#map"), box.width * across, box.height * down)
-  tab.pointer_down()
-  tab.pointer_up()
+  press_map(tab, Spot { x: box.width * across, y: box.height * down })
   expect 500 * meter < first_leg_end(tab).distance(at_meters(504, 764)) < 560 * meter
 }
 

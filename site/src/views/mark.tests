@@ -1,8 +1,8 @@
 import test_tabs { BrowserTab, css, wait }
 import ../playing {
-  chart_color, chosen_log, draw, has_mark, hold, instruments, is_mark_color, launch, mark_bar,
-  mark_text, miss_and_revise, near_fit, open_crossed_game, open_game, open_phone, readings,
-  revising_the_near_fit, sketch, slide_to, true_column,
+  chart_color, chart_x, chosen_log, draw, has_mark, hold, instruments, is_mark_color, launch,
+  mark_bar, mark_text, miss_and_revise, near_fit, open_crossed_game, open_game, open_phone,
+  readings, revising_the_near_fit, sketch, slide_to, true_column,
 }
 import ../rules/landscape { deal }
 import ../rules/point { at_meters, meter }
@@ -175,9 +175,7 @@ test "an upright phone shows the map, every log's tab, the chart and the mark's 
   for _ in 0..2 { miss_and_revise(tab) }
   launch(tab)
   tab.tap("Scout")
-  bar_width = (tab.bounding_box(css("#chart")).width - 124.0) / 120.0
-  tab.finger_down(css("#chart"), 62.0 + 58.5 * bar_width, 40.0)
-  tab.finger_up()
+  mark_bar(tab, 59, is_finger: true)
   expect mark_text(tab).starts_with("Flight 1, second 59:")
 
   for box in tab.bounding_boxes(css("#map, [role=tab], #chart-window, #mark, .mark-bar button")) {
@@ -196,7 +194,7 @@ test "an upright phone shows the map, every log's tab, the chart and the mark's 
 fn is_mark_in_view(tab: BrowserTab, bar: Int, bars: Int) -> Bool {
   boxes = tab.bounding_boxes(css("#chart-window, #chart, .scale"))
   (frame, heights, chart, climbs) = (boxes[0], boxes[1], boxes[2], boxes[3])
-  x = 62.0 + (chart.width - 124.0) * (F64(bar) - 0.5) / F64(bars)
+  x = chart_x(chart.width, F64(bar) - 0.5, ticks: bars)
   heights.x == frame.x
     and climbs.x + climbs.width == frame.x + frame.width
     and heights.x + heights.width + 6.0 < chart.x + x < climbs.x - 6.0

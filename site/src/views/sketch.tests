@@ -1,7 +1,8 @@
 import test_tabs { BrowserTab, TestColor, css, wait }
+import ../picture/camera { Spot }
 import ../playing {
   chart_color, color_at, cross_the_column, draw, hold, instruments, miss_and_revise, near_fit,
-  open_game, pixel, sketch, slide_to, true_column,
+  open_game, pixel, press, sketch, slide_to, true_column,
 }
 
 with test_tabs
@@ -61,7 +62,7 @@ test "the fit is complete only once both the sketch and the lag are right" {
   tab.click("Sketch")
   draw(tab, [(896, 909), (1235, 885)])
   expect tab.texts(css("#fit")) == ["64%"]
-  tab.type("Seconds of lag to undo", "4")
+  slide_to(tab, 4)
   expect tab.texts(css("#fit"))[0] is "99%" | "100%"
 }
 
@@ -155,15 +156,7 @@ fn press_erase(tab: BrowserTab, button: Str, way: Erasing) {
       for i in 0..count {
         x = box.x - list.x + box.width / 2.0
         y = box.y - list.y + box.height - 4.0 + (if i > 0 { slip } else { 0.0 })
-        if is_finger {
-          tab.finger_down(css(".sketched"), x, min(y, list.height - 1.0))
-          tab.finger_up()
-        } else {
-          tab.point_at(css(".sketched"), x, min(y, list.height - 1.0))
-          tab.pointer_down()
-          tab.pointer_up()
-        }
-
+        press(tab, css(".sketched"), Spot { x, y: min(y, list.height - 1.0) }, is_finger: is_finger)
         wait(gap)
       }
     }
