@@ -2,7 +2,7 @@ import test_tabs { BrowserTab, css, wait }
 import ./picture/camera { Spot }
 import ./playing {
   color_at, cross_the_column, draw, hold, instruments, is_lift_red, is_sink_blue, launch, open_game,
-  pixel, press, press_map, sketch, true_column,
+  pixel, point_at, press, press_map, sketch, true_column,
 }
 
 with test_tabs
@@ -74,6 +74,13 @@ test "the right button flies nothing" {
   tab = open_game()
   tab.right_click(css("#map"))
   expect instruments(tab) == untouched
+}
+
+test "a double click on the map flies two legs" {
+  tab = open_game()
+  point_at(tab, 1500, 300)
+  tab.double_click(css("#map"))
+  expect instruments(tab)[1..] == ["20 m", "8 of 10"]
 }
 
 test "a double click on a dialog's button flies nothing on the map behind it" {

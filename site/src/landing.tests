@@ -95,6 +95,16 @@ test "a scout that lands in a column has felt lift, and its trail is colored to 
   expect (color.r, color.g, color.b) == (177, 204, 234)
 }
 
+test "the fit counts lift that was met on landing only once the slider brings it into the log" {
+  tab = open_game(address: "/?level=breeze&landscape=7")
+  for end in [(376, 910), (376, 490), (650, 20)] { draw(tab, [end]) }
+  expect instruments(tab)[1] == "0 m" and tab.texts(css("#fit")) == ["No lift yet"]
+  for shift in 1..=8 {
+    slide_to(tab, shift)
+    expect tab.texts(css("#fit")) == ["0%"]
+  }
+}
+
 test "a scout in the air and a mail glider that has arrived have no reading for their last seconds" {
   tab = revising_the_near_fit()
   sketch(tab, true_column)

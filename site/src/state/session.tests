@@ -278,6 +278,23 @@ test "a landscape that an earlier release only had open is returned to, but take
   expect unflown(tab) == [1]
 }
 
+test "a tab goes on showing a round that has been dropped, and whichever tab acts first wins" {
+  set_time_limit(2m)
+
+  (actor, legs) = each((0, "7 of 10"), (1, "10 of 10"))
+  tabs = [open_game(), open_game()]
+  cross_the_column(tabs[0])
+  for number in 2..=7 {
+    open_first_lift(tabs[1], number)
+    slide_to(tabs[1], 1)
+  }
+
+  open_first_lift(tabs[1], 1)
+  expect tabs.map(tab => instruments(tab)[2]) == ["7 of 10", "10 of 10"]
+  tabs[actor].press("]")
+  expect tabs.all(tab => instruments(tab)[2] == legs)
+}
+
 test "looking through landscapes doesn't push out a round that's half done" {
   tab = open_game()
   cross_the_column(tab)

@@ -1,7 +1,7 @@
 import test_tabs { BrowserTab, css, wait }
 import ../playing {
-  draw, instruments, launch, open_game, open_saved, pixel, saved_text, sketch, true_column,
-  wrong_column,
+  color_at, draw, instruments, launch, mark_bar, mark_text, open_game, open_saved, pixel,
+  saved_text, sketch, true_column, wrong_column,
 }
 import ../rules/air { Column }
 import ../rules/journal { Journal }
@@ -47,6 +47,22 @@ test "after a miss, the scout and the sketch are as they were left" {
   wait(1s)
   expect instruments(tab) == ["−2.4 m/s", "126 m", "9 of 10"]
   expect tab.texts(css("#launches")) == ["Launch 2 of 3"] and tab.is_visible("Leans 0°")
+}
+
+test "where the sketch would have landed the mail, it turns for the goal while it's still flying" {
+  tab = open_game()
+  sketch(tab, [(1300, 900), (1600, 880)])
+  expect tab.has_text(css("#forecast"), "it lands 786 m short of the goal")
+  launch(tab)
+  expect tab.texts(css("#verdict")) == ["The mail landed 526 m short. You have 2 launches left."]
+  expect tab.attribute(css("#chart"), "aria-valuemax") == "45"
+  mark_bar(tab, 32)
+  expect mark_text(tab).starts_with("Second 32: 62 m high.")
+
+  // That second ends over (1138, 845), and the goal is 25° north of east from there.
+  tab.click("Revise the sketch")
+  color = color_at(tab, 1301, 769)
+  expect (color.r, color.g, color.b) == (38, 74, 170)
 }
 
 test "a double click uses only one launch" {
@@ -114,4 +130,20 @@ test "a mail glider that arrives 12 cm up has 1 m to spare" {
   launch(tab)
   expect tab.texts(css("#verdict, #height"))
     == ["1 m", "It reached the goal with 1 m of height to spare."]
+}
+
+test "giving up or launching shows the whole land in 3D, and gives the map the focus" {
+  (buttons, ending): (List<Text>, Text) = each(
+    (["Give up", "Show the air"], "The round is over."),
+    (["Launch the mail"], "The mail is delivered!"),
+  )
+
+  tab = open_game()
+  if buttons.has("Launch the mail") { sketch(tab, true_column) }
+  for _ in 0..2 { tab.click("Zoom in") }
+  expect tab.is_enabled("Zoom out")
+  for label in buttons { tab.click(label) }
+  expect tab.is_disabled("Zoom out") and tab.attribute("3D", "aria-pressed") == "true"
+  expect tab.is_focused(css("#map"))
+  expect tab.texts(css("#coach")) == ["{ending} Orange is the true air, and violet is your sketch."]
 }

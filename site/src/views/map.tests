@@ -2,7 +2,7 @@ import random
 import test_tabs { BoundingBox, BrowserTab, css, wait }
 import ../picture/camera { Spot }
 import ../playing {
-  color_at, draw, instruments, is_sink_blue, open_game, open_phone, pixel, press_map,
+  color_at, draw, hold, instruments, is_sink_blue, open_game, open_phone, pixel, press_map,
   saved_journals,
 }
 import ../rules/landscape { deal }
@@ -50,6 +50,22 @@ test "a pinch zooms in, and flies nothing" {
   tab.finger_up()
   tab.finger_up(finger: 2)
   expect tab.is_enabled("Zoom out") and instruments(tab)[2] == "10 of 10"
+}
+
+test "the wheel zooms, but not while a leg is being drawn" {
+  tab = open_game()
+  tab.scroll_by(css("#map"), 0.0, -200.0)
+  expect tab.is_enabled("Zoom out")
+  tab.click("Show all")
+  expect tab.is_disabled("Zoom out")
+
+  hold(tab, [(504, 764), (504, 554)])
+  tab.scroll_by(css("#map"), 0.0, -200.0)
+  expect tab.is_disabled("Zoom out")
+  tab.press("escape")
+  tab.pointer_up()
+  draw(tab, [(504, 554)])
+  expect instruments(tab)[1..] == ["126 m", "9 of 10"]
 }
 
 fn first_leg_end(tab: BrowserTab) -> Point {

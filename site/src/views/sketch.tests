@@ -54,6 +54,17 @@ test "Escape puts a held column back" {
   expect listed(tab) == ["Leans 45° east"]
 }
 
+test "opening the help puts a held column back" {
+  tab = sketching()
+  hold(tab, [(1200, 500), (1000, 154)])
+  expect listed(tab) == ["Leans 60° north"]
+  tab.press("?")
+  expect tab.has_text(css("dialog"), "How to play")
+  tab.pointer_up()
+  tab.click("Got it")
+  expect listed(tab) == ["Leans 45° east"]
+}
+
 test "the fit is complete only once both the sketch and the lag are right" {
   tab = open_game()
   expect tab.texts(css("#fit")) == ["No lift yet"]
