@@ -1,5 +1,5 @@
 import test_tabs { BrowserTab, css, wait }
-import ./picture/camera { Spot }
+import ./picture/spot { Spot }
 import ./playing {
   color_at, cross_the_column, draw, hold, instruments, is_lift_red, is_sink_blue, launch, open_game,
   pixel, point_at, press, press_map, sketch, true_column,

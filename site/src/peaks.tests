@@ -1,7 +1,8 @@
 // The peaks' labels, as they're read back from the canvas.
 import random { Rng }
 import test_tabs { BoundingBox, BrowserTab, TestColor, css, wait }
-import ./picture/camera { Camera, Pose, Spot }
+import ./picture/camera { Camera, Pose }
+import ./picture/spot { Spot }
 import ./playing {
   chosen_log, cross_the_column, draw, miss_and_revise, open_game, open_phone, pixel, plant,
   saved_text, sketch, slide_to,

@@ -4,10 +4,11 @@
 // column runs from (896, 909) on the ground to (1235, 885) at the clouds, and its lag is 4.
 import json
 import test_tabs { BrowserTab, TestColor, css, open_blank_tab, role, wait }
-import ./rules/recent { Recent }
+import ./picture/camera { Camera, Pose }
+import ./picture/spot { Spot }
 import ./rules/journal { Journal }
-import ./picture/camera { Camera, Pose, Spot }
 import ./rules/point { at_meters }
+import ./rules/recent { Recent }
 
 // Flights take no time unless a test asks for motion.
 pub fn open_game(address: Str = "/", has_motion: Bool = false) -> BrowserTab {

@@ -1,8 +1,10 @@
 // The gliders themselves.
 import ../rules/flight { Fix, Glider }
 import ./bounds { Bounds, bounds_of }
-import ./camera { Camera, Spot, meters, on_land, toward }
+import ./camera { Camera }
+import ./land { meters, on_land }
 import ./pen { Pen, ink, line, polygon, stroke }
+import ./spot { Spot, toward }
 
 // The right half of a glider, in pixels, with its nose along x.
 const half_outline = [

@@ -1,5 +1,6 @@
-import ./camera { Pose, between }
+import ./camera { Pose }
 import ./labels { Surroundings, place_labels }
+import ./spot { between }
 
 // Whether the line through these corners runs over a label, which is at most 56 by 18 pixels.
 fn crosses(corners: [Spot], label: Spot) -> Bool {

@@ -1,18 +1,11 @@
 // The upright box round something on the canvas, in whole pixels.
-import ./camera { Spot }
+import ./spot { Spot, extremes }
 
 pub data Bounds { left: Int, top: Int, right: Int, bottom: Int }
 
 // The least box that reaches this far beyond each of the spots.
 pub fn bounds_of(spots: [Spot], beyond: F64 = 0.0) -> Bounds {
-  require not spots.is_empty()
-
-  var low = spots[0], high = spots[0]
-  for spot in spots {
-    low = Spot { x: min(low.x, spot.x), y: min(low.y, spot.y) }
-    high = Spot { x: max(high.x, spot.x), y: max(high.y, spot.y) }
-  }
-
+  (low, high) = extremes(spots)
   Bounds {
     left: (low.x - beyond).floor().to_int_clamped(),
     top: (low.y - beyond).floor().to_int_clamped(),

@@ -1,24 +1,16 @@
 // Where things go on the canvas. One camera gives both the flat map and the tilted view, so that
 // one can glide into the other.
 import math { pi }
-import ../rules/air { cloud_base }
-import ../rules/point { Point, map_depth, map_width, meter, on_map }
+import ../rules/point { Point, meter, on_map }
 import ./corner { Corner }
+import ./land {
+  land_corners, land_depth, land_thickness, land_width, meters, on_land, scale_to_fit, sky_height,
+  stands_on_end,
+}
+import ./spot { Spot, extremes }
 
 // Heights are drawn taller than life, or every column would seem to be lying down.
 const height_stretch = 2.8
-
-// The gap in pixels between the land and the canvas's edge.
-pub const padding = 10.0
-
-pub const land_width = F64(map_width / meter)
-pub const land_depth = F64(map_depth / meter)
-pub const land_thickness = 16.0
-pub const sky_height = F64(cloud_base / meter)
-
-// A position on the canvas in pixels, or on the land in meters.
-pub data Spot { x: F64 = 0.0, y: F64 = 0.0 }
-pub Spot is vector
 
 // Both are in radians. With no tilt, the camera looks straight down.
 pub data Pose { turn: F64 = 0.0, tilt: F64 = 0.0 }
@@ -34,47 +26,14 @@ pub type Camera {
   up: Spot,
 }
 
-pub fn Spot.length(self) -> F64 { @x.hypot(@y) }
-pub fn Spot.angle(self) -> F64 { @y.atan2(@x) }
-pub fn between(from: Spot, to: Spot, share: F64) -> Spot { from + (to - from) * share }
-pub fn toward(angle: F64) -> Spot { Spot { x: angle.cos(), y: angle.sin() } }
-
-// The distance to the nearest spot on the line between two others.
-pub fn Spot.distance_to_line(self, from: Spot, to: Spot) -> F64 {
-  (along, offset) = (to - from, self - from)
-  if along.length() == 0.0 { return offset.length() }
-  share = (offset.x * along.x + offset.y * along.y) / along.length().powi(2)
-  (self - between(from, to, share.clamp(0.0, 1.0))).length()
-}
-
-pub fn meters(length: Int) -> F64 { F64(length) / F64(meter) }
-pub fn on_land(place: Point) -> Spot { Spot { x: meters(place.x), y: meters(place.y) } }
-
-pub fn land_corners() -> List<Spot> {
-  [(0.0, 0.0), (land_width, 0.0), (land_width, land_depth), (0.0, land_depth)].map(
-    ((x, y)) => Spot { x, y }
-  )
-}
-
-// On a tall canvas, the map is turned so that east is up.
-pub fn stands_on_end(size: Spot) -> Bool { size.y > size.x }
-
-pub fn scale_to_fit(extent: Spot, room: Spot) -> F64 {
-  max(min((room.x - 2.0 * padding) / extent.x, (room.y - 2.0 * padding) / extent.y), 0.01)
-}
-
 // Fits the land and its sky to as much of the canvas as the zoom buttons leave.
 pub fn Camera.new(size: Spot, pose: Pose) -> Camera {
   turn = pose.turn - (if stands_on_end(size) { pi / 2.0 } else { 0.0 })
   unfitted = scaled(Spot {}, 1.0, turn, pose.tilt)
-  var low = Spot {}, high = Spot {}
-  for corner in land_corners() {
-    for height in [-land_thickness, sky_height] {
-      spot = unfitted.project(corner, height)
-      low = Spot { x: min(low.x, spot.x), y: min(low.y, spot.y) }
-      high = Spot { x: max(high.x, spot.x), y: max(high.y, spot.y) }
-    }
-  }
+  (low, high) = extremes(land_corners().flat_map(corner => [
+    unfitted.project(corner, -land_thickness),
+    unfitted.project(corner, sky_height),
+  ]))
 
   room = size - Corner(size).cut
   scale = scale_to_fit(high - low, room)

@@ -1,3 +1,4 @@
+import ../rules/air { cloud_base }
 import ../rules/point { at_meters }
 
 const wide = Spot { x: 1220.0, y: 820.0 }

@@ -6,9 +6,9 @@ import ../rules/evidence { Shift, predicted_climb, reading_for }
 import ../rules/flight { Fix }
 import ../rules/logbook { Log, Second }
 import ../rules/round { Trail }
-import ./camera { Spot }
 import ./colors { color_of, mark_color }
 import ./pen { Pen, disc, ink, line, write }
+import ./spot { Spot }
 
 // The scales lie over the canvas's sides, and leave room for a mark on the first or last second.
 pub const scale_width = 56.0

@@ -1,6 +1,7 @@
-// The color that stands for a reading of the gauge, on the map, the dial and the chart alike.
+// The colors that stand for the sketch, the mark and each reading of the gauge.
 
-// No reading has the mark's color.
+// No reading has either of these.
+pub const sketch_color = "#6a35d6"
 pub const mark_color = "#3df5e0"
 
 pub data Color { red: Int, green: Int, blue: Int }

@@ -2,11 +2,12 @@
 import browser
 import ../rules/air { Air, Column, cloud_base, meters_high }
 import ../rules/point { meter }
-import ./camera { Camera, Spot, between, meters, on_land, sky_height, toward }
-import ./landmarks { ring }
-import ./pen { Pen, Tag, disc, line, outline, stroke, write }
+import ./camera { Camera }
+import ./colors { sketch_color }
+import ./land { meters, on_land, sky_height }
+import ./pen { Pen, Tag, disc, line, outline, ring, stroke, write }
+import ./spot { Spot, between, toward }
 
-pub const sketch_color = "#6a35d6"
 const sketch_wash = "rgb(122 72 235 / 0.17)"
 const mark_spacing = 50 * meter
 pub const knob_radius = 10.5

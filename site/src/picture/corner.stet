@@ -1,7 +1,8 @@
 // The zoom buttons' corner of the canvas. They go in the sky beside or below the flat map, and the
 // land gives way if there isn't enough of that.
 import ./bounds { Bounds, bounds_of }
-import ./camera { Spot, land_depth, land_width, padding, scale_to_fit, stands_on_end }
+import ./land { land_depth, land_width, padding, scale_to_fit, stands_on_end }
+import ./spot { Spot }
 
 // In pixels. The style sheet is given these, and the margin goes all round the three buttons.
 pub const button_size = 32.0

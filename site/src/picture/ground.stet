@@ -5,11 +5,10 @@ import math { tau }
 import random { Rng }
 import ../rules/field { Field, field_at, field_size, fields_across, fields_down }
 import ../rules/landscape { Briefing }
-import ./camera {
-  Camera, Spot, between, land_corners, land_depth, land_thickness, land_width, meters, on_land,
-  toward,
-}
+import ./camera { Camera }
+import ./land { land_corners, land_depth, land_thickness, land_width, meters, on_land }
 import ./pen { Pen, disc, line, polygon }
+import ./spot { Spot, between, toward }
 
 const crops = [
   "#b5cc92", "#a7c388", "#c3d39b", "#9dba84", "#d5d7a0", "#e0d9a4", "#b0c99b", "#c9d6a6",

@@ -1,5 +1,5 @@
 import ./bounds { bounds_of }
-import ./camera { Spot }
+import ./spot { Spot }
 
 const canvas = Bounds { left: -500, top: -500, right: 500, bottom: 500 }
 

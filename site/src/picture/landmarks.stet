@@ -6,19 +6,13 @@ import ../rules/pilot { Course, goal_radius }
 import ../rules/point { Point }
 import ../rules/proposal { Offset }
 import ./bounds { Bounds, bounds_of }
-import ./camera { Camera, Pose, Spot, land_corners, meters, on_land, toward }
-import ./pen { Pen, Tag, disc, fill, ink, line, polygon, stroke, write }
+import ./camera { Camera, Pose }
+import ./land { land_corners, meters, on_land }
+import ./pen { Pen, Tag, disc, fill, ink, line, polygon, ring, stroke, write }
+import ./spot { Spot, toward }
 
 const wind_radius = 24.0
 const north_radius = 8.0
-
-// Begins a path round a level circle, whose center and radius are in meters.
-pub fn ring(pen: Pen, camera: Camera, center: Spot, height: F64, radius: F64) {
-  spot = camera.project(center, height)
-  across = radius * camera.scale
-  pen.begin_path()
-  pen.ellipse(spot.x, spot.y, across, across * camera.tilt.cos(), 0, 0, tau)
-}
 
 pub fn draw_course(pen: Pen, camera: Camera, course: Course) {
   ring(pen, camera, on_land(course.start), 0.0, 24.0)

@@ -2,7 +2,8 @@
 import browser
 import math { tau }
 import ./bounds { Bounds, bounds_of }
-import ./camera { Spot }
+import ./camera { Camera }
+import ./spot { Spot }
 
 pub type Pen = CanvasRenderingContext2D
 
@@ -62,6 +63,14 @@ pub fn disc(pen: Pen, center: Spot, radius: F64, color: Str) {
   pen.begin_path()
   pen.arc(center.x, center.y, radius, 0, tau)
   fill(pen, color)
+}
+
+// Begins a path round a level circle, whose center and radius are in meters.
+pub fn ring(pen: Pen, camera: Camera, center: Spot, height: F64, radius: F64) {
+  spot = camera.project(center, height)
+  across = radius * camera.scale
+  pen.begin_path()
+  pen.ellipse(spot.x, spot.y, across, across * camera.tilt.cos(), 0, 0, tau)
 }
 
 // A few words on a rounded backing.

@@ -2,9 +2,11 @@
 import browser
 import math { pi, tau }
 import ../rules/air { Air, Column }
-import ./camera { Camera, Spot, meters, on_land, sky_height, toward }
+import ./camera { Camera }
 import ./columns { axis, center_at, draw_knob, fill_body, ring_at }
+import ./land { meters, on_land, sky_height }
 import ./pen { Pen, disc, line, stroke }
+import ./spot { Spot, toward }
 
 const ring_count = 6
 const mote_count = 44

@@ -8,19 +8,22 @@ import ../rules/logbook { Log, scout_log }
 import ../rules/point { Point }
 import ./aircraft { Aircraft, aircraft_bounds, draw_aircraft }
 import ./bounds { Bounds, bounds_of }
-import ./camera { Camera, Spot, meters }
+import ./camera { Camera }
+import ./colors { sketch_color }
 import ./columns {
   axis, draw_dashed_rings, draw_letter, draw_sketch_axes, draw_sketch_bodies, draw_sketch_handles,
-  height_marks, height_tags, knob_radius, sketch_color,
+  height_marks, height_tags, knob_radius,
 }
 import ./corner { buttons_bounds }
 import ./ground { draw_ground }
 import ./labels { Surroundings }
+import ./land { meters }
 import ./landmarks {
   course_tags, draw_course, draw_crosshair, draw_field_hints, draw_wind, wind_bounds,
 }
 import ./pen { Pen }
 import ./rising_air { TrueAir, draw_clouds, draw_column_numbers, draw_rising_air, number_spot }
+import ./spot { Spot }
 import ./trails {
   draw_intended_leg, draw_mark, draw_peaks, draw_plumb_line, draw_route, draw_thin_trail,
   draw_trail, draw_trail_shadow, leg_tag, mark_bounds, trail_bounds,

@@ -6,7 +6,8 @@ import ../playing {
   revising_the_near_fit, sketch, true_column, won_on_the_third_launch,
 }
 import ../rules/point { at_meters, meter }
-import ./camera { Pose, Spot, toward }
+import ./camera { Pose }
+import ./spot { Spot, toward }
 
 with test_tabs
 

@@ -8,11 +8,11 @@ import ../rules/logbook { Log, Second }
 import ../rules/point { Point }
 import ../rules/round { Trail }
 import ./bounds { Bounds, bounds_of }
-import ./camera { Camera, Spot }
-import ./colors { color_of, mark_color }
-import ./columns { sketch_color }
+import ./camera { Camera }
+import ./colors { color_of, mark_color, sketch_color }
 import ./labels { Surroundings, place_labels }
 import ./pen { Pen, Tag, disc, ink, line, stroke }
+import ./spot { Spot }
 
 // How many pixels from a trail a click can be, and still mark it.
 const click_reach = 12.0

@@ -1,6 +1,6 @@
 // The keyboard's stand-in for the pointer. It drives the same hand, so it can do all the same
 // things.
-import ../picture/camera { Spot }
+import ../picture/spot { Spot }
 import ../rules/point { Point, meter }
 import ./game
 import ./hand

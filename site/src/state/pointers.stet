@@ -1,7 +1,7 @@
 // Sorts the mouse and the fingers on the map into the hand's gestures and the camera's moves. One
 // finger, or the main button, is the hand. Two fingers, or any other button, move the map.
 import extra/gestures
-import ../picture/camera { Spot }
+import ../picture/spot { Spot }
 import ../rules/point { Point }
 import ./cursor
 import ./hand

@@ -1,7 +1,9 @@
 // Where the land is seen from.
 import math { tau }
 import extra/gestures { Motion, Placement }
-import ../picture/camera { Camera, Pose, Spot, stands_on_end }
+import ../picture/camera { Camera, Pose }
+import ../picture/land { stands_on_end }
+import ../picture/spot { Spot }
 import ../rules/flight { Fix }
 import ../rules/point { Point }
 import ./playback

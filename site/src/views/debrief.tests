@@ -1,5 +1,5 @@
 import test_tabs { BrowserTab, css, wait }
-import ../picture/camera { Spot, toward }
+import ../picture/spot { Spot, toward }
 import ../playing {
   color_at, draw, launch, open_game, open_saved, pixel, sketch, slide_to, true_column, wrong_column,
 }

@@ -1,6 +1,6 @@
 // The climb gauge, the altimeter and the count of legs.
-import ../picture/camera { toward }
 import ../picture/colors { color_of }
+import ../picture/spot { toward }
 import ../rules/air { meters_high }
 import ../state/game
 import ./words { climb_text }
@@ -9,6 +9,7 @@ import ./words { climb_text }
 const dial_range = 600
 const degrees_each_way = 120.0
 const band_step = 50
+const figure_step = 200
 
 pub view Instruments() {
   live fix = game.current_fix
@@ -35,12 +36,12 @@ view Dial(reading: Int) {
       color = color_of(climb)
       <line
         y1="-52"
-        y2={if climb % 200 == 0 { -41 } else { -46 }}
+        y2={if climb % figure_step == 0 { -41 } else { -46 }}
         transform="rotate({degrees(climb)})"
         stroke="rgb({color.red} {color.green} {color.blue})"
       />
     }
-    for climb in -600..=600 by 200 {
+    for climb in -dial_range..=dial_range by figure_step {
       spot = toward((degrees(climb) - 90.0).to_radians()) * 31.0
       <text x={spot.x} y={spot.y}>"{climb.abs() / 100}"</text>
     }

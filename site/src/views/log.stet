@@ -1,9 +1,9 @@
 // The flight log, and the slider that takes the lag out of it.
 import browser
 import widgets/tabs
-import ../picture/camera { Spot }
 import ../picture/chart { Chart, bar_position, draw_chart, narrowest_chart, scale_width, second_at }
 import ../picture/pen { fresh_pen, size_of }
+import ../picture/spot { Spot }
 import ../rules/flight { longest_lag }
 import ../rules/logbook { scout_log }
 import ../state/game

@@ -1,6 +1,6 @@
 import random
 import test_tabs { BoundingBox, BrowserTab, css, wait }
-import ../picture/camera { Spot }
+import ../picture/spot { Spot }
 import ../playing {
   color_at, draw, hold, instruments, is_sink_blue, open_game, open_phone, pixel, press_map,
   saved_journals,

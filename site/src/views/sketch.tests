@@ -1,5 +1,5 @@
 import test_tabs { BrowserTab, TestColor, css, wait }
-import ../picture/camera { Spot }
+import ../picture/spot { Spot }
 import ../playing {
   chart_color, color_at, cross_the_column, draw, hold, instruments, miss_and_revise, near_fit,
   open_game, pixel, press, sketch, slide_to, true_column,
