@@ -1,6 +1,7 @@
 // Where things go on the canvas. One camera gives both the flat map and the tilted view, so that
 // one can glide into the other.
 import math { pi }
+import ../rules/flight { Fix }
 import ../rules/point { Point, meter, on_map }
 import ./corner { Corner }
 import ./land {
@@ -73,6 +74,8 @@ pub fn Camera.project(self, land: Spot, height: F64) -> Spot {
 pub fn Camera.spot_of(self, place: Point, height: Int = 0) -> Spot {
   @project(on_land(place), meters(height))
 }
+
+pub fn Camera.aloft(self, fix: Fix) -> Spot { @spot_of(fix.place, height: fix.height) }
 
 // The length on the land, in centimeters, that this many pixels cover.
 pub fn Camera.length_of(self, pixels: F64) -> Int {

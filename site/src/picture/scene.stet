@@ -21,13 +21,13 @@ import ./land { meters }
 import ./landmarks {
   course_tags, draw_course, draw_crosshair, draw_field_hints, draw_wind, wind_bounds,
 }
+import ./mark { draw_mark, draw_plumb_line, mark_bounds }
+import ./peaks { draw_peaks, trail_bounds }
 import ./pen { Pen }
 import ./rising_air { TrueAir, draw_clouds, draw_column_numbers, draw_rising_air, number_spot }
+import ./routes { draw_intended_leg, draw_route, leg_tag }
 import ./spot { Spot }
-import ./trails {
-  draw_intended_leg, draw_mark, draw_peaks, draw_plumb_line, draw_route, draw_thin_trail,
-  draw_trail, draw_trail_shadow, leg_tag, mark_bounds, trail_bounds,
-}
+import ./trails { draw_thin_trail, draw_trail, draw_trail_shadow }
 
 // How strongly the logs that aren't chosen are drawn.
 const faint_opacity = 0.7

@@ -1,7 +1,7 @@
 // Which log is being read back, and which of its seconds is marked. Neither is saved, and nothing
 // here changes the round or the sketch.
+import ../picture/mark { second_near }
 import ../picture/spot { Spot }
-import ../picture/trails { second_near }
 import ../rules/evidence { read_back }
 import ../rules/logbook { Second, Way, scout_log }
 import ./game

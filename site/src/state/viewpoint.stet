@@ -46,7 +46,7 @@ pub fn follow(motion: Motion) {
 // allow.
 pub fn zoom_on(fix: Fix, factor: F64) {
   middle = @size / 2.0
-  slide = middle - @camera.spot_of(fix.place, height: fix.height)
+  slide = middle - @camera.aloft(fix)
   follow(Motion { x: middle.x, y: middle.y, dx: slide.x, dy: slide.y, scale: factor })
 }
 
