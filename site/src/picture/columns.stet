@@ -5,12 +5,11 @@ import ../rules/point { meter }
 import ./camera { Camera }
 import ./colors { sketch_color }
 import ./land { meters, on_land, sky_height }
-import ./pen { Pen, Tag, disc, line, outline, ring, stroke, write }
+import ./pen { Knob, Pen, Tag, line, outline, ring, stroke }
 import ./spot { Spot, between, toward }
 
 const sketch_wash = "rgb(122 72 235 / 0.17)"
 const mark_spacing = 50 * meter
-pub const knob_radius = 10.5
 
 // All the air that a column takes up. A stack of level circles has the same outline as a thick,
 // round-ended line, once the canvas is squashed as the circles are.
@@ -65,26 +64,12 @@ pub fn draw_sketch_axes(pen: Pen, camera: Camera, sketch: Air) {
   }
 }
 
-// Only the column that's being touched shows its heights, since they cover part of the trail.
-pub fn draw_sketch_handles(pen: Pen, camera: Camera, sketch: Air, touched: Size?) {
-  for index, column in sketch.columns {
-    if touched == index {
-      for ends in height_marks(camera, column) { line(pen, ends, sketch_color, 2.0) }
-    }
-
-    draw_knob(pen, camera.spot_of(column.foot), sketch_color, "")
-    draw_letter(pen, camera, column, index)
-  }
+pub fn foot_knob(camera: Camera, column: Column) -> Knob {
+  Knob { center: camera.spot_of(column.foot), color: sketch_color }
 }
 
-pub fn draw_letter(pen: Pen, camera: Camera, column: Column, index: Size) {
-  draw_knob(pen, axis(camera, column)[1], sketch_color, column_name(index))
-}
-
-pub fn draw_knob(pen: Pen, center: Spot, color: Str, name: Str) {
-  disc(pen, center, knob_radius, "#fff")
-  disc(pen, center, knob_radius - 2.0, color)
-  write(pen, center, name, "#fff")
+pub fn letter_knob(camera: Camera, column: Column, index: Size) -> Knob {
+  Knob { center: axis(camera, column)[1], color: sketch_color, name: column_name(index) }
 }
 
 pub fn column_name(index: Size) -> Text { "{Char(u8('A') + u8(index))}" }
@@ -101,7 +86,7 @@ pub fn height_marks(camera: Camera, column: Column) -> List<List<Spot>> {
   marks
 }
 
-// That scale's figures can't move aside for the glider, so they're drawn after it.
+// That scale's figures.
 pub fn height_tags(camera: Camera, column: Column) -> List<Tag> {
   ends = axis(camera, column)
   side = side_of(ends)

@@ -4,12 +4,29 @@ import ./bounds { Bounds }
 // A label goes at most this many pixels from its dot, across and also up or down.
 const reach = 90
 
-const usual_offsets: List<(Int, Int)> = [(0, -34), (0, 34), (0, -54), (0, 54)]
+// A label is 18 pixels high, and at most 56 wide. The first row of set places is far enough from
+// the dot to leave the trail's colors showing. Each further row clears a label in the one before,
+// and a place at the side clears one that's straight above or below the dot.
+const first_row = 34
+const second_row = 54
+const third_row = 76
+const side = 56
 
-const wider_offsets: List<(Int, Int)> = usual_offsets + [
-  (-56, 0), (56, 0), (-56, -34), (56, -34), (-56, 34), (56, 34), (0, -76), (0, 76), (-90, 0),
-  (90, 0),
+// Set places keep a label still while other things move. They're given across and down from its
+// dot, and the best come first. A label is usually straight above or below, where its line is
+// shortest.
+const usual_offsets: List<(Int, Int)> = [
+  (0, -first_row),
+  (0, first_row),
+  (0, -second_row),
+  (0, second_row),
 ]
+
+// One that's crowded out of those tries the sides, then the corners, and then farther off.
+const wider_offsets: List<(Int, Int)> = usual_offsets
+  + [(-side, 0), (side, 0)]
+  + [(-side, -first_row), (side, -first_row), (-side, first_row), (side, first_row)]
+  + [(0, -third_row), (0, third_row), (-reach, 0), (reach, 0)]
 
 // A label has to be inside the canvas, and clear of all that's fixed or passing. It only covers the
 // trail if there's no other room.

@@ -6,11 +6,16 @@ import ../rules/flight { Fix }
 import ../rules/round { Trail }
 import ./bounds { Bounds, bounds_of }
 import ./camera { Camera }
+import ./corner { buttons_bounds }
 import ./labels { Surroundings, place_labels }
+import ./overlays { Overlay, precedence }
 import ./pen { Pen, Tag, disc, ink, line }
 import ./spot { Spot }
 
 const dot_radius = 4.5
+
+// A label this many pixels inside the canvas is clear of its rounded corners too.
+const edge_margin = 2.0
 
 // How many pixels a label would rather keep from a trail, so that it doesn't seem to belong to it.
 const trail_room = Spot { x: 24.0, y: 10.0 }
@@ -57,6 +62,20 @@ fn labeled_peaks(trail: Trail, shift: Shift) -> List<Fix> {
   peaks(trail, shift)
     .filter(tick => reading_for(trail, tick, shift) is some(reading) and reading >= weakest_peak)
     .map(tick => trail.fixes[tick])
+}
+
+// All that the labels have to keep clear of, on a canvas of this size.
+pub fn surroundings(pen: Pen, camera: Camera, size: Spot, overlays: [Overlay]) -> Surroundings {
+  var around = Surroundings { canvas: bounds_of([Spot {}, size], beyond: -edge_margin) }
+  for overlay in overlays.sorted_by(precedence) {
+    match overlay.room(pen, camera) {
+      :fixed(boxes) => around.fixed += boxes
+      :passing(boxes) => around.passing += boxes
+    }
+  }
+
+  around.fixed.push(buttons_bounds(size))
+  around
 }
 
 pub fn trail_bounds(camera: Camera, trail: Trail) -> List<Bounds> {

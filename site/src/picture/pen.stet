@@ -9,6 +9,7 @@ pub type Pen = CanvasRenderingContext2D
 
 pub const ink = "#16263a"
 pub const font = "600 12px system-ui, sans-serif"
+const knob_radius = 10.5
 
 pub fn size_of(canvas: HTMLCanvasElement) -> Spot {
   box = canvas.get_bounding_client_rect()
@@ -92,6 +93,17 @@ pub fn Tag.draw(self, pen: Pen, color: Str = "#fff", backing: Str = ink) {
   pen.round_rect(@center.x - half.x, @center.y - half.y, 2.0 * half.x, 2.0 * half.y, half.y)
   fill(pen, backing)
   write(pen, @center, @words, color)
+}
+
+// A round handle, which may have a letter or a number on it.
+pub data Knob { center: Spot, color: Literal, name: Text = "" }
+
+pub fn Knob.bounds(self) -> Bounds { bounds_of([@center], beyond: knob_radius) }
+
+pub fn Knob.draw(self, pen: Pen) {
+  disc(pen, @center, knob_radius, "#fff")
+  disc(pen, @center, knob_radius - 2.0, @color)
+  write(pen, @center, @name, "#fff")
 }
 
 pub fn write(pen: Pen, at: Spot, words: Str, color: Str) {

@@ -3,9 +3,9 @@ import browser
 import math { pi, tau }
 import ../rules/air { Air, Column }
 import ./camera { Camera }
-import ./columns { axis, center_at, draw_knob, fill_body, ring_at }
+import ./columns { axis, center_at, fill_body, ring_at }
 import ./land { meters, on_land, sky_height }
-import ./pen { Pen, disc, line, stroke }
+import ./pen { Knob, Pen, disc, line, stroke }
 import ./spot { Spot, toward }
 
 const ring_count = 6
@@ -46,17 +46,12 @@ pub fn draw_rising_air(pen: Pen, camera: Camera, truth: TrueAir) {
   pen.global_alpha = 1
 }
 
-// The columns' numbers, as the debrief gives them.
-pub fn draw_column_numbers(pen: Pen, camera: Camera, truth: TrueAir) {
-  for index, column in truth.air.columns {
-    draw_knob(pen, number_spot(camera, column), "#c2410c", "{index + 1}")
-  }
-}
-
-// A number goes just past the foot, clear of the letter of a column that's sketched upright there.
-pub fn number_spot(camera: Camera, column: Column) -> Spot {
+// A column's number, as the debrief gives it. It goes just past the foot, clear of the letter of a
+// column that's sketched upright there.
+pub fn number_knob(camera: Camera, column: Column, index: Size) -> Knob {
   ends = axis(camera, column)
-  ends[0] + toward((ends[0] - ends[1]).angle()) * 20.0
+  center = ends[0] + toward((ends[0] - ends[1]).angle()) * 20.0
+  Knob { center, color: "#c2410c", name: "{index + 1}" }
 }
 
 // Specks that spiral up the column, to show the air moving.

@@ -1,39 +1,31 @@
 // Everything that the map shows at one moment, and the order in which it's drawn.
 import browser
-import ../rules/air { Air, Column }
+import ../rules/air { Air }
 import ../rules/evidence { Shift }
 import ../rules/flight { Fix }
 import ../rules/landscape { Briefing }
 import ../rules/logbook { Log, scout_log }
 import ../rules/point { Point }
-import ./aircraft { Aircraft, aircraft_bounds, draw_aircraft }
-import ./bounds { Bounds, bounds_of }
+import ./aircraft { Aircraft }
 import ./camera { Camera }
-import ./colors { sketch_color }
 import ./columns {
-  axis, draw_dashed_rings, draw_letter, draw_sketch_axes, draw_sketch_bodies, draw_sketch_handles,
-  height_marks, height_tags, knob_radius,
+  draw_dashed_rings, draw_sketch_axes, draw_sketch_bodies, foot_knob, height_marks, height_tags,
+  letter_knob,
 }
-import ./corner { buttons_bounds }
 import ./ground { draw_ground }
-import ./labels { Surroundings }
 import ./land { meters }
-import ./landmarks {
-  course_tags, draw_course, draw_crosshair, draw_field_hints, draw_wind, wind_bounds,
-}
-import ./mark { draw_mark, draw_plumb_line, mark_bounds }
-import ./peaks { draw_peaks, trail_bounds }
-import ./pen { Pen }
-import ./rising_air { TrueAir, draw_clouds, draw_column_numbers, draw_rising_air, number_spot }
+import ./landmarks { course_tags, draw_course, draw_field_hints }
+import ./mark { draw_plumb_line }
+import ./overlays { Overlay }
+import ./peaks { draw_peaks, surroundings, trail_bounds }
+import ./pen { Pen, Tag }
+import ./rising_air { TrueAir, draw_clouds, draw_rising_air, number_knob }
 import ./routes { draw_intended_leg, draw_route, leg_tag }
 import ./spot { Spot }
 import ./trails { draw_thin_trail, draw_trail, draw_trail_shadow }
 
 // How strongly the logs that aren't chosen are drawn.
 const faint_opacity = 0.7
-
-// A label this many pixels inside the canvas is clear of its rounded corners too.
-const edge_margin = 2.0
 
 pub data Scene {
   size: Spot,
@@ -53,10 +45,6 @@ pub data Scene {
   scout_place: Point,
   intended_leg: List<Point>,
   crosshair: Point?,
-}
-
-fn Scene.column_with_heights(self) -> Column? {
-  if @has_handles { @sketch.columns.get(try @touched_column) } else { none }
 }
 
 pub fn draw_scene(pen: Pen, camera: Camera, ground: HTMLCanvasElement, scene: Scene) {
@@ -81,26 +69,46 @@ pub fn draw_scene(pen: Pen, camera: Camera, ground: HTMLCanvasElement, scene: Sc
   for trail in chosen.trails { draw_trail(pen, camera, trail, scene.shift) }
   draw_sketch_axes(pen, camera, scene.sketch)
   draw_intended_leg(pen, camera, scene.scout_place, scene.intended_leg)
-  draw_scout_peaks(pen, camera, scene)
-  for tag in course_tags(camera, scene.briefing.course) { tag.draw(pen) }
-  if scene.has_handles {
-    draw_sketch_handles(pen, camera, scene.sketch, scene.touched_column)
+
+  // Anything that goes on top of the peaks' labels is an overlay, or it might cover one.
+  overlays = scene.overlays(camera)
+  draw_scout_peaks(pen, camera, scene, overlays)
+  for overlay in overlays { overlay.draw(pen, camera) }
+}
+
+// From the lowest to the topmost.
+fn Scene.overlays(self, camera: Camera) -> List<Overlay> {
+  var overlays = List<Overlay>()
+  for tag in course_tags(camera, @briefing.course) { overlays.push(:course_tag(tag)) }
+
+  // Only the column that's being touched shows its heights, since they cover part of the trail.
+  var heights = List<Tag>()
+  if @has_handles {
+    for index, column in @sketch.columns {
+      if @touched_column == index {
+        for ends in height_marks(camera, column) { overlays.push(:height_mark(ends)) }
+        heights = height_tags(camera, column)
+      }
+
+      overlays.push(:knob(foot_knob(camera, column)))
+      overlays.push(:knob(letter_knob(camera, column, index)))
+    }
   }
 
-  if leg_tag(camera, scene.intended_leg) is some(tag) { tag.draw(pen) }
-  draw_aircraft(pen, camera, scene.aircraft)
-  if scene.column_with_heights() is some(column) {
-    for tag in height_tags(camera, column) { tag.draw(pen, backing: sketch_color) }
+  if leg_tag(camera, @intended_leg) is some(tag) { overlays.push(:leg_tag(tag)) }
+  overlays.push(:aircraft(@aircraft))
+
+  // The heights can't move aside for the glider, so they go over it.
+  for tag in heights { overlays.push(:height_tag(tag)) }
+  if @truth is some(truth) {
+    for i, column in @sketch.columns { overlays.push(:knob(letter_knob(camera, column, i))) }
+    for i, column in truth.air.columns { overlays.push(:knob(number_knob(camera, column, i))) }
   }
 
-  if scene.truth is some(truth) {
-    for index, column in scene.sketch.columns { draw_letter(pen, camera, column, index) }
-    draw_column_numbers(pen, camera, truth)
-  }
-
-  if scene.crosshair is some(place) { draw_crosshair(pen, camera.spot_of(place)) }
-  draw_wind(pen, camera, scene.briefing.wind, scene.wind_corner)
-  if scene.mark is some(fix) { draw_mark(pen, camera, fix) }
+  if @crosshair is some(place) { overlays.push(:crosshair(camera.spot_of(place))) }
+  overlays.push(:wind(@briefing.wind, @wind_corner))
+  if @mark is some(fix) { overlays.push(:mark(fix)) }
+  overlays
 }
 
 fn draw_other_logs(pen: Pen, camera: Camera, scene: Scene) {
@@ -115,49 +123,16 @@ fn draw_other_logs(pen: Pen, camera: Camera, scene: Scene) {
 
 // The peaks still help with the sketch while a miss is being read, so then they only fade, and keep
 // their labels off its trail if they can.
-fn draw_scout_peaks(pen: Pen, camera: Camera, scene: Scene) {
+fn draw_scout_peaks(pen: Pen, camera: Camera, scene: Scene, overlays: [Overlay]) {
   chosen = scene.logs[scene.chosen_log]
   if chosen.glider == :mail and scene.aircraft.glider == :mail { return }
 
-  around = Surroundings {
-    canvas: bounds_of([Spot {}, scene.size], beyond: -edge_margin),
-    fixed: fixed_bounds(pen, camera, scene),
-    passing: passing_bounds(pen, camera, scene),
-    trail: if chosen.glider == :mail { trail_bounds(camera, chosen.trails[0]) } else { [] },
+  var around = surroundings(pen, camera, scene.size, overlays)
+  if chosen.glider == :mail {
+    around.trail = trail_bounds(camera, chosen.trails[0])
+    pen.global_alpha = faint_opacity
   }
 
-  if chosen.glider == :mail { pen.global_alpha = faint_opacity }
   draw_peaks(pen, camera, scene.logs[scout_log].trails, scene.shift, around)
   pen.global_alpha = 1
-}
-
-// Whatever is drawn after the peaks has to be here or in `passing_bounds`, or it may cover a label.
-// Only the crosshair is left to do that, as a pointer would.
-fn fixed_bounds(pen: Pen, camera: Camera, scene: Scene) -> List<Bounds> {
-  var knobs = List<Spot>()
-  if scene.has_handles {
-    knobs += scene.sketch.columns.flat_map(column => axis(camera, column))
-  }
-
-  if scene.truth is some(truth) {
-    knobs += scene.sketch.columns.map(column => axis(camera, column)[1])
-    knobs += truth.air.columns.map(column => number_spot(camera, column))
-  }
-
-  knobs.map(knob => bounds_of([knob], beyond: knob_radius))
-    + course_tags(camera, scene.briefing.course).map(tag => tag.bounds(pen))
-    + wind_bounds(pen, camera, scene.wind_corner)
-    + [buttons_bounds(scene.size)]
-}
-
-fn passing_bounds(pen: Pen, camera: Camera, scene: Scene) -> List<Bounds> {
-  var passing = aircraft_bounds(camera, scene.aircraft)
-  if scene.mark is some(fix) { passing.push(mark_bounds(camera, fix)) }
-  if leg_tag(camera, scene.intended_leg) is some(tag) { passing.push(tag.bounds(pen)) }
-  if scene.column_with_heights() is some(column) {
-    passing += height_marks(camera, column).map(ends => bounds_of(ends, beyond: 1.0))
-    passing += height_tags(camera, column).map(tag => tag.bounds(pen))
-  }
-
-  passing
 }
