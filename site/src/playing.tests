@@ -94,11 +94,20 @@ pub fn draw(tab: BrowserTab, places: [(Int, Int)]) {
   tab.pointer_up()
 }
 
-pub fn color_at(tab: BrowserTab, x: Int, y: Int) -> TestColor {
-  spot = pixel(tab, x, y)
+pub fn color_of_pixel(tab: BrowserTab, spot: Spot) -> TestColor {
   tab.color_at(css("#map"), spot.x, spot.y)
 }
 
+pub fn color_at(tab: BrowserTab, x: Int, y: Int) -> TestColor {
+  color_of_pixel(tab, pixel(tab, x, y))
+}
+
+// The colors along a tag's upper edge, above its words.
+pub fn tag_edge(tab: BrowserTab, center: Spot) -> List<TestColor> {
+  List.filled_by(7, i => color_of_pixel(tab, center + Spot { x: F64(3 * i - 9), y: -7.0 }))
+}
+
+pub fn is_white(color: TestColor) -> Bool { color.r > 240 and color.g > 240 and color.b > 240 }
 pub fn is_sink_blue(color: TestColor) -> Bool { (color.r, color.g, color.b) == (66, 133, 224) }
 pub fn is_lift_red(color: TestColor) -> Bool { color.r > 200 and color.g < 70 and color.b < 80 }
 

@@ -47,13 +47,13 @@ fn plumb_line(camera: Camera, aircraft: Aircraft) -> List<Spot> {
   [camera.project(aircraft.over, 0.0), camera.project(aircraft.over, aircraft.height)]
 }
 
-fn body(camera: Camera, aircraft: Aircraft) -> List<Spot> {
+pub fn body(camera: Camera, aircraft: Aircraft) -> List<Spot> {
   spot = camera.project(aircraft.over, aircraft.height)
   silhouette(camera, aircraft.heading).map(corner => spot + corner)
 }
 
 // Seen from above, only the gap between a glider and its shadow shows how high it is.
-fn shadow(camera: Camera, aircraft: Aircraft) -> List<Spot> {
+pub fn shadow(camera: Camera, aircraft: Aircraft) -> List<Spot> {
   gap = Spot { x: 0.09, y: 0.12 } * aircraft.height * (1.0 - camera.tilt.sin())
   spot = camera.project(aircraft.over, 0.0) + gap
   silhouette(camera, aircraft.heading).map(corner => spot + corner * 0.9)

@@ -1,9 +1,9 @@
 // These read the drawings back from the canvas, pixel by pixel.
 import test_tabs { BrowserTab, TestColor, css, wait }
 import ../playing {
-  color_at, draw, has_mark, hold, instruments, is_mark_color, is_sink_blue, launch, mark_bar,
-  mark_text, miss_and_revise, near_fit, open_crossed_game, open_game, pixel, point_at, press_map,
-  revising_the_near_fit, sketch, true_column, won_on_the_third_launch,
+  color_at, color_of_pixel, draw, has_mark, hold, instruments, is_mark_color, is_sink_blue,
+  is_white, launch, mark_bar, mark_text, miss_and_revise, near_fit, open_crossed_game, open_game,
+  pixel, point_at, press_map, sketch, tag_edge, true_column, won_on_the_third_launch,
 }
 import ../rules/point { at_meters, meter }
 import ./camera { Pose }
@@ -12,12 +12,7 @@ import ./spot { Spot, toward }
 with test_tabs
 
 fn is_brown(color: TestColor) -> Bool { color.r < 130 and color.b < color.g < color.r }
-fn is_white(color: TestColor) -> Bool { color.r > 240 and color.g > 240 and color.b > 240 }
 fn is_deep_violet(color: TestColor) -> Bool { color.g < 110 and color.b > 180 }
-
-fn color_of_pixel(tab: BrowserTab, spot: Spot) -> TestColor {
-  tab.color_at(css("#map"), spot.x, spot.y)
-}
 
 // The pixel for a place and a height, as the 3D view first shows it.
 fn pixel_aloft(tab: BrowserTab, x: Int, y: Int, height: Int) -> Spot {
@@ -225,27 +220,9 @@ test "no trail covers the words Start or Goal" {
   expect spots.map(spot => color_of_pixel(tab, spot)) == before
 }
 
-// Points along a label's upper edge, above its words.
-fn label_edge(tab: BrowserTab, center: Spot) -> List<TestColor> {
-  List.filled_by(7, i => color_of_pixel(tab, center + Spot { x: F64(3 * i - 9), y: -7.0 }))
-}
-
-fn is_cream(color: TestColor) -> Bool { color.r > 225 and color.g > 225 and 180 < color.b < 220 }
-
-// The scout is over the label's usual place, and the mail's trail and the sketch have the others.
-test "on a phone, a peak's label moves out from under the scout" {
-  tab = revising_the_near_fit()
-  tab.resize(390, 800)
-  wait(200ms)
-  peak = pixel(tab, 1104, 904)
-  expect label_edge(tab, peak + Spot { x: -56.0, y: -34.0 }).all(is_cream)
-  expect not is_cream(color_of_pixel(tab, peak + Spot { x: -21.0, y: -57.0 }))
-  expect is_white(color_at(tab, 1404, 904))
-}
-
 test "the glider doesn't cover the heights beside a column that's being touched" {
   tab = open_game()
   sketch(tab, [(504, 704), (904, 704)])
   point_at(tab, 504, 704)
-  expect label_edge(tab, pixel(tab, 504, 704) + Spot { y: 23.0 }).all(is_deep_violet)
+  expect tag_edge(tab, pixel(tab, 504, 704) + Spot { y: 23.0 }).all(is_deep_violet)
 }
