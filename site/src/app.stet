@@ -4,7 +4,7 @@ import widgets/dialog
 import ./state/beeper
 import ./state/commands
 import ./state/game
-import ./state/pointers
+import ./state/repeats
 import ./views/debrief { Debrief }
 import ./views/help { Help }
 import ./views/instruments { Instruments }
@@ -20,7 +20,7 @@ view Page() {
   <div
     class="page dark"
     on.keydown={commands.press_key(event)}
-    on.pointerdown={pointers.press_elsewhere(event)}
+    on.pointerdown={repeats.hear_off_map(event)}
   >
     <header>
       <h1><Icon name={icons.wind}/>"Map the Rising Air"</h1>

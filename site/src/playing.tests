@@ -114,6 +114,9 @@ pub fn is_lift_red(color: TestColor) -> Bool { color.r > 200 and color.g < 70 an
 // The gauge, the height and the legs that are left.
 pub fn instruments(tab: BrowserTab) -> List<Text> { tab.texts(css("#gauge, #height, #legs")) }
 
+// The instruments before anything has been flown.
+pub const untouched: List<Text> = ["−2.4 m/s", "150 m", "10 of 10"]
+
 // Flies south to the column's line, and then east through its core and out the other side.
 pub fn cross_the_column(tab: BrowserTab) {
   draw(tab, [(504, 914)])

@@ -6,7 +6,7 @@ import ../rules/leg { longest_leg }
 import ../rules/round { most_launches }
 import ../state/commands
 import ../state/game
-import ../state/pointers
+import ../state/repeats
 import ./words { climb_text }
 
 pub view Help(on.close) {
@@ -14,7 +14,7 @@ pub view Help(on.close) {
   <dialog.Dialog
     aria-label="How to play"
     on.close={on.close()}
-    on.pointerdown={pointers.press_elsewhere(event)}
+    on.pointerdown={repeats.hear_off_map(event)}
   >
     <div class="help">
       <h2>"How to play"</h2>

@@ -5,7 +5,7 @@ import ../rules/evidence { agreement }
 import ../state/game
 import ../state/guesses
 import ../state/hand
-import ../state/pointers
+import ../state/repeats
 import ./words { lean_text }
 
 // The fit only shows between the launches of an open round, when every one of them has missed.
@@ -18,7 +18,7 @@ fn undo() {
 
 // The next column moves up under the pointer, so a double click's second half would erase it too.
 fn erase(index: Size, click: PointerEvent) {
-  if pointers.is_second_click(click) { return }
+  if repeats.is_repeated_click(click) { return }
   hand.cancel()
   guesses.erase_column(index)
 }
@@ -57,7 +57,7 @@ view SketchedColumn(index: Size) {
         class="ghost icon small"
         aria-label="Erase column {column_name(index)}"
         on.click={erase(index, event)}
-        on.keydown={if event.repeat and event.key == "Enter" { event.prevent_default() }}
+        on.keydown={repeats.ignore_held_enter(event)}
       >
         <Icon name={icons.x}/>
       </button>
