@@ -11,4 +11,7 @@ limits site
   // Plain rounding would show a glider that's still flying as "0 m".
   only site/src/rules/ may use site/src/rules/point.in_meters
 
+  // The sketch mustn't change under a drag, and these two see to that.
+  only site/src/state/actions, site/src/state/hand may use site/src/state/guesses.set_columns, site/src/state/guesses.erase_column, site/src/state/guesses.undo_sketch, site/src/state/guesses.redo_sketch
+
 ui site/

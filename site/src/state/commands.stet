@@ -1,7 +1,6 @@
 // The page's keyboard shortcuts.
 import widgets/shortcuts { Command }
-import ./game
-import ./guesses
+import ./actions
 import ./hand
 import ./readback
 
@@ -21,9 +20,6 @@ pub const all: List<Command<Action>> = [
 var listener = shortcuts.Listener()
 pub var shows_help = false
 
-// A sketch that's being flown, marked or dragged mustn't change under the pilot or the hand.
-live can_revise = game.phase == :scouting and not hand.is_holding
-
 pub fn press_key(event: KeyEvent) {
   if event.key == "Escape" and not event.repeat {
     if hand.is_holding { hand.cancel() } else { readback.clear_mark() }
@@ -37,10 +33,10 @@ pub fn run(chosen: Action) {
     :fly => hand.choose(:fly)
     :sketch => hand.choose(:sketch)
     :look => hand.choose(:look)
-    :less_shift => if @can_revise { guesses.set_shift(guesses.shift - 1) }
-    :more_shift => if @can_revise { guesses.set_shift(guesses.shift + 1) }
-    :undo => if @can_revise { guesses.undo_sketch() }
-    :redo => if @can_revise { guesses.redo_sketch() }
+    :less_shift => actions.shift_by_key(-1)
+    :more_shift => actions.shift_by_key(1)
+    :undo => actions.undo_by_key()
+    :redo => actions.redo_by_key()
     :help => {
       hand.cancel()
       @shows_help = true

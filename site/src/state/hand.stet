@@ -24,7 +24,8 @@ pub var tool = Tool.fly
 var gesture: Gesture? = none
 var pointer: Point? = none
 
-// A grip knows its column by its index, so the sketch mustn't change while one is held.
+// A grip knows its column by its index, so the sketch mustn't change while one is held. See
+// actions.stet for how that's kept.
 tested claim if @gesture is some(:shaping(grip, _)) {
   grip.index == guesses.columns.size and grip.column.foot == grip.from
     or guesses.columns.get(grip.index) == grip.column

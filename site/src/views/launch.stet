@@ -1,12 +1,10 @@
 // The button that launches the mail glider, and what its pilot expects.
 import icons { Icon }
-import widgets/dialog
 import ../rules/air { meters_high }
 import ../rules/round { most_launches }
+import ../state/actions
 import ../state/game
-import ../state/hand
 import ../state/plan
-import ../state/viewpoint
 import ./words { at_the_edge }
 
 pub view LaunchPanel() {
@@ -34,7 +32,7 @@ pub view LaunchPanel() {
       }
     </p>
     <div class="row">
-      <button class="primary" disabled={plan.expected_flight is none} on.click={plan.launch()}>
+      <button class="primary" disabled={plan.expected_flight is none} on.click={actions.launch()}>
         <Icon name={icons.send}/>"Launch the mail"
       </button>
       <GiveUpButton/>
@@ -43,21 +41,5 @@ pub view LaunchPanel() {
 }
 
 pub view GiveUpButton() {
-  <button class="ghost" on.click={ask_to_give_up()}>"Give up"</button>
-}
-
-action ask_to_give_up() {
-  skip if running
-
-  is_sure = await dialog.confirm(
-    "Give up on this landscape?",
-    detail: "You'll see where the columns really are, and the round will be over.",
-    accept: "Show the air",
-    decline: "Keep looking",
-  )
-  if not is_sure { return }
-  game.give_up()
-  viewpoint.show_all()
-  hand.choose(:look)
-  viewpoint.focus_map()
+  <button class="ghost" on.click={actions.ask_to_give_up()}>"Give up"</button>
 }

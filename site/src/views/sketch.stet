@@ -2,6 +2,7 @@
 import icons { Icon }
 import ../picture/columns { column_name }
 import ../rules/evidence { agreement }
+import ../state/actions
 import ../state/game
 import ../state/guesses
 import ../state/hand
@@ -11,23 +12,15 @@ import ./words { lean_text }
 // The fit only shows between the launches of an open round, when every one of them has missed.
 live fit = agreement(game.logs, guesses.shift, hand.sketch)
 
-fn undo() {
-  hand.cancel()
-  guesses.undo_sketch()
-}
-
-// The next column moves up under the pointer, so a double click's second half would erase it too.
-fn erase(index: Size, click: PointerEvent) {
-  if repeats.is_repeated_click(click) { return }
-  hand.cancel()
-  guesses.erase_column(index)
-}
-
 pub view SketchPanel() {
   <section class="stack">
     <div class="heading">
       <h2>"Your sketch"</h2>
-      <button class="ghost small" disabled={not guesses.can_undo} on.click={undo()}>
+      <button
+        class="ghost small"
+        disabled={not guesses.can_undo}
+        on.click={actions.undo_by_button()}
+      >
         <Icon name={icons.undo_2}/>"Undo"
       </button>
     </div>
@@ -46,6 +39,7 @@ pub view SketchPanel() {
   </section>
 }
 
+// Once a column is erased, the next moves up under the pointer, so a repeat would erase it too.
 view SketchedColumn(index: Size) {
   live column = hand.sketch.columns.get(index)
 
@@ -56,7 +50,7 @@ view SketchedColumn(index: Size) {
       <button
         class="ghost icon small"
         aria-label="Erase column {column_name(index)}"
-        on.click={erase(index, event)}
+        on.click={if not repeats.is_repeated_click(event) { actions.erase(index) }}
         on.keydown={repeats.ignore_held_enter(event)}
       >
         <Icon name={icons.x}/>
