@@ -21,14 +21,21 @@ pub data Journal {
 
 pub Journal is Json
 
-pub fn Journal.is_same_landscape(self, other: Journal) -> Bool {
-  @level == other.level and @number == other.number
+// Names a landscape, and says nothing of any round on it.
+pub data LandscapeId { level: Level = :first, number: Number = 1 }
+
+// Players' browsers have this saved in the form of a journal.
+pub LandscapeId is StandIn {
+  fn stand_in(self) -> Journal { @untouched_round() }
+  fn from_stand_in(take journal: Journal) -> LandscapeId? { journal.landscape() }
 }
 
-// The same landscape, as it is before anything is done on it.
-pub fn Journal.blank(self) -> Journal { Journal { level: @level, number: @number } }
+// The round as it's dealt, before anything is done in it.
+pub fn LandscapeId.untouched_round(self) -> Journal { Journal { level: @level, number: @number } }
 
-pub fn Journal.is_blank(self) -> Bool { self == @blank() }
+pub fn Journal.landscape(self) -> LandscapeId { LandscapeId { level: @level, number: @number } }
+
+pub fn Journal.is_untouched(self) -> Bool { self == @landscape().untouched_round() }
 
 pub fn Journal.replay(self) -> Round {
   var round = Round(deal(@level, @number))

@@ -10,10 +10,11 @@ test "the rounds that stay are the six that were last changed" (visits: List<Vis
   var changes = List<Journal>()
   for visit in List.filled_by(6, i => Visit { landscape: u8(i), step: :give_up }) + visits {
     number: Number = 1 + Int(visit.landscape % 9)
-    seen = recent.find(Journal { number }) else Journal { number }
-    expect recent.keep(seen, seen)
+    seen = recent.find(LandscapeId { number })
+    opened = seen else Journal { number }
+    expect recent.keep(opened, seen)
 
-    var journal = copy seen
+    var journal = copy opened
     match visit.step {
       :open => {}
       :reload => recent = json.decode<Recent>(json.encode(recent))
@@ -22,7 +23,7 @@ test "the rounds that stay are the six that were last changed" (visits: List<Vis
     }
 
     expect recent.keep(journal, seen)
-    if journal != seen { changes.push(journal) }
+    if journal != opened { changes.push(journal) }
 
     var latest = List<Journal>()
     for change in reverse changes {
@@ -32,4 +33,18 @@ test "the rounds that stay are the six that were last changed" (visits: List<Vis
 
     expect recent.journals == latest.reversed() and recent.to_reopen()?.number == number
   }
+}
+
+test "the landscape that was last open is saved in the form that it always has been" {
+  text =
+    `{"journals":[],"last_open":{"level":"breeze","number":7,"moves":[],"columns":[],"shift":0}}`
+  var recent = Recent {}
+  expect recent.keep(Journal { level: :breeze, number: 7 }, none)
+  expect json.encode(recent) == text and json.decode<Recent>(text) == recent
+}
+
+test "a tab that saw no saved round may save over an untouched one, but over no other" {
+  shift = each(0, 4)
+  var recent = Recent { journals: [Journal { shift }], last_open: LandscapeId {} }
+  expect recent.keep(Journal { moves: [:give_up] }, none) == (shift == 0)
 }

@@ -4,10 +4,10 @@ import json { Json }
 import router
 import storage
 import widgets/dialog
-import ../rules/journal { Journal }
+import ../rules/journal { Journal, LandscapeId }
 import ../rules/landscape { Number, last_number }
 import ../rules/level { Level }
-import ../rules/recent { Recent }
+import ../rules/recent { Recent, is_as_seen }
 import ../rules/score { stars }
 import ./game
 import ./guesses
@@ -32,8 +32,8 @@ live journal = Journal {
 
 var is_open = false
 
-// This landscape's saved round, as this tab last read or wrote it. It's blank if there was none.
-var last_seen = Journal {}
+// This landscape's saved round, if it had one when this tab last read or wrote the saves.
+var last_seen: Journal? = none
 
 // This stands still while the mail is in the air, so that the stars don't tell how it ends.
 var shown_best = Best {}
@@ -41,7 +41,7 @@ var shown_best = Best {}
 pub fn best_stars(level: Level) -> Int { @shown_best.stars.get(level.name) else 0 }
 
 task open_page {
-  begin(linked_landscape() else @saved.value.to_reopen() else Journal {})
+  begin(linked_landscape() else @saved.value.to_reopen() else LandscapeId {})
   @is_open = true
 }
 
@@ -54,7 +54,7 @@ task save_round {
 
   (latest, seen) = (@journal, @last_seen)
   if @saved.change(it => it.keep(latest, seen)) {
-    @last_seen = @saved.value.find(latest) else latest.blank()
+    @last_seen = @saved.value.find(latest.landscape())
   } else {
     catch_up()
   }
@@ -62,7 +62,10 @@ task save_round {
 
 // Takes up whatever another tab has done on this landscape.
 fn catch_up() {
-  if @saved.value.find(@journal) is some(kept) and kept != @last_seen { begin(kept) }
+  landscape = @journal.landscape()
+  if @saved.value.find(landscape) is some(kept) and not is_as_seen(kept, @last_seen) {
+    begin(landscape)
+  }
 }
 
 task show_stars {
@@ -81,15 +84,15 @@ task save_stars {
   @best.change(it => it.stars[name] = max(earned, it.stars.get(name) else 0))
 }
 
-fn linked_landscape() -> Journal? {
+fn linked_landscape() -> LandscapeId? {
   level = try Level.from_name(try router.query("level"))
-  Journal { level, number: try Number.of(try (try router.query("landscape")).to_int()) }
+  LandscapeId { level, number: try Number.of(try (try router.query("landscape")).to_int()) }
 }
 
 // Shows a landscape, with its saved round if it has one.
-fn begin(wanted: Journal) {
-  from = @saved.value.find(wanted) else wanted
-  @last_seen = from
+fn begin(landscape: LandscapeId) {
+  @last_seen = @saved.value.find(landscape)
+  from = @last_seen else landscape.untouched_round()
   game.start(from)
   guesses.start(from)
   readback.start()
@@ -114,6 +117,6 @@ pub action deal_another(level: Level) {
   }
 
   number = (game.briefing.number + Random.below(last_number - 1)) % last_number + 1
-  begin(Journal { level, number })
+  begin(LandscapeId { level, number })
   viewpoint.focus_map()
 }
