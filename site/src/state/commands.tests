@@ -56,6 +56,17 @@ test "undo does nothing while a column is held" {
   expect tab.is_visible("Leans 45° north")
 }
 
+test "redo and the brackets do nothing while a column is held" {
+  tab = open_game()
+  sketch(tab, true_column)
+  draw(tab, [(1235, 885), (896, 709)])
+  tab.press("ctrl+z")
+  hold(tab, [(1235, 885), (1096, 909)])
+  for name in ["ctrl+shift+z", "]", "escape"] { tab.press(name) }
+  tab.pointer_up()
+  expect tab.is_visible("Leans 60° east") and tab.texts(css("#shift")) == ["0 s"]
+}
+
 test "no key changes a sketch once it's in the air" {
   tab = open_game(has_motion: true)
   sketch(tab, true_column)
