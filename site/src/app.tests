@@ -1,10 +1,28 @@
 import test_tabs { css, wait }
 import ./playing {
   color_at, cross_the_column, draw, hold, instruments, is_lift_red, is_sink_blue, launch, open_game,
-  pixel, press_map, sketch, true_column, untouched,
+  pixel, press_map, sketch, slide_to, true_column, untouched,
 }
 
 with test_tabs
+
+// The lower "?" is at (900, 900), and a field is 200 m wide. Each press may be 20 m off both ways.
+test "the first round in README.md goes as it says, even with an unsteady hand" {
+  set_time_limit(2m)
+
+  (east, south) = each((0, 0), (20, 20), (20, -20), (-20, 20), (-20, -20))
+  tab = open_game(address: "/?level=first&landscape=1")
+  draw(tab, [(900 + east, 900 + south)])
+  trail = color_at(tab, 604, 798 + south / 4)
+  expect instruments(tab)[2] == "9 of 10" and trail.r < 100 and trail.b > 200
+  draw(tab, [(1500 - east, 900 - south)])
+  expect instruments(tab)[2] == "8 of 10" and tab.has_text(css("#coach"), "Lift!")
+  slide_to(tab, 4)
+  sketch(tab, [(900 + east, 900 + south), (1200 - east, 900 - south)])
+  expect tab.has_text(css(".sketched"), "° east")
+  launch(tab)
+  expect tab.is_visible("Mail delivered") and tab.count(css("aside .earned")) >= 2
+}
 
 test "a click flies a straight leg, which costs height and leaves a blue trail" {
   tab = open_game()
